@@ -1,0 +1,1 @@
+// Decides which video server channel preloads each clip of a live show.
