@@ -1,0 +1,9 @@
+// Why a call was refused. A refused call changes nothing.
+//
+// Numbers from the control program are refused this way, and not by ranged types, because an
+// argument that's outside its type would abort a C++ program in the middle of a show.
+pub table Refusal | message: Str {
+  unknown_clip    | "that clip isn't in the running order"
+  duplicate_clip  | "that clip is already in the running order"
+  bad_position    | "that position is outside the running order"
+}

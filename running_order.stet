@@ -1,0 +1,68 @@
+// The clips of a show in order, and the director's place among them.
+
+import ./refusals { Refusal }
+
+// The control program's own number for one entry of the running order. Material that's in the show
+// twice needs two ids.
+pub type ClipId = Int
+
+pub data Clip { id: ClipId }
+
+pub type RunningOrder {
+  pub readonly clips: List<Clip> = [],
+  // The position of the cued clip, which is the one to play next. After the last clip has been
+  // played, it's `clips.size`.
+  pub readonly cue: Size = 0,
+  // Whether the director chose the cued clip. If so, the cue stays on that clip through edits.
+  // Otherwise it stays at its place, so a clip that's put straight after the last one played is
+  // next.
+  is_pinned: Bool = false,
+} where cue <= clips.size
+
+pub fn RunningOrder.new() -> RunningOrder { RunningOrder {} }
+
+pub fn RunningOrder.cued(self) -> ClipId? { @clips.get(@cue)?.id }
+
+pub fn RunningOrder.position_of(self, id: ClipId) -> Size fails Refusal {
+  claim if succeeds { result < @clips.size and @clips[result].id == id }
+
+  @clips.find_where(clip => clip.id == id) else fail :unknown_clip
+}
+
+pub fn RunningOrder.insert(edit self, position: Int, clip: Clip) fails Refusal {
+  if not 0 <= position <= @clips.size { fail :bad_position }
+  if @clips.any(other => other.id == clip.id) { fail :duplicate_clip }
+
+  @clips.insert(position, clip)
+  if position < @cue or (position == @cue and @is_pinned) { @cue += 1 }
+}
+
+pub fn RunningOrder.remove(edit self, id: ClipId) fails Refusal {
+  position = @position_of(id)
+  if position == @cue { @is_pinned = false }
+  if position < @cue { @cue -= 1 }
+  _ = @clips.remove(position)
+}
+
+// Moves a clip so that it ends up at `position`.
+pub fn RunningOrder.move(edit self, id: ClipId, position: Int) fails Refusal {
+  from = @position_of(id)
+  if not 0 <= position < @clips.size { fail :bad_position }
+  if position == from { return }
+
+  clip = @clips[from]
+  carries_cue = @is_pinned and from == @cue
+  @remove(id)
+  @insert(position, clip)
+  if carries_cue { @jump_to(id) }
+}
+
+pub fn RunningOrder.jump_to(edit self, id: ClipId) fails Refusal {
+  @cue = @position_of(id)
+  @is_pinned = true
+}
+
+pub fn RunningOrder.advance_past(edit self, id: ClipId) fails Refusal {
+  @cue = @position_of(id) + 1
+  @is_pinned = false
+}
