@@ -1,1 +1,73 @@
 // Decides which video server channel preloads each clip of a live show.
+//
+// The control program reports what happens, and then calls `next_instruction` until there's none.
+// Instructions aren't queued. Each is decided when it's asked for, from all that's been reported.
+
+import ./channels { Channel, ChannelId, Load, ServerId, Ticket }
+import ./planner
+import ./refusals { Refusal }
+import ./running_order { Clip, ClipId, RunningOrder }
+
+pub type Action =
+  // Replace whatever the channel holds or is loading with the clip, stopped at its first frame.
+  | load
+  // Empty the channel.
+  | release
+
+// Something for the control program to tell a server. The ticket names the load that it's about.
+pub data Instruction { action: Action, channel: ChannelId, clip: ClipId, ticket: Ticket }
+
+// One show's running order and channels.
+pub type Playout { order: RunningOrder, channels: List<Channel>, last_ticket: Size = 0 }
+
+// Starts with an empty running order. `servers` says which server each channel is on, so two
+// servers with two channels each are {1, 1, 2, 2}. Nothing is loaded before the first
+// `report_on_air`.
+export fn Playout.new(servers: [ServerId]) -> Playout fails Refusal {
+  if servers.is_empty() { fail :no_channels }
+
+  Playout { order: RunningOrder.new(), channels: servers.map(server => Channel { server }) }
+}
+
+// Adds a clip to the running order. Positions count from 0.
+export fn Playout.insert_clip(edit self, position: Int, clip: Clip) fails Refusal {
+  @order.insert(position, clip)
+}
+
+// Moves a clip so that it ends up at `position`.
+export fn Playout.move_clip(edit self, clip: ClipId, position: Int) fails Refusal {
+  @order.move(clip, position)
+}
+
+// Takes a clip out of the running order.
+export fn Playout.remove_clip(edit self, clip: ClipId) fails Refusal {
+  @order.remove(clip)
+
+  // The id may come back with other material, which mustn't inherit these copies.
+  for edit channel in @channels {
+    if channel.preloaded_clip() == clip { channel.set_stage(:spent) }
+  }
+}
+
+// Jumps to a clip, so that it and the ones after it are loaded first.
+export fn Playout.cue(edit self, clip: ClipId) fails Refusal { @order.jump_to(clip) }
+
+// Reports all of the channels that are on air now. There may be none, or several during a mix.
+export fn Playout.report_on_air(edit self, on_air: [ChannelId]) fails Refusal {
+  if on_air.any(id => not 0 <= id < @channels.size) { fail :unknown_channel }
+
+  for id in 0..@channels.size { @channels[id].is_on_air = on_air.has(id) }
+}
+
+// Returns the most urgent load or release, and counts it as sent. Send it before the next call.
+export fn Playout.next_instruction(edit self) -> Instruction? {
+  if planner.next_assignment(@order, @channels) is some(planner.Assignment { clip, channel }) {
+    @last_ticket += 1
+    @channels[channel].load = Load { clip, ticket: @last_ticket, stage: :loading(0) }
+    return Instruction { action: :load, channel, clip, ticket: @last_ticket }
+  }
+
+  channel = try @channels.find_where(each => each.is_free() and each.load?.stage == :spent)
+  load = try @channels[channel].load.take()
+  Instruction { action: :release, channel, clip: load.clip, ticket: load.ticket }
+}

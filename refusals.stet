@@ -3,6 +3,8 @@
 // Numbers from the control program are refused this way, and not by ranged types, because an
 // argument that's outside its type would abort a C++ program in the middle of a show.
 pub table Refusal | message: Str {
+  no_channels     | "there has to be at least one channel"
+  unknown_channel | "there's no such channel"
   unknown_clip    | "that clip isn't in the running order"
   duplicate_clip  | "that clip is already in the running order"
   bad_position    | "that position is outside the running order"

@@ -1,0 +1,72 @@
+const two_by_two: [ServerId; 4] = [1, 1, 2, 2]
+
+// A show of the clips 1 to `count`, with nothing on air and nothing loaded.
+fn show_of(count: Int, servers: [ServerId] = two_by_two) -> Playout {
+  var playout = Playout.new(servers)
+  for position in 0..count { playout.insert_clip(position, Clip { id: position + 1 }) }
+  playout.report_on_air([])
+  playout
+}
+
+fn Playout.drain(edit self) -> List<Instruction> {
+  var sent = List<Instruction>()
+  while @next_instruction() is some(instruction) { sent.push(instruction) }
+  sent
+}
+
+fn describe(sent: [Instruction]) -> Text {
+  sent.map(each => "{each.action.name} {each.clip} on {each.channel}").join(", ")
+}
+
+test "the first clips are loaded in order" {
+  var playout = show_of(9)
+  expect describe(playout.drain()) == "load 1 on 0, load 2 on 1, load 3 on 2, load 4 on 3"
+}
+
+test "nothing is loaded until it's known what's on air" {
+  var playout = Playout.new(two_by_two)
+  playout.insert_clip(0, Clip { id: 1 })
+  expect playout.drain().is_empty()
+  playout.report_on_air([0, 1, 2])
+  expect describe(playout.drain()) == "load 1 on 3"
+}
+
+test "a short jump keeps the clips that are still coming" {
+  var playout = show_of(9)
+  _ = playout.drain()
+  playout.cue(3)
+  expect describe(playout.drain()) == "load 5 on 0, load 6 on 1"
+}
+
+test "a new clip takes the channel of the one that's needed last" {
+  var playout = show_of(9)
+  _ = playout.drain()
+  playout.insert_clip(1, Clip { id: 50 })
+  expect describe(playout.drain()) == "load 50 on 3"
+}
+
+test "a skipped clip stays loaded while there are channels to spare" {
+  var playout = show_of(2)
+  _ = playout.drain()
+  playout.cue(2)
+  playout.insert_clip(2, Clip { id: 3 })
+  expect playout.drain().size == 1
+  playout.cue(1)
+  expect playout.drain().is_empty()
+}
+
+test "a removed clip is released, but not while it's on air" {
+  var playout = show_of(1)
+  _ = playout.drain()
+  playout.report_on_air([0])
+  playout.remove_clip(1)
+  expect playout.drain().is_empty()
+  playout.report_on_air([])
+  expect describe(playout.drain()) == "release 1 on 0"
+}
+
+test "channels that don't exist are refused" {
+  expect Playout.new([]) fails :no_channels
+  var playout = show_of(1)
+  expect playout.report_on_air([0, each(-1, 4)]) fails :unknown_channel
+}
