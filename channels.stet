@@ -17,6 +17,8 @@ pub type Stage =
   | loading(Int)
   // The server has confirmed the load, and is holding the clip's first frame.
   | loaded
+  // The channel was told to play.
+  | playing
   // The copy is of no more use, and will be released once the channel is free.
   | spent
 
@@ -29,10 +31,17 @@ pub data Channel {
   // air until it's reported not to be.
   is_on_air: Bool = true,
   load: Load? = none,
+  // Whether the latest clip to be played was played here.
+  played_last: Bool = false,
 }
 
-// Whether the channel may be loaded or released.
-pub fn Channel.is_free(self) -> Bool { not @is_on_air }
+pub fn Channel.is_loading(self) -> Bool { @load?.stage is some(:loading(_)) }
+
+pub fn Channel.is_playing(self) -> Bool { @load?.stage is some(:playing) }
+
+// Whether the channel may be loaded or released. One that's playing is kept even while it's off
+// air, since the report that it's on air may be on its way, and the director may cut away and back.
+pub fn Channel.is_free(self) -> Bool { not @is_on_air and not @is_playing() }
 
 // The clip that's waiting here to be played, whether or not its load has been confirmed.
 pub fn Channel.preloaded_clip(self) -> ClipId? {
@@ -42,4 +51,17 @@ pub fn Channel.preloaded_clip(self) -> ClipId? {
 
 pub fn Channel.set_stage(edit self, stage: Stage) {
   if edit @load is some(load) { load.stage = stage }
+}
+
+pub fn channel_ids(channels: [Channel]) -> List<ChannelId> {
+  List.filled_by(channels.size, id => id)
+}
+
+// Returns the channels where a clip is preloaded, with the best one to play first. If its first
+// frame is already on air, that's the copy that has to move.
+pub fn copies_of(clip: ClipId, channels: [Channel]) -> List<ChannelId> {
+  channel_ids(channels).filter(id => channels[id].preloaded_clip() == clip).sorted_by(id => {
+    channel = channels[id]
+    (channel.load?.stage != :loaded, not channel.is_on_air, channel.played_last)
+  })
 }

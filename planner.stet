@@ -4,10 +4,10 @@
 // less urgent, so the loads always come to an end, and a clip that's in place is never moved for
 // the sake of it.
 
-import ./channels { Channel }
+import ./channels { Channel, ChannelId, channel_ids }
 import ./running_order { ClipId, RunningOrder }
 
-pub data Assignment { clip: ClipId, channel: Size }
+pub data Assignment { clip: ClipId, channel: ChannelId }
 
 // Returns the most urgent load that some channel can take.
 pub fn next_assignment(order: RunningOrder, channels: [Channel]) -> Assignment? {
@@ -15,13 +15,15 @@ pub fn next_assignment(order: RunningOrder, channels: [Channel]) -> Assignment? 
   for rank, clip in needs {
     if channels.any(channel => channel.preloaded_clip() == clip) { continue }
 
-    candidates = List
-      .filled_by(channels.size, id => id)
+    candidates = channel_ids(channels)
       .filter(id => channels[id].is_free() and rank_held(needs, channels[id]) > rank)
 
-    if candidates.min_by(id => -rank_held(needs, channels[id])) is some(channel) {
-      return Assignment { clip, channel }
-    }
+    // The cued clip stays off the channel of the one before it, even after that has finished.
+    is_cued = order.cued() == clip
+    best = candidates.min_by(
+      id => (is_cued and channels[id].played_last, -rank_held(needs, channels[id]))
+    )
+    if best is some(channel) { return Assignment { clip, channel } }
   }
 
   none

@@ -3,6 +3,7 @@
 // The control program reports what happens, and then calls `next_instruction` until there's none.
 // Instructions aren't queued. Each is decided when it's asked for, from all that's been reported.
 
+import ./board { ClipStatus }
 import ./channels { Channel, ChannelId, Load, ServerId, Ticket }
 import ./planner
 import ./refusals { Refusal }
@@ -11,6 +12,8 @@ import ./running_order { Clip, ClipId, RunningOrder }
 pub type Action =
   // Replace whatever the channel holds or is loading with the clip, stopped at its first frame.
   | load
+  // Start the clip that the channel holds.
+  | play
   // Empty the channel.
   | release
 
@@ -39,7 +42,7 @@ export fn Playout.move_clip(edit self, clip: ClipId, position: Int) fails Refusa
   @order.move(clip, position)
 }
 
-// Takes a clip out of the running order.
+// Takes a clip out of the running order. If it's playing, it plays on.
 export fn Playout.remove_clip(edit self, clip: ClipId) fails Refusal {
   @order.remove(clip)
 
@@ -51,6 +54,45 @@ export fn Playout.remove_clip(edit self, clip: ClipId) fails Refusal {
 
 // Jumps to a clip, so that it and the ones after it are loaded first.
 export fn Playout.cue(edit self, clip: ClipId) fails Refusal { @order.jump_to(clip) }
+
+// Plays any clip that's ready, and cues the one after it. A clip that isn't ready is refused, and
+// never starts later by itself.
+export fn Playout.play(edit self, clip: ClipId) -> Instruction fails Refusal {
+  :ready(channel) = board.readiness(@order.get(clip), @channels) else fail :not_ready
+
+  @order.advance_past(clip)
+  for edit each in @channels { each.played_last = false }
+  @start(channel)
+}
+
+fn Playout.start(edit self, channel: ChannelId) -> Instruction {
+  load = @channels[channel].load else panic("a ready channel holds a clip")
+  @channels[channel].set_stage(:playing)
+  @channels[channel].played_last = true
+  Instruction { action: :play, channel, clip: load.clip, ticket: load.ticket }
+}
+
+// Reports how far a load has got. Like the other reports about a load, it's ignored if the ticket
+// is out of date.
+export fn Playout.report_progress(edit self, ticket: Ticket, percent: Int) fails Refusal {
+  if not 0 <= percent <= 100 { fail :bad_percentage }
+
+  edit channel = @channels.first_where(each => each.load?.ticket == ticket) else return
+  if channel.is_loading() { channel.set_stage(:loading(percent)) }
+}
+
+// Reports that the server has confirmed a load.
+export fn Playout.report_loaded(edit self, ticket: Ticket) {
+  edit channel = @channels.first_where(each => each.load?.ticket == ticket) else return
+  if channel.is_loading() { channel.set_stage(:loaded) }
+}
+
+// Reports that a channel has played its clip to the end, or that the director is done with it
+// early. Until then, the channel is kept for that clip.
+export fn Playout.report_finished(edit self, ticket: Ticket) {
+  edit channel = @channels.first_where(each => each.load?.ticket == ticket) else return
+  if channel.is_playing() { channel.set_stage(:spent) }
+}
 
 // Reports all of the channels that are on air now. There may be none, or several during a mix.
 export fn Playout.report_on_air(edit self, on_air: [ChannelId]) fails Refusal {
@@ -70,4 +112,9 @@ export fn Playout.next_instruction(edit self) -> Instruction? {
   channel = try @channels.find_where(each => each.is_free() and each.load?.stage == :spent)
   load = try @channels[channel].load.take()
   Instruction { action: :release, channel, clip: load.clip, ticket: load.ticket }
+}
+
+// Returns the running order, with what the director needs to know about each clip.
+export fn Playout.clip_statuses(self) -> List<ClipStatus> {
+  @order.clips.map(clip => board.clip_status(clip, @order, @channels))
 }

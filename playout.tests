@@ -14,6 +14,17 @@ fn Playout.drain(edit self) -> List<Instruction> {
   sent
 }
 
+// Sends every instruction, and confirms each load.
+fn Playout.settle(edit self) -> List<Instruction> {
+  sent = @drain()
+  for instruction in sent { @report_loaded(instruction.ticket) }
+  sent
+}
+
+fn Playout.status(self, clip: ClipId) -> ClipStatus {
+  @clip_statuses().first_where(status => status.clip == clip) else panic("no such clip")
+}
+
 fn describe(sent: [Instruction]) -> Text {
   sent.map(each => "{each.action.name} {each.clip} on {each.channel}").join(", ")
 }
@@ -69,4 +80,87 @@ test "channels that don't exist are refused" {
   expect Playout.new([]) fails :no_channels
   var playout = show_of(1)
   expect playout.report_on_air([0, each(-1, 4)]) fails :unknown_channel
+}
+
+test "a clip is ready once its load is confirmed, and not at 100%" {
+  var playout = show_of(1)
+  expect playout.status(1).readiness == :waiting
+  ticket = playout.drain()[0].ticket
+  playout.report_progress(ticket, 100)
+  expect playout.report_progress(ticket, each(-1, 101)) fails :bad_percentage
+  expect playout.status(1).readiness == :loading(100)
+  expect playout.play(1) fails :not_ready
+
+  playout.report_loaded(ticket)
+  playout.report_progress(ticket, 50)
+  playout.report_finished(ticket)
+  expect playout.status(1).readiness is :ready(_)
+}
+
+test "a late answer to an earlier load of the same clip on the same channel is ignored" {
+  var playout = show_of(2, [1])
+  first = playout.drain()[0]
+  playout.cue(2)
+  _ = playout.drain()
+  playout.cue(1)
+  latest = playout.drain()[0]
+
+  playout.report_loaded(first.ticket)
+  expect playout.status(1).readiness == :loading(0)
+  playout.report_loaded(latest.ticket)
+  expect playout.status(1).readiness is :ready(_)
+}
+
+test "an id that's removed and used again has to be loaded again" {
+  var playout = show_of(1)
+  ticket = playout.settle()[0].ticket
+  playout.remove_clip(1)
+  playout.insert_clip(0, Clip { id: 1 })
+  playout.report_loaded(ticket)
+  expect playout.status(1).readiness == :waiting
+}
+
+test "playing a clip out of turn cues the one after it" {
+  var playout = show_of(9)
+  _ = playout.settle()
+  _ = playout.play(3)
+  expect playout.status(3).is_playing and playout.status(4).is_cued
+  expect playout.play(3) fails :not_ready
+  expect playout.play(50) fails :unknown_clip
+}
+
+test "a clip keeps its channel until it's both finished and off air" {
+  var playout = show_of(2, [1])
+  ticket = playout.settle()[0].ticket
+  _ = playout.play(1)
+  expect playout.drain().is_empty()
+
+  // The director cuts to it, away and back.
+  playout.report_on_air([0])
+  playout.report_on_air([])
+  expect playout.drain().is_empty()
+  playout.report_on_air([0])
+  playout.report_finished(ticket)
+  expect playout.drain().is_empty()
+  playout.report_on_air([])
+  expect describe(playout.drain()) == "load 2 on 0"
+}
+
+test "the next clip avoids the channel that has just played" {
+  var playout = show_of(1, [1, 1])
+  ticket = playout.settle()[0].ticket
+  _ = playout.play(1)
+  playout.report_finished(ticket)
+  expect describe(playout.drain()) == "release 1 on 0"
+  playout.insert_clip(1, Clip { id: 2 })
+  expect describe(playout.drain()) == "load 2 on 1"
+}
+
+test "a clip that's playing can be cued again on another channel" {
+  var playout = show_of(1, [1, 1])
+  _ = playout.settle()
+  _ = playout.play(1)
+  playout.cue(1)
+  expect describe(playout.settle()) == "load 1 on 1"
+  expect playout.status(1).is_playing and playout.status(1).readiness is :ready(_)
 }

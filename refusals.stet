@@ -8,4 +8,6 @@ pub table Refusal | message: Str {
   unknown_clip    | "that clip isn't in the running order"
   duplicate_clip  | "that clip is already in the running order"
   bad_position    | "that position is outside the running order"
+  bad_percentage  | "a percentage has to be from 0 to 100"
+  not_ready       | "that clip isn't ready to play"
 }

@@ -29,6 +29,8 @@ pub fn RunningOrder.position_of(self, id: ClipId) -> Size fails Refusal {
   @clips.find_where(clip => clip.id == id) else fail :unknown_clip
 }
 
+pub fn RunningOrder.get(self, id: ClipId) -> Clip fails Refusal { @clips[@position_of(id)] }
+
 pub fn RunningOrder.insert(edit self, position: Int, clip: Clip) fails Refusal {
   if not 0 <= position <= @clips.size { fail :bad_position }
   if @clips.any(other => other.id == clip.id) { fail :duplicate_clip }
