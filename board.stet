@@ -9,26 +9,46 @@ pub type Readiness =
   | waiting
   // Its load is this percentage done. Even at 100, it still has to be confirmed.
   | loading(Int)
+  // It's loaded, but too little of it has been recorded.
+  | needs_frames
   // It would play on this channel.
   | ready(ChannelId)
 
-// A clip that's playing can be ready too, if it has been cued again and loaded on another channel.
-pub data ClipStatus { clip: ClipId, readiness: Readiness, is_cued: Bool, is_playing: Bool }
+pub data ClipStatus {
+  clip: ClipId,
+  readiness: Readiness,
+  is_cued: Bool,
+  // It can be ready too, if it has been cued again and loaded on another channel.
+  is_playing: Bool,
+  // It's playing, and its recording is no longer the safety margin ahead. Cut away soon.
+  is_running_short: Bool,
+}
 
-pub fn readiness(clip: Clip, channels: [Channel]) -> Readiness {
+pub fn readiness(clip: Clip, channels: [Channel], margin: Int) -> Readiness {
   best = copies_of(clip.id, channels).first() else return :waiting
-  if channels[best].load?.stage is some(:loading(percent)) {
-    :loading(percent)
-  } else {
-    :ready(best)
+  if channels[best].load?.stage is some(:loading(percent)) { return :loading(percent) }
+  if not clip.media.has_enough_ahead(0, margin) { return :needs_frames }
+
+  :ready(best)
+}
+
+pub fn clip_status(
+  clip: Clip,
+  order: RunningOrder,
+  channels: [Channel],
+  margin: Int,
+) -> ClipStatus {
+  playheads = channels.filter_map(channel => frames_played(clip.id, channel))
+  ClipStatus {
+    clip: clip.id,
+    readiness: readiness(clip, channels, margin),
+    is_cued: order.cued() == clip.id,
+    is_playing: not playheads.is_empty(),
+    is_running_short: playheads.any(played => not clip.media.has_enough_ahead(played, margin)),
   }
 }
 
-pub fn clip_status(clip: Clip, order: RunningOrder, channels: [Channel]) -> ClipStatus {
-  ClipStatus {
-    clip: clip.id,
-    readiness: readiness(clip, channels),
-    is_cued: order.cued() == clip.id,
-    is_playing: channels.any(channel => channel.is_playing() and channel.load?.clip == clip.id),
-  }
+fn frames_played(clip: ClipId, channel: Channel) -> Int? {
+  load = try channel.load
+  if load.clip == clip and load.stage is :playing(played) { played } else { none }
 }

@@ -17,8 +17,8 @@ pub type Stage =
   | loading(Int)
   // The server has confirmed the load, and is holding the clip's first frame.
   | loaded
-  // The channel was told to play.
-  | playing
+  // The channel was told to play. The server last said that this many frames had been played.
+  | playing(Int)
   // The copy is of no more use, and will be released once the channel is free.
   | spent
 
@@ -37,7 +37,7 @@ pub data Channel {
 
 pub fn Channel.is_loading(self) -> Bool { @load?.stage is some(:loading(_)) }
 
-pub fn Channel.is_playing(self) -> Bool { @load?.stage is some(:playing) }
+pub fn Channel.is_playing(self) -> Bool { @load?.stage is some(:playing(_)) }
 
 // Whether the channel may be loaded or released. One that's playing is kept even while it's off
 // air, since the report that it's on air may be on its way, and the director may cut away and back.

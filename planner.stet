@@ -11,7 +11,7 @@ pub data Assignment { clip: ClipId, channel: ChannelId }
 
 // Returns the most urgent load that some channel can take.
 pub fn next_assignment(order: RunningOrder, channels: [Channel]) -> Assignment? {
-  needs = order.clips[order.cue..].map(clip => clip.id)
+  needs = order.clips[order.cue..].filter(clip => clip.media.can_load()).map(clip => clip.id)
   for rank, clip in needs {
     if channels.any(channel => channel.preloaded_clip() == clip) { continue }
 

@@ -5,6 +5,7 @@
 
 import ./board { ClipStatus }
 import ./channels { Channel, ChannelId, Load, ServerId, Ticket }
+import ./media { Media }
 import ./planner
 import ./refusals { Refusal }
 import ./running_order { Clip, ClipId, RunningOrder }
@@ -21,15 +22,21 @@ pub type Action =
 pub data Instruction { action: Action, channel: ChannelId, clip: ClipId, ticket: Ticket }
 
 // One show's running order and channels.
-pub type Playout { order: RunningOrder, channels: List<Channel>, last_ticket: Size = 0 }
+pub type Playout {
+  order: RunningOrder,
+  channels: List<Channel>,
+  margin: Int,
+  last_ticket: Size = 0,
+}
 
 // Starts with an empty running order. `servers` says which server each channel is on, so two
-// servers with two channels each are {1, 1, 2, 2}. Nothing is loaded before the first
-// `report_on_air`.
-export fn Playout.new(servers: [ServerId]) -> Playout fails Refusal {
+// servers with two channels each are {1, 1, 2, 2}. `margin` is how many frames a recording has to
+// be ahead of its playback. Nothing is loaded before the first `report_on_air`.
+export fn Playout.new(servers: [ServerId], margin: Int) -> Playout fails Refusal {
   if servers.is_empty() { fail :no_channels }
+  if margin < 1 { fail :bad_margin }
 
-  Playout { order: RunningOrder.new(), channels: servers.map(server => Channel { server }) }
+  Playout { order: RunningOrder.new(), channels: servers.map(server => Channel { server }), margin }
 }
 
 // Adds a clip to the running order. Positions count from 0.
@@ -58,7 +65,7 @@ export fn Playout.cue(edit self, clip: ClipId) fails Refusal { @order.jump_to(cl
 // Plays any clip that's ready, and cues the one after it. A clip that isn't ready is refused, and
 // never starts later by itself.
 export fn Playout.play(edit self, clip: ClipId) -> Instruction fails Refusal {
-  :ready(channel) = board.readiness(@order.get(clip), @channels) else fail :not_ready
+  :ready(channel) = board.readiness(@order.get(clip), @channels, @margin) else fail :not_ready
 
   @order.advance_past(clip)
   for edit each in @channels { each.played_last = false }
@@ -67,9 +74,15 @@ export fn Playout.play(edit self, clip: ClipId) -> Instruction fails Refusal {
 
 fn Playout.start(edit self, channel: ChannelId) -> Instruction {
   load = @channels[channel].load else panic("a ready channel holds a clip")
-  @channels[channel].set_stage(:playing)
+  @channels[channel].set_stage(:playing(0))
   @channels[channel].played_last = true
   Instruction { action: :play, channel, clip: load.clip, ticket: load.ticket }
+}
+
+// Reports how much of a clip has been recorded, or that its recording is complete. The latest
+// report counts, even if it has fewer frames than the one before.
+export fn Playout.report_media(edit self, clip: ClipId, media: Media) fails Refusal {
+  @order.set_media(clip, media)
 }
 
 // Reports how far a load has got. Like the other reports about a load, it's ignored if the ticket
@@ -85,6 +98,15 @@ export fn Playout.report_progress(edit self, ticket: Ticket, percent: Int) fails
 export fn Playout.report_loaded(edit self, ticket: Ticket) {
   edit channel = @channels.first_where(each => each.load?.ticket == ticket) else return
   if channel.is_loading() { channel.set_stage(:loaded) }
+}
+
+// Reports how many frames of its clip a channel has played. It's only needed while that clip is
+// still recording.
+export fn Playout.report_played(edit self, ticket: Ticket, frames: Int) fails Refusal {
+  if frames < 0 { fail :bad_frame_count }
+
+  edit channel = @channels.first_where(each => each.load?.ticket == ticket) else return
+  if channel.is_playing() { channel.set_stage(:playing(frames)) }
 }
 
 // Reports that a channel has played its clip to the end, or that the director is done with it
@@ -116,5 +138,5 @@ export fn Playout.next_instruction(edit self) -> Instruction? {
 
 // Returns the running order, with what the director needs to know about each clip.
 export fn Playout.clip_statuses(self) -> List<ClipStatus> {
-  @order.clips.map(clip => board.clip_status(clip, @order, @channels))
+  @order.clips.map(clip => board.clip_status(clip, @order, @channels, @margin))
 }

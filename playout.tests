@@ -1,9 +1,12 @@
+import ./helpers { plain_clip }
+
+const safety_margin = 50
 const two_by_two: [ServerId; 4] = [1, 1, 2, 2]
 
 // A show of the clips 1 to `count`, with nothing on air and nothing loaded.
 fn show_of(count: Int, servers: [ServerId] = two_by_two) -> Playout {
-  var playout = Playout.new(servers)
-  for position in 0..count { playout.insert_clip(position, Clip { id: position + 1 }) }
+  var playout = Playout.new(servers, safety_margin)
+  for position in 0..count { playout.insert_clip(position, plain_clip(position + 1)) }
   playout.report_on_air([])
   playout
 }
@@ -35,8 +38,8 @@ test "the first clips are loaded in order" {
 }
 
 test "nothing is loaded until it's known what's on air" {
-  var playout = Playout.new(two_by_two)
-  playout.insert_clip(0, Clip { id: 1 })
+  var playout = Playout.new(two_by_two, safety_margin)
+  playout.insert_clip(0, plain_clip(1))
   expect playout.drain().is_empty()
   playout.report_on_air([0, 1, 2])
   expect describe(playout.drain()) == "load 1 on 3"
@@ -52,7 +55,7 @@ test "a short jump keeps the clips that are still coming" {
 test "a new clip takes the channel of the one that's needed last" {
   var playout = show_of(9)
   _ = playout.drain()
-  playout.insert_clip(1, Clip { id: 50 })
+  playout.insert_clip(1, plain_clip(50))
   expect describe(playout.drain()) == "load 50 on 3"
 }
 
@@ -60,7 +63,7 @@ test "a skipped clip stays loaded while there are channels to spare" {
   var playout = show_of(2)
   _ = playout.drain()
   playout.cue(2)
-  playout.insert_clip(2, Clip { id: 3 })
+  playout.insert_clip(2, plain_clip(3))
   expect playout.drain().size == 1
   playout.cue(1)
   expect playout.drain().is_empty()
@@ -77,7 +80,7 @@ test "a removed clip is released, but not while it's on air" {
 }
 
 test "channels that don't exist are refused" {
-  expect Playout.new([]) fails :no_channels
+  expect Playout.new([], safety_margin) fails :no_channels
   var playout = show_of(1)
   expect playout.report_on_air([0, each(-1, 4)]) fails :unknown_channel
 }
@@ -115,7 +118,7 @@ test "an id that's removed and used again has to be loaded again" {
   var playout = show_of(1)
   ticket = playout.settle()[0].ticket
   playout.remove_clip(1)
-  playout.insert_clip(0, Clip { id: 1 })
+  playout.insert_clip(0, plain_clip(1))
   playout.report_loaded(ticket)
   expect playout.status(1).readiness == :waiting
 }
@@ -152,7 +155,7 @@ test "the next clip avoids the channel that has just played" {
   _ = playout.play(1)
   playout.report_finished(ticket)
   expect describe(playout.drain()) == "release 1 on 0"
-  playout.insert_clip(1, Clip { id: 2 })
+  playout.insert_clip(1, plain_clip(2))
   expect describe(playout.drain()) == "load 2 on 1"
 }
 
@@ -163,4 +166,50 @@ test "a clip that's playing can be cued again on another channel" {
   playout.cue(1)
   expect describe(playout.settle()) == "load 1 on 1"
   expect playout.status(1).is_playing and playout.status(1).readiness is :ready(_)
+}
+
+test "a recording is loaded from its first frame, and plays from the margin on" {
+  var playout = show_of(1)
+  playout.report_media(1, :recording(0))
+  expect playout.drain().is_empty()
+
+  playout.report_media(1, :recording(each(1, 49)))
+  expect playout.settle().size == 1
+  expect playout.status(1).readiness == :needs_frames
+  expect playout.play(1) fails :not_ready
+
+  playout.report_media(1, each(Media.recording(50), :recording(Int.max_value()), :complete))
+  expect playout.play(1) succeeds
+}
+
+test "a clip stops being ready if frames are lost" {
+  var playout = show_of(1)
+  playout.report_media(1, :recording(90))
+  _ = playout.settle()
+  playout.report_media(1, :recording(10))
+  expect playout.status(1).readiness == :needs_frames
+}
+
+test "the director is warned when playback catches up with a recording" {
+  var playout = show_of(1)
+  playout.report_media(1, :recording(60))
+  ticket = playout.settle()[0].ticket
+  _ = playout.play(1)
+  playout.report_played(ticket, 10)
+  expect not playout.status(1).is_running_short
+  playout.report_played(ticket, each(11, Int.max_value()))
+  expect playout.status(1).is_running_short and playout.drain().is_empty()
+  playout.report_media(1, :complete)
+  expect not playout.status(1).is_running_short
+}
+
+test "impossible numbers of frames are refused" {
+  expect Playout.new(two_by_two, 0) fails :bad_margin
+  var playout = show_of(1)
+  expect playout.report_media(1, :recording(-1)) fails :bad_frame_count
+  expect playout.report_played(1, -1) fails :bad_frame_count
+  expect playout.insert_clip(0, Clip {
+    ..plain_clip(2),
+    media: :recording(-1),
+  }) fails :bad_frame_count
 }

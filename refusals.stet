@@ -9,5 +9,7 @@ pub table Refusal | message: Str {
   duplicate_clip  | "that clip is already in the running order"
   bad_position    | "that position is outside the running order"
   bad_percentage  | "a percentage has to be from 0 to 100"
+  bad_frame_count | "a number of frames can't be negative"
+  bad_margin      | "the safety margin has to be at least one frame"
   not_ready       | "that clip isn't ready to play"
 }

@@ -1,12 +1,13 @@
 // The clips of a show in order, and the director's place among them.
 
+import ./media { Media }
 import ./refusals { Refusal }
 
 // The control program's own number for one entry of the running order. Material that's in the show
 // twice needs two ids.
 pub type ClipId = Int
 
-pub data Clip { id: ClipId }
+pub data Clip { id: ClipId, media: Media }
 
 pub type RunningOrder {
   pub readonly clips: List<Clip> = [],
@@ -34,6 +35,7 @@ pub fn RunningOrder.get(self, id: ClipId) -> Clip fails Refusal { @clips[@positi
 pub fn RunningOrder.insert(edit self, position: Int, clip: Clip) fails Refusal {
   if not 0 <= position <= @clips.size { fail :bad_position }
   if @clips.any(other => other.id == clip.id) { fail :duplicate_clip }
+  if not clip.media.is_valid() { fail :bad_frame_count }
 
   @clips.insert(position, clip)
   if position < @cue or (position == @cue and @is_pinned) { @cue += 1 }
@@ -57,6 +59,13 @@ pub fn RunningOrder.move(edit self, id: ClipId, position: Int) fails Refusal {
   @remove(id)
   @insert(position, clip)
   if carries_cue { @jump_to(id) }
+}
+
+pub fn RunningOrder.set_media(edit self, id: ClipId, media: Media) fails Refusal {
+  if not media.is_valid() { fail :bad_frame_count }
+
+  position = @position_of(id)
+  @clips[position].media = media
 }
 
 pub fn RunningOrder.jump_to(edit self, id: ClipId) fails Refusal {
