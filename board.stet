@@ -3,6 +3,9 @@
 import ./channels { Channel, ChannelId, copies_of }
 import ./running_order { Clip, ClipId, RunningOrder }
 
+// Where a clip would play. A mirror is only shown once its own load has been confirmed.
+pub data Route { main: ChannelId, mirror: ChannelId? }
+
 // Whether a clip can be played from its start right now.
 pub type Readiness =
   // No channel has been given to it.
@@ -11,8 +14,7 @@ pub type Readiness =
   | loading(Int)
   // It's loaded, but too little of it has been recorded.
   | needs_frames
-  // It would play on this channel.
-  | ready(ChannelId)
+  | ready(Route)
 
 pub data ClipStatus {
   clip: ClipId,
@@ -25,11 +27,13 @@ pub data ClipStatus {
 }
 
 pub fn readiness(clip: Clip, channels: [Channel], margin: Int) -> Readiness {
-  best = copies_of(clip.id, channels).first() else return :waiting
-  if channels[best].load?.stage is some(:loading(percent)) { return :loading(percent) }
+  copies = copies_of(clip.id, channels)
+  main = copies.first() else return :waiting
+  if channels[main].load?.stage is some(:loading(percent)) { return :loading(percent) }
   if not clip.media.has_enough_ahead(0, margin) { return :needs_frames }
 
-  :ready(best)
+  mirror = copies.first_where(id => id != main and channels[id].is_loaded())
+  :ready(Route { main, mirror })
 }
 
 pub fn clip_status(

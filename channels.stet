@@ -37,6 +37,8 @@ pub data Channel {
 
 pub fn Channel.is_loading(self) -> Bool { @load?.stage is some(:loading(_)) }
 
+pub fn Channel.is_loaded(self) -> Bool { @load?.stage is some(:loaded) }
+
 pub fn Channel.is_playing(self) -> Bool { @load?.stage is some(:playing(_)) }
 
 // Whether the channel may be loaded or released. One that's playing is kept even while it's off
@@ -62,6 +64,6 @@ pub fn channel_ids(channels: [Channel]) -> List<ChannelId> {
 pub fn copies_of(clip: ClipId, channels: [Channel]) -> List<ChannelId> {
   channel_ids(channels).filter(id => channels[id].preloaded_clip() == clip).sorted_by(id => {
     channel = channels[id]
-    (channel.load?.stage != :loaded, not channel.is_on_air, channel.played_last)
+    (not channel.is_loaded(), not channel.is_on_air, channel.played_last)
   })
 }

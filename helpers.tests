@@ -1,3 +1,3 @@
 import ./running_order { Clip, ClipId }
 
-pub fn plain_clip(id: ClipId) -> Clip { Clip { id, media: :complete } }
+pub fn plain_clip(id: ClipId) -> Clip { Clip { id, media: :complete, is_important: false } }

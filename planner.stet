@@ -4,34 +4,73 @@
 // less urgent, so the loads always come to an end, and a clip that's in place is never moved for
 // the sake of it.
 
-import ./channels { Channel, ChannelId, channel_ids }
+import ./channels { Channel, ChannelId, ServerId, channel_ids, copies_of }
 import ./running_order { ClipId, RunningOrder }
 
 pub data Assignment { clip: ClipId, channel: ChannelId }
 
+// A copy of a clip that the show would like to have loaded.
+data Need { clip: ClipId, is_mirror: Bool }
+
+// A mirrored clip plays on two channels, and the clip after it needs a third.
+const channels_for_mirroring = 3
+
 // Returns the most urgent load that some channel can take.
 pub fn next_assignment(order: RunningOrder, channels: [Channel]) -> Assignment? {
-  needs = order.clips[order.cue..].filter(clip => clip.media.can_load()).map(clip => clip.id)
-  for rank, clip in needs {
-    if channels.any(channel => channel.preloaded_clip() == clip) { continue }
+  needs = ranked_needs(order, channels)
+  held = List.filled_by(channels.size, id => rank_held(needs, channels, id))
 
-    candidates = channel_ids(channels)
-      .filter(id => channels[id].is_free() and rank_held(needs, channels[id]) > rank)
+  for rank, need in needs {
+    if not is_due(need, channels) { continue }
 
-    // The cued clip stays off the channel of the one before it, even after that has finished.
-    is_cued = order.cued() == clip
-    best = candidates.min_by(
-      id => (is_cued and channels[id].played_last, -rank_held(needs, channels[id]))
-    )
-    if best is some(channel) { return Assignment { clip, channel } }
+    candidates =
+      channel_ids(channels).filter(id => held[id] > rank and can_take(channels, id, need.clip))
+
+    // The cued clip stays off the channel of the one before it, even after that has finished. Apart
+    // from that, give up what's needed least, and then spread the clips over the servers.
+    best = candidates.min_by(id => {
+      is_consecutive = order.cued() == need.clip and channels[id].played_last
+      (is_consecutive, -held[id], preloads_on(channels[id].server, channels))
+    })
+
+    if best is some(channel) { return Assignment { clip: need.clip, channel } }
   }
 
   none
 }
 
+// Returns the needs of the clips from the cue on, with the most urgent first.
+fn ranked_needs(order: RunningOrder, channels: [Channel]) -> List<Need> {
+  var needs = List<Need>()
+  for clip in order.clips[order.cue..] {
+    if not clip.media.can_load() { continue }
+    needs.push(Need { clip: clip.id, is_mirror: false })
+    if clip.is_important { needs.push(Need { clip: clip.id, is_mirror: true }) }
+  }
+
+  if channels.size < channels_for_mirroring { needs.sort_by(need => need.is_mirror) }
+  needs
+}
+
+// Whether this is the next copy that its clip lacks.
+fn is_due(need: Need, channels: [Channel]) -> Bool {
+  copies = channels.count(channel => channel.preloaded_clip() == need.clip)
+  copies == if need.is_mirror { 1 } else { 0 }
+}
+
 // The rank of the need that a channel meets. A clip that the director skipped comes after every
 // need, but before an empty channel, since they may jump back to it.
-fn rank_held(needs: [ClipId], channel: Channel) -> Int {
-  clip = channel.preloaded_clip() else return needs.size + 1
-  needs.find(clip) else needs.size
+fn rank_held(needs: [Need], channels: [Channel], id: ChannelId) -> Int {
+  clip = channels[id].preloaded_clip() else return needs.size + 1
+  needs.find(Need { clip, is_mirror: copies_of(clip, channels).first() != id }) else needs.size
+}
+
+fn can_take(channels: [Channel], id: ChannelId, clip: ClipId) -> Bool {
+  channel = channels[id]
+  channel.is_free()
+    and not channels.any(other => other.server == channel.server and other.preloaded_clip() == clip)
+}
+
+fn preloads_on(server: ServerId, channels: [Channel]) -> Int {
+  channels.count(channel => channel.server == server and channel.preloaded_clip() is not none)
 }

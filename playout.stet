@@ -21,6 +21,10 @@ pub type Action =
 // Something for the control program to tell a server. The ticket names the load that it's about.
 pub data Instruction { action: Action, channel: ChannelId, clip: ClipId, ticket: Ticket }
 
+// The play instructions for one clip. Put the main channel on air. Start the mirror with it, so
+// that it's there to cut to if the main one fails.
+pub data Roll { main: Instruction, mirror: Instruction? }
+
 // One show's running order and channels.
 pub type Playout {
   order: RunningOrder,
@@ -59,17 +63,23 @@ export fn Playout.remove_clip(edit self, clip: ClipId) fails Refusal {
   }
 }
 
+// Says whether a clip is to be mirrored on a second server.
+export fn Playout.set_important(edit self, clip: ClipId, is_important: Bool) fails Refusal {
+  @order.set_important(clip, is_important)
+}
+
 // Jumps to a clip, so that it and the ones after it are loaded first.
 export fn Playout.cue(edit self, clip: ClipId) fails Refusal { @order.jump_to(clip) }
 
 // Plays any clip that's ready, and cues the one after it. A clip that isn't ready is refused, and
 // never starts later by itself.
-export fn Playout.play(edit self, clip: ClipId) -> Instruction fails Refusal {
-  :ready(channel) = board.readiness(@order.get(clip), @channels, @margin) else fail :not_ready
+export fn Playout.play(edit self, clip: ClipId) -> Roll fails Refusal {
+  :ready(route) = board.readiness(@order.get(clip), @channels, @margin) else fail :not_ready
 
   @order.advance_past(clip)
   for edit each in @channels { each.played_last = false }
-  @start(channel)
+  main = @start(route.main)
+  Roll { main, mirror: if route.mirror is some(channel) { @start(channel) } else { none } }
 }
 
 fn Playout.start(edit self, channel: ChannelId) -> Instruction {

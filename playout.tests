@@ -32,9 +32,9 @@ fn describe(sent: [Instruction]) -> Text {
   sent.map(each => "{each.action.name} {each.clip} on {each.channel}").join(", ")
 }
 
-test "the first clips are loaded in order" {
+test "the first clips are loaded in order, on alternate servers" {
   var playout = show_of(9)
-  expect describe(playout.drain()) == "load 1 on 0, load 2 on 1, load 3 on 2, load 4 on 3"
+  expect describe(playout.drain()) == "load 1 on 0, load 2 on 2, load 3 on 1, load 4 on 3"
 }
 
 test "nothing is loaded until it's known what's on air" {
@@ -49,7 +49,7 @@ test "a short jump keeps the clips that are still coming" {
   var playout = show_of(9)
   _ = playout.drain()
   playout.cue(3)
-  expect describe(playout.drain()) == "load 5 on 0, load 6 on 1"
+  expect describe(playout.drain()) == "load 5 on 0, load 6 on 2"
 }
 
 test "a new clip takes the channel of the one that's needed last" {
@@ -212,4 +212,53 @@ test "impossible numbers of frames are refused" {
     ..plain_clip(2),
     media: :recording(-1),
   }) fails :bad_frame_count
+}
+
+test "an important clip is loaded and played on two servers" {
+  var playout = show_of(9)
+  playout.set_important(1, true)
+  expect describe(playout.settle()) == "load 1 on 0, load 1 on 2, load 2 on 1, load 3 on 3"
+  roll = playout.play(1)
+  expect roll.mirror is some(mirror) and describe([roll.main, mirror]) == "play 1 on 0, play 1 on 2"
+
+  // The mirror is kept while it plays, though it's off air.
+  playout.report_on_air([0])
+  expect playout.drain().is_empty()
+}
+
+test "whichever copy is confirmed first can play without the other" {
+  var playout = show_of(1)
+  playout.set_important(1, true)
+  confirmed = playout.drain()[each(0, 1)]
+  playout.report_loaded(confirmed.ticket)
+  expect playout.status(1).readiness
+    == :ready(board.Route { main: confirmed.channel, mirror: none })
+  expect playout.play(1) == Roll { main: Instruction { ..confirmed, action: :play }, mirror: none }
+}
+
+test "the copy whose first frame is on air is the main one" {
+  var playout = show_of(1)
+  playout.set_important(1, true)
+  _ = playout.settle()
+  playout.report_on_air([2])
+  expect playout.play(1).main.channel == 2
+}
+
+test "a mirror takes a channel from a later clip on the other server" {
+  var playout = show_of(9)
+  _ = playout.settle()
+  playout.set_important(2, true)
+  expect describe(playout.drain()) == "load 2 on 1, load 3 on 3"
+}
+
+test "one server has no mirrors" {
+  var playout = show_of(1, [1, 1, 1, 1])
+  playout.set_important(1, true)
+  expect describe(playout.drain()) == "load 1 on 0"
+}
+
+test "with two channels, the next clip comes before a mirror" {
+  var playout = show_of(2, [1, 2])
+  playout.set_important(1, true)
+  expect describe(playout.drain()) == "load 1 on 0, load 2 on 1"
 }

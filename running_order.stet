@@ -7,7 +7,12 @@ import ./refusals { Refusal }
 // twice needs two ids.
 pub type ClipId = Int
 
-pub data Clip { id: ClipId, media: Media }
+pub data Clip {
+  id: ClipId,
+  media: Media,
+  // An important clip is mirrored on a second server.
+  is_important: Bool,
+}
 
 pub type RunningOrder {
   pub readonly clips: List<Clip> = [],
@@ -66,6 +71,11 @@ pub fn RunningOrder.set_media(edit self, id: ClipId, media: Media) fails Refusal
 
   position = @position_of(id)
   @clips[position].media = media
+}
+
+pub fn RunningOrder.set_important(edit self, id: ClipId, is_important: Bool) fails Refusal {
+  position = @position_of(id)
+  @clips[position].is_important = is_important
 }
 
 pub fn RunningOrder.jump_to(edit self, id: ClipId) fails Refusal {
