@@ -1,6 +1,6 @@
 // What the director is shown.
 
-import ./channels { Channel, ChannelId, copies_of }
+import ./channels { Channel, ChannelId, Load, copies_of, has_failed }
 import ./running_order { Clip, ClipId, RunningOrder }
 
 // Where a clip would play. A mirror is only shown once its own load has been confirmed.
@@ -10,6 +10,8 @@ pub data Route { main: ChannelId, mirror: ChannelId? }
 pub type Readiness =
   // No channel has been given to it.
   | waiting
+  // It has failed on some channel, and isn't on any other. Cue it to try them all again.
+  | failed
   // Its load is this percentage done. Even at 100, it still has to be confirmed.
   | loading(Int)
   // It's loaded, but too little of it has been recorded.
@@ -26,9 +28,11 @@ pub data ClipStatus {
   is_running_short: Bool,
 }
 
+pub data ChannelStatus { is_online: Bool, is_on_air: Bool, load: Load? }
+
 pub fn readiness(clip: Clip, channels: [Channel], margin: Int) -> Readiness {
   copies = copies_of(clip.id, channels)
-  main = copies.first() else return :waiting
+  main = copies.first() else return if has_failed(clip.id, channels) { :failed } else { :waiting }
   if channels[main].load?.stage is some(:loading(percent)) { return :loading(percent) }
   if not clip.media.has_enough_ahead(0, margin) { return :needs_frames }
 
@@ -50,6 +54,10 @@ pub fn clip_status(
     is_playing: not playheads.is_empty(),
     is_running_short: playheads.any(played => not clip.media.has_enough_ahead(played, margin)),
   }
+}
+
+pub fn channel_status(channel: Channel) -> ChannelStatus {
+  ChannelStatus { is_online: channel.is_online, is_on_air: channel.is_on_air, load: channel.load }
 }
 
 fn frames_played(clip: ClipId, channel: Channel) -> Int? {

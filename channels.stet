@@ -30,7 +30,10 @@ pub data Channel {
   // The control program may have been restarted in the middle of a show, so a channel counts as on
   // air until it's reported not to be.
   is_on_air: Bool = true,
+  is_online: Bool = true,
   load: Load? = none,
+  // The clips that have failed here, which aren't tried here again until something changes.
+  failed_clips: List<ClipId> = [],
   // Whether the latest clip to be played was played here.
   played_last: Bool = false,
 }
@@ -43,7 +46,7 @@ pub fn Channel.is_playing(self) -> Bool { @load?.stage is some(:playing(_)) }
 
 // Whether the channel may be loaded or released. One that's playing is kept even while it's off
 // air, since the report that it's on air may be on its way, and the director may cut away and back.
-pub fn Channel.is_free(self) -> Bool { not @is_on_air and not @is_playing() }
+pub fn Channel.is_free(self) -> Bool { @is_online and not @is_on_air and not @is_playing() }
 
 // The clip that's waiting here to be played, whether or not its load has been confirmed.
 pub fn Channel.preloaded_clip(self) -> ClipId? {
@@ -53,6 +56,10 @@ pub fn Channel.preloaded_clip(self) -> ClipId? {
 
 pub fn Channel.set_stage(edit self, stage: Stage) {
   if edit @load is some(load) { load.stage = stage }
+}
+
+pub fn has_failed(clip: ClipId, channels: [Channel]) -> Bool {
+  channels.any(channel => channel.failed_clips.has(clip))
 }
 
 pub fn channel_ids(channels: [Channel]) -> List<ChannelId> {

@@ -4,7 +4,7 @@
 // less urgent, so the loads always come to an end, and a clip that's in place is never moved for
 // the sake of it.
 
-import ./channels { Channel, ChannelId, ServerId, channel_ids, copies_of }
+import ./channels { Channel, ChannelId, ServerId, channel_ids, copies_of, has_failed }
 import ./running_order { ClipId, RunningOrder }
 
 pub data Assignment { clip: ClipId, channel: ChannelId }
@@ -23,13 +23,17 @@ pub fn next_assignment(order: RunningOrder, channels: [Channel]) -> Assignment? 
   for rank, need in needs {
     if not is_due(need, channels) { continue }
 
+    // A clip that has failed may be bad everywhere, and would push out each later clip in turn. So
+    // until it's cued, it only gets channels that hold nothing needed.
+    is_cued = order.cued() == need.clip
+    last_kept = if has_failed(need.clip, channels) and not is_cued { needs.size - 1 } else { rank }
     candidates =
-      channel_ids(channels).filter(id => held[id] > rank and can_take(channels, id, need.clip))
+      channel_ids(channels).filter(id => held[id] > last_kept and can_take(channels, id, need.clip))
 
     // The cued clip stays off the channel of the one before it, even after that has finished. Apart
     // from that, give up what's needed least, and then spread the clips over the servers.
     best = candidates.min_by(id => {
-      is_consecutive = order.cued() == need.clip and channels[id].played_last
+      is_consecutive = is_cued and channels[id].played_last
       (is_consecutive, -held[id], preloads_on(channels[id].server, channels))
     })
 
@@ -48,7 +52,10 @@ fn ranked_needs(order: RunningOrder, channels: [Channel]) -> List<Need> {
     if clip.is_important { needs.push(Need { clip: clip.id, is_mirror: true }) }
   }
 
-  if channels.size < channels_for_mirroring { needs.sort_by(need => need.is_mirror) }
+  if channels.count(channel => channel.is_online) < channels_for_mirroring {
+    needs.sort_by(need => need.is_mirror)
+  }
+
   needs
 }
 
@@ -68,6 +75,7 @@ fn rank_held(needs: [Need], channels: [Channel], id: ChannelId) -> Int {
 fn can_take(channels: [Channel], id: ChannelId, clip: ClipId) -> Bool {
   channel = channels[id]
   channel.is_free()
+    and not channel.failed_clips.has(clip)
     and not channels.any(other => other.server == channel.server and other.preloaded_clip() == clip)
 }
 

@@ -3,7 +3,7 @@
 // The control program reports what happens, and then calls `next_instruction` until there's none.
 // Instructions aren't queued. Each is decided when it's asked for, from all that's been reported.
 
-import ./board { ClipStatus }
+import ./board { ChannelStatus, ClipStatus }
 import ./channels { Channel, ChannelId, Load, ServerId, Ticket }
 import ./media { Media }
 import ./planner
@@ -57,7 +57,8 @@ export fn Playout.move_clip(edit self, clip: ClipId, position: Int) fails Refusa
 export fn Playout.remove_clip(edit self, clip: ClipId) fails Refusal {
   @order.remove(clip)
 
-  // The id may come back with other material, which mustn't inherit these copies.
+  // The id may come back with other material, which mustn't inherit these copies or failures.
+  @forget_failures(clip)
   for edit channel in @channels {
     if channel.preloaded_clip() == clip { channel.set_stage(:spent) }
   }
@@ -68,8 +69,16 @@ export fn Playout.set_important(edit self, clip: ClipId, is_important: Bool) fai
   @order.set_important(clip, is_important)
 }
 
-// Jumps to a clip, so that it and the ones after it are loaded first.
-export fn Playout.cue(edit self, clip: ClipId) fails Refusal { @order.jump_to(clip) }
+// Jumps to a clip, so that it and the ones after it are loaded first. If it has failed, it's tried
+// again.
+export fn Playout.cue(edit self, clip: ClipId) fails Refusal {
+  @order.jump_to(clip)
+  @forget_failures(clip)
+}
+
+fn Playout.forget_failures(edit self, clip: ClipId) {
+  for edit channel in @channels { channel.failed_clips.retain(failed => failed != clip) }
+}
 
 // Plays any clip that's ready, and cues the one after it. A clip that isn't ready is refused, and
 // never starts later by itself.
@@ -92,7 +101,13 @@ fn Playout.start(edit self, channel: ChannelId) -> Instruction {
 // Reports how much of a clip has been recorded, or that its recording is complete. The latest
 // report counts, even if it has fewer frames than the one before.
 export fn Playout.report_media(edit self, clip: ClipId, media: Media) fails Refusal {
+  was = @order.get(clip).media
   @order.set_media(clip, media)
+
+  // A server that couldn't open a short or growing file may manage now.
+  is_newly_complete = media == :complete and was != :complete
+  is_newly_playable = media.has_enough_ahead(0, @margin) and not was.has_enough_ahead(0, @margin)
+  if is_newly_complete or is_newly_playable { @forget_failures(clip) }
 }
 
 // Reports how far a load has got. Like the other reports about a load, it's ignored if the ticket
@@ -126,6 +141,26 @@ export fn Playout.report_finished(edit self, ticket: Ticket) {
   if channel.is_playing() { channel.set_stage(:spent) }
 }
 
+// Reports that a load failed or took too long, or that the channel has since lost its clip.
+export fn Playout.report_failed(edit self, ticket: Ticket) {
+  edit channel = @channels.first_where(each => each.load?.ticket == ticket) else return
+  if channel.preloaded_clip() is some(clip) { channel.failed_clips.push(clip) }
+  channel.set_stage(:spent)
+}
+
+// Reports that contact with a channel was lost or regained. When a server goes down, report each of
+// its channels. They all start online.
+export fn Playout.report_online(edit self, channel: ChannelId, is_online: Bool) fails Refusal {
+  edit reported = @channels.get(channel) else fail :unknown_channel
+  reported.is_online = is_online
+  if is_online { return }
+
+  // The server may restart, so a preloaded clip can't be trusted afterward. But it may also be only
+  // the link that's down, so one that's playing is kept until it's reported finished or failed.
+  if not reported.is_playing() { reported.set_stage(:spent) }
+  reported.failed_clips.clear()
+}
+
 // Reports all of the channels that are on air now. There may be none, or several during a mix.
 export fn Playout.report_on_air(edit self, on_air: [ChannelId]) fails Refusal {
   if on_air.any(id => not 0 <= id < @channels.size) { fail :unknown_channel }
@@ -149,4 +184,9 @@ export fn Playout.next_instruction(edit self) -> Instruction? {
 // Returns the running order, with what the director needs to know about each clip.
 export fn Playout.clip_statuses(self) -> List<ClipStatus> {
   @order.clips.map(clip => board.clip_status(clip, @order, @channels, @margin))
+}
+
+// Returns what's known about each channel, in the order of their ids.
+export fn Playout.channel_statuses(self) -> List<ChannelStatus> {
+  @channels.map(board.channel_status)
 }

@@ -83,6 +83,7 @@ test "channels that don't exist are refused" {
   expect Playout.new([], safety_margin) fails :no_channels
   var playout = show_of(1)
   expect playout.report_on_air([0, each(-1, 4)]) fails :unknown_channel
+  expect playout.report_online(each(-1, 4), false) fails :unknown_channel
 }
 
 test "a clip is ready once its load is confirmed, and not at 100%" {
@@ -261,4 +262,81 @@ test "with two channels, the next clip comes before a mirror" {
   var playout = show_of(2, [1, 2])
   playout.set_important(1, true)
   expect describe(playout.drain()) == "load 1 on 0, load 2 on 1"
+}
+
+test "a failed load is tried on another channel" {
+  var playout = show_of(1)
+  ticket = playout.drain()[0].ticket
+  playout.report_failed(ticket)
+  playout.report_loaded(ticket)
+  expect playout.status(1).readiness == :failed
+  expect describe(playout.settle()) == "load 1 on 1, release 1 on 0"
+  expect playout.status(1).readiness is :ready(_)
+}
+
+test "a bad clip is tried once on each channel, and again when it's cued" {
+  var playout = show_of(1), tried = List<ChannelId>()
+  while playout.next_instruction() is some(instruction) {
+    if instruction.action == :load { tried.push(instruction.channel) }
+    playout.report_failed(instruction.ticket)
+  }
+
+  expect tried == [0, 1, 2, 3] and playout.status(1).readiness == :failed
+  playout.cue(1)
+  expect describe(playout.drain()) == "load 1 on 0"
+}
+
+test "a clip that has failed doesn't push others out until it's next" {
+  var playout = show_of(9)
+  playout.report_failed(playout.settle()[1].ticket)
+  expect describe(playout.settle()) == "load 5 on 2"
+  _ = playout.play(1)
+  expect describe(playout.drain()) == "load 2 on 3, load 4 on 2"
+}
+
+test "a recording that failed is tried again at the margin, and when it's complete" {
+  var playout = show_of(1, [1]), loaded_at = List<Media>()
+  for media in [Media.recording(1), :recording(49), :recording(50), :recording(51), :complete] {
+    playout.report_media(1, media)
+    for instruction in playout.drain() {
+      if instruction.action == :load { loaded_at.push(media) }
+      playout.report_failed(instruction.ticket)
+    }
+  }
+
+  expect loaded_at == [:recording(1), :recording(50), :complete]
+}
+
+test "when a server goes down, its mirrors take over and the rest are loaded elsewhere" {
+  var playout = show_of(3)
+  playout.set_important(1, true)
+  _ = playout.settle()
+  for channel in [0, 1] { playout.report_online(channel, false) }
+  expect playout.status(1).readiness == :ready(board.Route { main: 2, mirror: none })
+  expect playout.status(2).readiness == :waiting
+  expect playout.channel_statuses().map(status => status.is_online) == [false, false, true, true]
+  expect describe(playout.settle()) == "load 2 on 3"
+
+  for channel in [0, 1] { playout.report_online(channel, true) }
+  expect describe(playout.drain()) == "load 1 on 0, load 3 on 1"
+}
+
+test "a load from before an outage can't be confirmed after it" {
+  var playout = show_of(1)
+  ticket = playout.drain()[0].ticket
+  playout.report_online(0, false)
+  playout.report_online(0, true)
+  playout.report_loaded(ticket)
+  expect playout.status(1).readiness == :waiting
+}
+
+test "a clip that's playing keeps its channel through an outage, unless it has failed" {
+  var playout = show_of(2, [1])
+  _ = playout.settle()
+  roll = playout.play(1)
+  playout.report_online(0, false)
+  playout.report_online(0, true)
+  expect playout.drain().is_empty()
+  playout.report_failed(roll.main.ticket)
+  expect describe(playout.drain()) == "load 2 on 0"
 }
