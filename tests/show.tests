@@ -1,0 +1,246 @@
+// Runs random shows on a model of a truck, whose servers answer late and out of order. The model
+// keeps its own record of what's really in each channel, and judges the library by that.
+
+import random
+import ../playout { Instruction, Playout }
+import ../running_order { Clip }
+
+const margin = 3
+const clip_ids = 7
+
+type Activity = idle | loading | confirmed | playing | ended
+
+// One real channel.
+type Deck {
+  server: Int,
+  clip: Int? = none,
+  activity: Activity = :idle,
+  // Counts the times that its contents have changed, so the model doesn't rely on tickets.
+  generation: Int = 0,
+  is_on_air: Bool = false,
+  is_online: Bool = true,
+}
+
+// An instruction that a server has yet to answer.
+type Pending { instruction: Instruction, generation: Int }
+
+type Truck {
+  playout: Playout,
+  decks: List<Deck>,
+  clips: Map<Int, Clip> = Map(),
+  pending: List<Pending> = [],
+  // The clips that have failed since the director last cued them.
+  suspects: Set<Int> = Set(),
+}
+
+fn Truck.new(servers: [Int]) -> Truck {
+  var playout = Playout.new(servers, margin)
+  playout.report_on_air([])
+  Truck { playout, decks: servers.map(server => Deck { server }) }
+}
+
+fn Deck.replace(edit self, clip: Int?) {
+  @clip = clip
+  @activity = if clip is none { :idle } else { :loading }
+  @generation += 1
+}
+
+fn Deck.is_preloading(self, clip: Int) -> Bool {
+  @clip == clip and @activity is :loading | :confirmed
+}
+
+fn Deck.is_available(self) -> Bool { @is_online and not @is_on_air and @activity != :playing }
+
+fn is_long_enough(clip: Clip) -> Bool { not (clip.media is :recording(frames) and frames < margin) }
+
+fn Truck.send(edit self, instruction: Instruction) {
+  edit deck = @decks[instruction.channel]
+  match instruction.action {
+    :load => {
+      expect deck.is_available()
+      deck.replace(instruction.clip)
+    }
+    :play => {
+      expect deck.clip == instruction.clip and deck.activity == :confirmed
+      expect is_long_enough(@clips[instruction.clip])
+      deck.activity = :playing
+    }
+    :release => {
+      expect deck.is_available()
+      deck.replace(none)
+      return
+    }
+  }
+
+  @pending.push(Pending { instruction, generation: deck.generation })
+}
+
+fn Truck.answer(edit self, pending: Pending, has_worked: Bool) {
+  instruction = pending.instruction
+  edit deck = @decks[instruction.channel]
+  is_current = deck.generation == pending.generation
+  if not has_worked {
+    @playout.report_failed(instruction.ticket)
+    @suspects.add(instruction.clip)
+    if is_current { deck.replace(none) }
+  } else if instruction.action == :load {
+    @playout.report_loaded(instruction.ticket)
+    if is_current { deck.activity = :confirmed }
+  } else {
+    @playout.report_finished(instruction.ticket)
+    if is_current { deck.activity = :ended }
+  }
+}
+
+fn Truck.edit_order(edit self, edit rng: random.Rng) {
+  id = rng.below(clip_ids)
+  clip = Clip {
+    id,
+    media: if rng.below(3) == 0 { :recording(rng.below(margin + 2)) } else { :complete },
+    is_important: rng.below(3) == 0,
+  }
+
+  if not @clips.has(id) {
+    @playout.insert_clip(rng.below(@clips.size + 1), clip)
+    @clips[id] = clip
+    return
+  }
+
+  match rng.below(4) {
+    0 => {
+      @playout.remove_clip(id)
+      _ = @clips.swap_remove(id)
+      for edit deck in @decks {
+        if deck.is_preloading(id) { deck.replace(none) }
+      }
+    }
+    1 => @playout.move_clip(id, rng.below(@clips.size))
+    2 => {
+      @playout.cue(id)
+      _ = @suspects.swap_remove(id)
+    }
+    else => {
+      @playout.report_media(id, clip.media)
+      @playout.set_important(id, clip.is_important)
+      @clips[id] = clip
+    }
+  }
+}
+
+fn Truck.step(edit self, edit rng: random.Rng) {
+  match rng.below(12) {
+    0..=2 => @edit_order(edit rng)
+    3..=5 => if not @pending.is_empty() {
+      pending = @pending.remove(rng.below(@pending.size))
+      @answer(pending, rng.below(12) > 0)
+    }
+    6 | 7 => {
+      roll = @playout.play(rng.below(clip_ids)) catch _ { return }
+      @send(roll.main)
+      if roll.mirror is some(mirror) {
+        expect @decks[mirror.channel].server != @decks[roll.main.channel].server
+        @send(mirror)
+      }
+    }
+    8 => {
+      on_air = List.filled_by(rng.below(3), _ => rng.below(@decks.size))
+      @playout.report_on_air(on_air)
+      for id in 0..@decks.size { @decks[id].is_on_air = on_air.has(id) }
+    }
+    9 => {
+      id = rng.below(@decks.size)
+      edit deck = @decks[id]
+      deck.is_online = rng.below(6) > 0
+      @playout.report_online(id, deck.is_online)
+      if not deck.is_online and deck.activity != :playing { deck.replace(none) }
+    }
+    10 => if @playout.next_instruction() is some(instruction) { @send(instruction) }
+    else => {
+      @send_all()
+      @expect_good_plan()
+    }
+  }
+}
+
+fn Truck.send_all(edit self) {
+  var used = Set<Int>()
+  while @playout.next_instruction() is some(instruction) {
+    // With no news in between, a second instruction would mean that the first was wasted.
+    expect not used.has(instruction.channel)
+    used.add(instruction.channel)
+    @send(instruction)
+  }
+}
+
+fn Truck.expect_true_board(self) {
+  statuses = @playout.clip_statuses()
+  expect statuses.size == @clips.size
+  for status in statuses {
+    activities = @decks.filter(deck => deck.clip == status.clip).map(deck => deck.activity)
+    can_play = activities.has(:confirmed) and is_long_enough(@clips[status.clip])
+    expect (status.readiness is :ready(_)) == can_play
+    expect status.is_playing == activities.has(:playing)
+  }
+}
+
+// No clip goes without a copy while a channel that it could use is idle or holds a later clip.
+fn Truck.expect_good_plan(self) {
+  expect not @decks.any(deck => deck.is_available() and deck.activity == :ended)
+
+  statuses = @playout.clip_statuses()
+  cue = statuses.find_where(status => status.is_cued) else return
+  var spare = @decks.filter(deck => deck.is_available())
+  for status in statuses[cue..] {
+    clip = @clips[status.clip]
+    if clip.media == :recording(0) { continue }
+    spare.retain(deck => not deck.is_preloading(clip.id))
+    if @suspects.has(clip.id) { continue }
+
+    copies = @decks.filter(deck => deck.is_preloading(clip.id))
+    if copies.is_empty() { expect spare.is_empty() }
+    if copies is [only] and clip.is_important and @decks.count(deck => deck.is_online) >= 3 {
+      expect spare.all(deck => deck.server == only.server)
+    }
+  }
+}
+
+test "a random show breaks no rule" (seed: u64) {
+  rigs: List<List<Int>> = [[1, 1, 2, 2], [1, 2], [1, 1, 1, 1], [1, 2, 2, 2], [3, 2, 1, 3, 2, 1]]
+  var rng = random.new(seed)
+  for servers in rigs {
+    var truck = Truck.new(servers)
+    for _ in 0..400 {
+      truck.step(edit rng)
+      truck.expect_true_board()
+    }
+  }
+}
+
+test "a show that's played in order has every clip ready, mirrored and on another channel" {
+  var playout = Playout.new([1, 1, 2, 2], margin), previous = List<Instruction>()
+  important_bits = each(0..128)
+  clips = List.filled_by(7, id => Clip {
+    id,
+    media: :complete,
+    is_important: ((important_bits >> id) & 1) == 1,
+  })
+
+  for position, clip in clips { playout.insert_clip(position, clip) }
+  playout.report_on_air([])
+
+  for clip in clips {
+    while playout.next_instruction() is some(instruction) {
+      playout.report_loaded(instruction.ticket)
+    }
+
+    roll = playout.play(clip.id)
+    var playing: List<Instruction> = [roll.main]
+    if roll.mirror is some(mirror) { playing.push(mirror) }
+    expect (playing.size == 2) == clip.is_important
+    expect not playing.any(now => previous.any(before => before.channel == now.channel))
+
+    playout.report_on_air([roll.main.channel])
+    for instruction in previous { playout.report_finished(instruction.ticket) }
+    previous = playing
+  }
+}
