@@ -13,3 +13,6 @@ pub table Refusal | message: Str {
   bad_margin      | "the safety margin has to be at least one frame"
   not_ready       | "that clip isn't ready to play"
 }
+
+// Says what went wrong, for a log or a person. The text is a constant, and needn't be freed.
+export fn Refusal.describe(self) -> Str { @message }

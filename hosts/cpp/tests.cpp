@@ -1,0 +1,155 @@
+// Makes every call from C++, to check the class and the values that cross to and from the library.
+#include <cstdlib>
+#include <iostream>
+
+#include "playout.hpp"
+
+#define EXPECT(condition) expect(static_cast<bool>(condition), #condition, __LINE__)
+
+namespace {
+
+using playout::Instruction;
+using playout::Playout;
+
+void expect(bool holds, const char* condition, int line) {
+  if (holds) return;
+  std::cerr << __FILE__ << ":" << line << ": expected " << condition << "\n";
+  std::exit(1);
+}
+
+template <typename Call>
+std::optional<playout_Refusal> refusal_of(Call call) {
+  try {
+    call();
+  } catch (const playout::Refused& refused) {
+    return refused.reason;
+  }
+  return std::nullopt;
+}
+
+std::vector<Instruction> drain(Playout& show) {
+  std::vector<Instruction> sent;
+  while (auto instruction = show.next_instruction()) sent.push_back(*instruction);
+  return sent;
+}
+
+void settle(Playout& show) {
+  for (const Instruction& instruction : drain(show)) show.report_loaded(instruction.ticket);
+}
+
+void a_clip_is_loaded_played_and_released() {
+  Playout show({1, 1, 2, 2}, 50);
+  EXPECT(show.clip_statuses().empty());
+  show.insert_clip(0, 7, playout::complete());
+  show.report_on_air({0});
+  Instruction load = drain(show).at(0);
+  EXPECT(load.action == playout_Action_load && load.clip == 7 && load.channel == 1);
+
+  show.report_progress(load.ticket, 40);
+  auto readiness = show.clip_statuses().at(0).readiness;
+  EXPECT(readiness.kind == playout_Readiness_loading && readiness.loading == 40);
+  EXPECT(!show.play(7));
+
+  show.report_loaded(load.ticket);
+  auto roll = show.play(7);
+  EXPECT(roll && roll->main.action == playout_Action_play && roll->main.channel == 1);
+  EXPECT(!roll->mirror);
+
+  show.report_on_air({1});
+  show.report_finished(load.ticket);
+  EXPECT(drain(show).empty());
+  show.report_on_air({});
+  EXPECT(drain(show).at(0).action == playout_Action_release);
+}
+
+void edits_and_jumps_reach_the_board() {
+  Playout show({1, 1, 2, 2}, 50);
+  for (int id : {30, 20, 10}) show.insert_clip(0, id, playout::complete());
+  show.move_clip(10, 2);
+  show.remove_clip(20);
+  show.cue(10);
+  auto board = show.clip_statuses();
+  EXPECT(board.size() == 2 && board[0].clip == 30 && board[1].clip == 10);
+  EXPECT(!board[0].is_cued && board[1].is_cued);
+}
+
+void a_mirror_plays_on_when_the_main_channel_dies() {
+  Playout show({1, 1, 2, 2}, 50);
+  show.insert_clip(0, 7, playout::complete());
+  show.set_important(7, true);
+  show.report_on_air({});
+  settle(show);
+  auto roll = show.play(7);
+  EXPECT(roll && roll->main.channel == 0 && roll->mirror && roll->mirror->channel == 2);
+
+  show.report_online(0, false);
+  show.report_failed(roll->main.ticket);
+  show.report_on_air({2});
+  auto channels = show.channel_statuses();
+  EXPECT(!channels.at(0).is_online && channels.at(0).load.value.stage.kind == playout_Stage_spent);
+  EXPECT(channels.at(2).is_on_air && channels.at(2).load.value.stage.kind == playout_Stage_playing);
+  EXPECT(drain(show).empty());
+}
+
+void a_recording_needs_its_margin() {
+  Playout show({1, 1, 2, 2}, 50);
+  show.insert_clip(0, 7, playout::recording(49));
+  show.report_on_air({});
+  settle(show);
+  EXPECT(!show.play(7));
+  show.report_media(7, playout::recording(50));
+  auto roll = show.play(7);
+  EXPECT(roll && !show.clip_statuses().at(0).is_running_short);
+  show.report_played(roll->main.ticket, 1);
+  EXPECT(show.clip_statuses().at(0).is_running_short);
+}
+
+void bad_numbers_throw_and_do_not_abort() {
+  EXPECT(refusal_of([] { Playout({}, 50); }) == playout_Refusal_no_channels);
+  EXPECT(refusal_of([] { Playout({1}, INT64_MIN); }) == playout_Refusal_bad_margin);
+
+  Playout show({1, 1, 2, 2}, INT64_MAX);
+  show.insert_clip(0, INT64_MIN, playout::complete());
+  EXPECT(refusal_of([&] { (void)show.play(8); }) == playout_Refusal_unknown_clip);
+  for (std::int64_t bad : {INT64_MIN, INT64_MAX}) {
+    EXPECT(refusal_of([&] { show.move_clip(INT64_MIN, bad); }) == playout_Refusal_bad_position);
+    EXPECT(refusal_of([&] { show.report_on_air({bad}); }) == playout_Refusal_unknown_channel);
+    EXPECT(refusal_of([&] { show.report_online(bad, true); }) == playout_Refusal_unknown_channel);
+    EXPECT(refusal_of([&] { show.report_progress(1, bad); }) == playout_Refusal_bad_percentage);
+  }
+
+  std::string message = playout::Refused(playout_Refusal_unknown_channel).what();
+  EXPECT(message == "there's no such channel");
+}
+
+void every_jump_in_a_very_long_show_can_be_played() {
+  const int count = 2000;
+  Playout show({1, 1, 2, 2}, 50);
+  for (int id = 0; id < count; ++id) show.insert_clip(id, id, playout::complete(), id % 3 == 0);
+  show.report_on_air({});
+
+  playout::ChannelId on_air = -1;
+  for (int jump = 0; jump < count; ++jump) {
+    int clip = jump * 761 % count;
+    show.cue(clip);
+    settle(show);
+    auto roll = show.play(clip);
+    EXPECT(roll && roll->main.channel != on_air && roll->mirror.has_value() == (clip % 3 == 0));
+
+    on_air = roll->main.channel;
+    show.report_on_air({on_air});
+    show.report_finished(roll->main.ticket);
+    if (roll->mirror) show.report_finished(roll->mirror->ticket);
+  }
+}
+
+}  // namespace
+
+int main() {
+  a_clip_is_loaded_played_and_released();
+  edits_and_jumps_reach_the_board();
+  a_mirror_plays_on_when_the_main_channel_dies();
+  a_recording_needs_its_margin();
+  bad_numbers_throw_and_do_not_abort();
+  every_jump_in_a_very_long_show_can_be_played();
+}
