@@ -1,6 +1,7 @@
 // What the director is shown.
 
 import ./channels { Channel, ChannelId, Load, copies_of, has_failed }
+import ./rules
 import ./running_order { Clip, ClipId, RunningOrder }
 
 // Where a clip would play. A mirror is only shown once its own load has been confirmed.
@@ -31,6 +32,8 @@ pub data ClipStatus {
 pub data ChannelStatus { is_online: Bool, is_on_air: Bool, load: Load? }
 
 pub fn readiness(clip: Clip, channels: [Channel], margin: Int) -> Readiness {
+  claim rules.is_truthful(result, clip, channels, margin)
+
   copies = copies_of(clip.id, channels)
   main = copies.first() else return if has_failed(clip.id, channels) { :failed } else { :waiting }
   if channels[main].load?.stage is some(:loading(percent)) { return :loading(percent) }

@@ -5,6 +5,7 @@
 // the sake of it.
 
 import ./channels { Channel, ChannelId, ServerId, channel_ids, copies_of, has_failed }
+import ./rules
 import ./running_order { ClipId, RunningOrder }
 
 pub data Assignment { clip: ClipId, channel: ChannelId }
@@ -17,6 +18,10 @@ const channels_for_mirroring = 3
 
 // Returns the most urgent load that some channel can take.
 pub fn next_assignment(order: RunningOrder, channels: [Channel]) -> Assignment? {
+  claim if result is some(chosen) {
+    0 <= chosen.channel < channels.size and can_take(channels, chosen.channel, chosen.clip)
+  }
+
   needs = ranked_needs(order, channels)
   held = List.filled_by(channels.size, id => rank_held(needs, channels, id))
 

@@ -8,6 +8,7 @@ import ./channels { Channel, ChannelId, Load, ServerId, Ticket }
 import ./media { Media }
 import ./planner
 import ./refusals { Refusal }
+import ./rules
 import ./running_order { Clip, ClipId, RunningOrder }
 
 pub type Action =
@@ -32,11 +33,51 @@ pub type Playout {
   margin: Int,
   last_ticket: Size = 0,
 }
+  // **Mirror.**
+  claim rules.copies_are_on_different_servers(@channels)
+  // The rig and the margin stay as they were given.
+  claim every pub method {
+    @margin == old @margin
+      and @channels.size == (old @channels).size
+      and every id in 0..@channels.size { @channels[id].server == (old @channels)[id].server }
+  }
+  // **On air.** Only the control program says what's on air.
+  claim every pub method except [report_on_air] {
+    every id in 0..@channels.size { @channels[id].is_on_air == (old @channels)[id].is_on_air }
+  }
+  // **Ready.** A channel keeps the clip and ticket of its latest instruction.
+  claim every pub method except [next_instruction] {
+    @last_ticket == old @last_ticket and every id in 0..@channels.size {
+      @channels[id].load?.clip == (old @channels)[id].load?.clip
+        and @channels[id].load?.ticket == (old @channels)[id].load?.ticket
+    }
+  }
+  // **Ready.** Only a confirmation confirms a load.
+  claim every pub method except [report_loaded] {
+    every id in 0..@channels.size {
+      if rules.is_confirmed(@channels[id]) { @channels[id].load == (old @channels)[id].load }
+    }
+  }
+  // **Consecutive.** A channel counts as playing until the control program says otherwise.
+  claim every pub method except [report_finished, report_failed] {
+    every id in 0..@channels.size {
+      if rules.is_rolling((old @channels)[id]) { rules.is_rolling(@channels[id]) }
+    }
+  }
 
 // Starts with an empty running order. `servers` says which server each channel is on, so two
 // servers with two channels each are {1, 1, 2, 2}. `margin` is how many frames a recording has to
 // be ahead of its playback. Nothing is loaded before the first `report_on_air`.
 export fn Playout.new(servers: [ServerId], margin: Int) -> Playout fails Refusal {
+  claim succeeds == (servers.size >= 1 and margin >= 1)
+  claim if succeeds {
+    result.margin == margin
+      and result.channels.size == servers.size
+      and every id, channel in result.channels {
+        channel.server == servers[id] and channel.is_on_air and channel.load is none
+      }
+  }
+
   if servers.is_empty() { fail :no_channels }
   if margin < 1 { fail :bad_margin }
 
@@ -83,12 +124,44 @@ fn Playout.forget_failures(edit self, clip: ClipId) {
 // Plays any clip that's ready, and cues the one after it. A clip that isn't ready is refused, and
 // never starts later by itself.
 export fn Playout.play(edit self, clip: ClipId) -> Roll fails Refusal {
+  // **Ready.**
+  claim if succeeds {
+    starts_confirmed_load(result.main, clip, old @channels, @channels)
+  }
+
+  // **Mirror.**
+  claim if succeeds and result.mirror is some(mirror) {
+    starts_confirmed_load(mirror, clip, old @channels, @channels)
+      and @channels[mirror.channel].server != @channels[result.main.channel].server
+  }
+
+  // **Recording.**
+  claim if succeeds {
+    any entry in (old @order).clips { entry.id == clip and rules.is_long_enough(entry, @margin) }
+  }
+
+  claim if fails { identical(self, old self) }
+
   :ready(route) = board.readiness(@order.get(clip), @channels, @margin) else fail :not_ready
 
   @order.advance_past(clip)
   for edit each in @channels { each.played_last = false }
   main = @start(route.main)
   Roll { main, mirror: if route.mirror is some(channel) { @start(channel) } else { none } }
+}
+
+spec fn starts_confirmed_load(
+  sent: Instruction,
+  clip: Int,
+  before: [Channel],
+  after: [Channel],
+) -> Bool {
+  sent.action is :play
+    and sent.clip == clip
+    and rules.has_confirmed(before, sent.channel, clip)
+    and before[sent.channel].load?.ticket == sent.ticket
+    and after.size == before.size
+    and rules.is_rolling(after[sent.channel])
 }
 
 fn Playout.start(edit self, channel: ChannelId) -> Instruction {
@@ -121,6 +194,9 @@ export fn Playout.report_progress(edit self, ticket: Ticket, percent: Int) fails
 
 // Reports that the server has confirmed a load.
 export fn Playout.report_loaded(edit self, ticket: Ticket) {
+  // **Ready.**
+  claim rules.only_ticket_changes(ticket, old @channels, @channels)
+
   edit channel = @channels.first_where(each => each.load?.ticket == ticket) else return
   if channel.is_loading() { channel.set_stage(:loaded) }
 }
@@ -137,12 +213,16 @@ export fn Playout.report_played(edit self, ticket: Ticket, frames: Int) fails Re
 // Reports that a channel has played its clip to the end, or that the director is done with it
 // early. Until then, the channel is kept for that clip.
 export fn Playout.report_finished(edit self, ticket: Ticket) {
+  claim rules.only_ticket_changes(ticket, old @channels, @channels)
+
   edit channel = @channels.first_where(each => each.load?.ticket == ticket) else return
   if channel.is_playing() { channel.set_stage(:spent) }
 }
 
 // Reports that a load failed or took too long, or that the channel has since lost its clip.
 export fn Playout.report_failed(edit self, ticket: Ticket) {
+  claim rules.only_ticket_changes(ticket, old @channels, @channels)
+
   edit channel = @channels.first_where(each => each.load?.ticket == ticket) else return
   if channel.preloaded_clip() is some(clip) { channel.failed_clips.push(clip) }
   channel.set_stage(:spent)
@@ -163,6 +243,14 @@ export fn Playout.report_online(edit self, channel: ChannelId, is_online: Bool) 
 
 // Reports all of the channels that are on air now. There may be none, or several during a mix.
 export fn Playout.report_on_air(edit self, on_air: [ChannelId]) fails Refusal {
+  // **On air.**
+  claim succeeds == every id in on_air { 0 <= id < @channels.size }
+  claim if succeeds {
+    every id in 0..@channels.size { @channels[id].is_on_air == on_air.has(id) }
+  }
+
+  claim if fails { identical(self, old self) }
+
   if on_air.any(id => not 0 <= id < @channels.size) { fail :unknown_channel }
 
   for id in 0..@channels.size { @channels[id].is_on_air = on_air.has(id) }
@@ -170,6 +258,26 @@ export fn Playout.report_on_air(edit self, on_air: [ChannelId]) fails Refusal {
 
 // Returns the most urgent load or release, and counts it as sent. Send it before the next call.
 export fn Playout.next_instruction(edit self) -> Instruction? {
+  // **On air.** **Consecutive.**
+  claim if result is some(sent) {
+    sent.action is not :play
+      and 0 <= sent.channel < @channels.size
+      and not rules.is_live((old @channels)[sent.channel])
+  }
+
+  // **Ready.** Each load starts unconfirmed, with a ticket that has never been used.
+  claim @last_ticket >= old @last_ticket
+  claim if result is some(sent) and sent.action is :load {
+    old @last_ticket < sent.ticket <= @last_ticket
+      and @channels[sent.channel].load
+        == Load { clip: sent.clip, ticket: sent.ticket, stage: :loading(0) }
+  }
+
+  claim if result is some(sent) and sent.action is :release { @channels[sent.channel].load is none }
+  claim every id in 0..@channels.size {
+    result?.channel == id or @channels[id].load == (old @channels)[id].load
+  }
+
   if planner.next_assignment(@order, @channels) is some(planner.Assignment { clip, channel }) {
     @last_ticket += 1
     @channels[channel].load = Load { clip, ticket: @last_ticket, stage: :loading(0) }
@@ -183,6 +291,13 @@ export fn Playout.next_instruction(edit self) -> Instruction? {
 
 // Returns the running order, with what the director needs to know about each clip.
 export fn Playout.clip_statuses(self) -> List<ClipStatus> {
+  // **Ready.** **Recording.**
+  claim result.size == @order.clips.size
+  claim every position, clip in @order.clips {
+    result[position].clip == clip.id
+      and rules.is_truthful(result[position].readiness, clip, @channels, @margin)
+  }
+
   @order.clips.map(clip => board.clip_status(clip, @order, @channels, @margin))
 }
 

@@ -1,0 +1,65 @@
+// The words that the claims are written in. These only read fields, and call none of the code that
+// they judge, so that a slip in that code can't change what's claimed too.
+
+import ./board { Readiness, Route }
+import ./channels { Channel }
+import ./running_order { Clip }
+
+// Viewers can see the channel, or the director may cut to it at any moment.
+pub spec fn is_live(channel: Channel) -> Bool { channel.is_on_air or is_rolling(channel) }
+
+pub spec fn is_rolling(channel: Channel) -> Bool {
+  channel.load is some(load) and load.stage is :playing(_)
+}
+
+pub spec fn preloads(channel: Channel, clip: Int) -> Bool {
+  channel.load is some(load) and load.clip == clip and load.stage is :loading(_) | :loaded
+}
+
+pub spec fn is_confirmed(channel: Channel) -> Bool {
+  channel.load is some(load) and load.stage is :loaded
+}
+
+pub spec fn has_confirmed(channels: [Channel], id: Int, clip: Int) -> Bool {
+  0 <= id < channels.size and preloads(channels[id], clip) and is_confirmed(channels[id])
+}
+
+pub spec fn is_long_enough(clip: Clip, margin: Int) -> Bool {
+  if clip.media is :recording(frames) { frames >= margin } else { true }
+}
+
+pub spec fn is_safe_to_play(clip: Clip, route: Route, channels: [Channel], margin: Int) -> Bool {
+  is_long_enough(clip, margin)
+    and has_confirmed(channels, route.main, clip.id)
+    and if route.mirror is some(id) {
+      id != route.main and has_confirmed(channels, id, clip.id)
+    } else {
+      true
+    }
+}
+
+// The clip is shown as ready exactly when it's safe to play.
+pub spec fn is_truthful(shown: Readiness, clip: Clip, channels: [Channel], margin: Int) -> Bool {
+  if shown is :ready(route) { return is_safe_to_play(clip, route, channels, margin) }
+  not is_long_enough(clip, margin)
+    or every id in 0..channels.size { not has_confirmed(channels, id, clip.id) }
+}
+
+pub spec fn copies_are_on_different_servers(channels: [Channel]) -> Bool {
+  every a in 0..channels.size {
+    every b in 0..channels.size {
+      if a != b
+          and channels[a].load is some(load)
+          and preloads(channels[a], load.clip)
+          and preloads(channels[b], load.clip) {
+        channels[a].server != channels[b].server
+      }
+    }
+  }
+}
+
+pub spec fn only_ticket_changes(ticket: Int, before: [Channel], after: [Channel]) -> Bool {
+  after.size == before.size and every id in 0..before.size {
+    before[id].load?.ticket == ticket or after[id].load == before[id].load
+  }
+}
