@@ -19,7 +19,12 @@ const channels_for_mirroring = 3
 // Returns the most urgent load that some channel can take.
 pub fn next_assignment(order: RunningOrder, channels: [Channel]) -> Assignment? {
   claim if result is some(chosen) {
-    0 <= chosen.channel < channels.size and can_take(channels, chosen.channel, chosen.clip)
+    0 <= chosen.channel < channels.size
+      and can_take(channels[chosen.channel], chosen.clip, channels)
+  }
+
+  claim if rules.starves_cued_clip(order, channels) {
+    result is some(chosen) and chosen.clip == order.clips[order.cue].id
   }
 
   needs = ranked_needs(order, channels)
@@ -32,8 +37,8 @@ pub fn next_assignment(order: RunningOrder, channels: [Channel]) -> Assignment? 
     // until it's cued, it only gets channels that hold nothing needed.
     is_cued = order.cued() == need.clip
     last_kept = if has_failed(need.clip, channels) and not is_cued { needs.size - 1 } else { rank }
-    candidates =
-      channel_ids(channels).filter(id => held[id] > last_kept and can_take(channels, id, need.clip))
+    candidates = channel_ids(channels)
+      .filter(id => held[id] > last_kept and can_take(channels[id], need.clip, channels))
 
     // The cued clip stays off the channel of the one before it, even after that has finished. Apart
     // from that, give up what's needed least, and then spread the clips over the servers.
@@ -50,6 +55,10 @@ pub fn next_assignment(order: RunningOrder, channels: [Channel]) -> Assignment? 
 
 // Returns the needs of the clips from the cue on, with the most urgent first.
 fn ranked_needs(order: RunningOrder, channels: [Channel]) -> List<Need> {
+  claim if order.clips.get(order.cue) is some(cued) and cued.media.can_load() {
+    result.first() == Need { clip: cued.id, is_mirror: false }
+  }
+
   var needs = List<Need>()
   for clip in order.clips[order.cue..] {
     if not clip.media.can_load() { continue }
@@ -73,12 +82,13 @@ fn is_due(need: Need, channels: [Channel]) -> Bool {
 // The rank of the need that a channel meets. A clip that the director skipped comes after every
 // need, but before an empty channel, since they may jump back to it.
 fn rank_held(needs: [Need], channels: [Channel], id: ChannelId) -> Int {
+  require 0 <= id < channels.size
+
   clip = channels[id].preloaded_clip() else return needs.size + 1
   needs.find(Need { clip, is_mirror: copies_of(clip, channels).first() != id }) else needs.size
 }
 
-fn can_take(channels: [Channel], id: ChannelId, clip: ClipId) -> Bool {
-  channel = channels[id]
+fn can_take(channel: Channel, clip: ClipId, channels: [Channel]) -> Bool {
   channel.is_free()
     and not channel.failed_clips.has(clip)
     and not channels.any(other => other.server == channel.server and other.preloaded_clip() == clip)

@@ -3,6 +3,9 @@
 // The control program reports what happens, and then calls `next_instruction` until there's none.
 // Instructions aren't queued. Each is decided when it's asked for, from all that's been reported.
 
+// A panic would abort the control program in the middle of a show.
+must only panic explicitly
+
 import ./board { ChannelStatus, ClipStatus }
 import ./channels { Channel, ChannelId, Load, ServerId, Ticket }
 import ./media { Media }
@@ -113,6 +116,13 @@ export fn Playout.set_important(edit self, clip: ClipId, is_important: Bool) fai
 // Jumps to a clip, so that it and the ones after it are loaded first. If it has failed, it's tried
 // again.
 export fn Playout.cue(edit self, clip: ClipId) fails Refusal {
+  // **Jump.**
+  claim succeeds == any entry in (old @order).clips { entry.id == clip }
+  claim if succeeds {
+    @order.clips.get(@order.cue)?.id == clip
+      and every channel in @channels { not channel.failed_clips.has(clip) }
+  }
+
   @order.jump_to(clip)
   @forget_failures(clip)
 }
@@ -136,10 +146,7 @@ export fn Playout.play(edit self, clip: ClipId) -> Roll fails Refusal {
   }
 
   // **Recording.**
-  claim if succeeds {
-    any entry in (old @order).clips { entry.id == clip and rules.is_long_enough(entry, @margin) }
-  }
-
+  claim succeeds == rules.can_play(clip, old @order, old @channels, @margin)
   claim if fails { identical(self, old self) }
 
   :ready(route) = board.readiness(@order.get(clip), @channels, @margin) else fail :not_ready
@@ -165,6 +172,8 @@ spec fn starts_confirmed_load(
 }
 
 fn Playout.start(edit self, channel: ChannelId) -> Instruction {
+  require 0 <= channel < @channels.size
+
   load = @channels[channel].load else panic("a ready channel holds a clip")
   @channels[channel].set_stage(:playing(0))
   @channels[channel].played_last = true
@@ -277,6 +286,9 @@ export fn Playout.next_instruction(edit self) -> Instruction? {
   claim every id in 0..@channels.size {
     result?.channel == id or @channels[id].load == (old @channels)[id].load
   }
+
+  // **Jump.**
+  claim if result is none { not rules.starves_cued_clip(@order, @channels) }
 
   if planner.next_assignment(@order, @channels) is some(planner.Assignment { clip, channel }) {
     @last_ticket += 1

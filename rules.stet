@@ -3,7 +3,7 @@
 
 import ./board { Readiness, Route }
 import ./channels { Channel }
-import ./running_order { Clip }
+import ./running_order { Clip, RunningOrder }
 
 // Viewers can see the channel, or the director may cut to it at any moment.
 pub spec fn is_live(channel: Channel) -> Bool { channel.is_on_air or is_rolling(channel) }
@@ -26,6 +26,11 @@ pub spec fn has_confirmed(channels: [Channel], id: Int, clip: Int) -> Bool {
 
 pub spec fn is_long_enough(clip: Clip, margin: Int) -> Bool {
   if clip.media is :recording(frames) { frames >= margin } else { true }
+}
+
+pub spec fn can_play(clip: Int, order: RunningOrder, channels: [Channel], margin: Int) -> Bool {
+  is_recorded = any entry in order.clips { entry.id == clip and is_long_enough(entry, margin) }
+  is_recorded and any id in 0..channels.size { has_confirmed(channels, id, clip) }
 }
 
 pub spec fn is_safe_to_play(clip: Clip, route: Route, channels: [Channel], margin: Int) -> Bool {
@@ -62,4 +67,14 @@ pub spec fn only_ticket_changes(ticket: Int, before: [Channel], after: [Channel]
   after.size == before.size and every id in 0..before.size {
     before[id].load?.ticket == ticket or after[id].load == before[id].load
   }
+}
+
+// The cued clip has something to load, and is on no channel, though one could take it.
+pub spec fn starves_cued_clip(order: RunningOrder, channels: [Channel]) -> Bool {
+  clip = order.clips.get(order.cue) else return false
+  clip.media is not :recording(0)
+    and (every channel in channels { not preloads(channel, clip.id) })
+    and any channel in channels {
+      channel.is_online and not is_live(channel) and not channel.failed_clips.has(clip.id)
+    }
 }

@@ -24,6 +24,9 @@ pub type RunningOrder {
   // next.
   is_pinned: Bool = false,
 } where cue <= clips.size
+  claim every a in 0..@clips.size {
+    every b in 0..a { @clips[a].id != @clips[b].id }
+  }
 
 pub fn RunningOrder.new() -> RunningOrder { RunningOrder {} }
 
