@@ -38,6 +38,8 @@ pub type Playout {
 }
   // **Mirror.**
   claim rules.copies_are_on_different_servers(@channels)
+  // **Ready.**
+  claim rules.tickets_are_distinct(@channels, @last_ticket)
   // The rig and the margin stay as they were given.
   claim every pub method {
     @margin == old @margin
@@ -183,6 +185,11 @@ fn Playout.start(edit self, channel: ChannelId) -> Instruction {
 // Reports how much of a clip has been recorded, or that its recording is complete. The latest
 // report counts, even if it has fewer frames than the one before.
 export fn Playout.report_media(edit self, clip: ClipId, media: Media) fails Refusal {
+  // **Recording.**
+  claim if succeeds {
+    every entry in @order.clips { entry.id != clip or entry.media == media }
+  }
+
   was = @order.get(clip).media
   @order.set_media(clip, media)
 
@@ -205,6 +212,11 @@ export fn Playout.report_progress(edit self, ticket: Ticket, percent: Int) fails
 export fn Playout.report_loaded(edit self, ticket: Ticket) {
   // **Ready.**
   claim rules.only_ticket_changes(ticket, old @channels, @channels)
+  claim every id, was in old @channels {
+    if was.load is some(load) and load.ticket == ticket and load.stage is :loading(_) {
+      @channels[id].load?.stage == :loaded
+    }
+  }
 
   edit channel = @channels.first_where(each => each.load?.ticket == ticket) else return
   if channel.is_loading() { channel.set_stage(:loaded) }
@@ -223,6 +235,11 @@ export fn Playout.report_played(edit self, ticket: Ticket, frames: Int) fails Re
 // early. Until then, the channel is kept for that clip.
 export fn Playout.report_finished(edit self, ticket: Ticket) {
   claim rules.only_ticket_changes(ticket, old @channels, @channels)
+  claim every id, was in old @channels {
+    if was.load is some(load) and load.ticket == ticket and load.stage is :playing(_) {
+      @channels[id].load?.stage == :spent
+    }
+  }
 
   edit channel = @channels.first_where(each => each.load?.ticket == ticket) else return
   if channel.is_playing() { channel.set_stage(:spent) }
@@ -231,6 +248,9 @@ export fn Playout.report_finished(edit self, ticket: Ticket) {
 // Reports that a load failed or took too long, or that the channel has since lost its clip.
 export fn Playout.report_failed(edit self, ticket: Ticket) {
   claim rules.only_ticket_changes(ticket, old @channels, @channels)
+  claim every id, was in old @channels {
+    if was.load is some(load) and load.ticket == ticket { @channels[id].load?.stage == :spent }
+  }
 
   edit channel = @channels.first_where(each => each.load?.ticket == ticket) else return
   if channel.preloaded_clip() is some(clip) { channel.failed_clips.push(clip) }
@@ -240,6 +260,8 @@ export fn Playout.report_failed(edit self, ticket: Ticket) {
 // Reports that contact with a channel was lost or regained. When a server goes down, report each of
 // its channels. They all start online.
 export fn Playout.report_online(edit self, channel: ChannelId, is_online: Bool) fails Refusal {
+  claim if succeeds and not is_online { not rules.is_confirmed(@channels[channel]) }
+
   edit reported = @channels.get(channel) else fail :unknown_channel
   reported.is_online = is_online
   if is_online { return }

@@ -78,3 +78,11 @@ pub spec fn starves_cued_clip(order: RunningOrder, channels: [Channel]) -> Bool 
       channel.is_online and not is_live(channel) and not channel.failed_clips.has(clip.id)
     }
 }
+
+pub spec fn tickets_are_distinct(channels: [Channel], last_ticket: Int) -> Bool {
+  every a in 0..channels.size {
+    if channels[a].load is some(load) {
+      load.ticket <= last_ticket and every b in 0..a { channels[b].load?.ticket != load.ticket }
+    }
+  }
+}
