@@ -40,6 +40,10 @@ pub type Playout {
   claim rules.copies_are_on_different_servers(@channels)
   // **Ready.**
   claim rules.tickets_are_distinct(@channels, @last_ticket)
+  // **Refusals.**
+  claim every pub method {
+    if fails { identical(self, old self) }
+  }
   // The rig and the margin stay as they were given.
   claim every pub method {
     @margin == old @margin
@@ -91,16 +95,25 @@ export fn Playout.new(servers: [ServerId], margin: Int) -> Playout fails Refusal
 
 // Adds a clip to the running order. Positions count from 0.
 export fn Playout.insert_clip(edit self, position: Int, clip: Clip) fails Refusal {
+  claim succeeds
+    == (0 <= position <= (old @order).clips.size
+      and not rules.lists(old @order, clip.id)
+      and rules.is_possible(clip.media))
+
   @order.insert(position, clip)
 }
 
 // Moves a clip so that it ends up at `position`.
 export fn Playout.move_clip(edit self, clip: ClipId, position: Int) fails Refusal {
+  claim succeeds == (rules.lists(old @order, clip) and 0 <= position < (old @order).clips.size)
+
   @order.move(clip, position)
 }
 
 // Takes a clip out of the running order. If it's playing, it plays on.
 export fn Playout.remove_clip(edit self, clip: ClipId) fails Refusal {
+  claim succeeds == rules.lists(old @order, clip)
+
   @order.remove(clip)
 
   // The id may come back with other material, which mustn't inherit these copies or failures.
@@ -112,6 +125,8 @@ export fn Playout.remove_clip(edit self, clip: ClipId) fails Refusal {
 
 // Says whether a clip is to be mirrored on a second server.
 export fn Playout.set_important(edit self, clip: ClipId, is_important: Bool) fails Refusal {
+  claim succeeds == rules.lists(old @order, clip)
+
   @order.set_important(clip, is_important)
 }
 
@@ -119,7 +134,7 @@ export fn Playout.set_important(edit self, clip: ClipId, is_important: Bool) fai
 // again.
 export fn Playout.cue(edit self, clip: ClipId) fails Refusal {
   // **Jump.**
-  claim succeeds == any entry in (old @order).clips { entry.id == clip }
+  claim succeeds == rules.lists(old @order, clip)
   claim if succeeds {
     @order.clips.get(@order.cue)?.id == clip
       and every channel in @channels { not channel.failed_clips.has(clip) }
@@ -149,7 +164,6 @@ export fn Playout.play(edit self, clip: ClipId) -> Roll fails Refusal {
 
   // **Recording.**
   claim succeeds == rules.can_play(clip, old @order, old @channels, @margin)
-  claim if fails { identical(self, old self) }
 
   :ready(route) = board.readiness(@order.get(clip), @channels, @margin) else fail :not_ready
 
@@ -185,6 +199,8 @@ fn Playout.start(edit self, channel: ChannelId) -> Instruction {
 // Reports how much of a clip has been recorded, or that its recording is complete. The latest
 // report counts, even if it has fewer frames than the one before.
 export fn Playout.report_media(edit self, clip: ClipId, media: Media) fails Refusal {
+  claim succeeds == (rules.lists(old @order, clip) and rules.is_possible(media))
+
   // **Recording.**
   claim if succeeds {
     every entry in @order.clips { entry.id != clip or entry.media == media }
@@ -202,6 +218,8 @@ export fn Playout.report_media(edit self, clip: ClipId, media: Media) fails Refu
 // Reports how far a load has got. Like the other reports about a load, it's ignored if the ticket
 // is out of date.
 export fn Playout.report_progress(edit self, ticket: Ticket, percent: Int) fails Refusal {
+  claim succeeds == (0 <= percent <= 100)
+
   if not 0 <= percent <= 100 { fail :bad_percentage }
 
   edit channel = @channels.first_where(each => each.load?.ticket == ticket) else return
@@ -225,6 +243,8 @@ export fn Playout.report_loaded(edit self, ticket: Ticket) {
 // Reports how many frames of its clip a channel has played. It's only needed while that clip is
 // still recording.
 export fn Playout.report_played(edit self, ticket: Ticket, frames: Int) fails Refusal {
+  claim succeeds == (frames >= 0)
+
   if frames < 0 { fail :bad_frame_count }
 
   edit channel = @channels.first_where(each => each.load?.ticket == ticket) else return
@@ -260,6 +280,7 @@ export fn Playout.report_failed(edit self, ticket: Ticket) {
 // Reports that contact with a channel was lost or regained. When a server goes down, report each of
 // its channels. They all start online.
 export fn Playout.report_online(edit self, channel: ChannelId, is_online: Bool) fails Refusal {
+  claim succeeds == (0 <= channel < @channels.size)
   claim if succeeds and not is_online { not rules.is_confirmed(@channels[channel]) }
 
   edit reported = @channels.get(channel) else fail :unknown_channel
@@ -279,8 +300,6 @@ export fn Playout.report_on_air(edit self, on_air: [ChannelId]) fails Refusal {
   claim if succeeds {
     every id in 0..@channels.size { @channels[id].is_on_air == on_air.has(id) }
   }
-
-  claim if fails { identical(self, old self) }
 
   if on_air.any(id => not 0 <= id < @channels.size) { fail :unknown_channel }
 

@@ -3,6 +3,7 @@
 
 import ./board { Readiness, Route }
 import ./channels { Channel }
+import ./media { Media }
 import ./running_order { Clip, RunningOrder }
 
 // Viewers can see the channel, or the director may cut to it at any moment.
@@ -22,6 +23,14 @@ pub spec fn is_confirmed(channel: Channel) -> Bool {
 
 pub spec fn has_confirmed(channels: [Channel], id: Int, clip: Int) -> Bool {
   0 <= id < channels.size and preloads(channels[id], clip) and is_confirmed(channels[id])
+}
+
+pub spec fn lists(order: RunningOrder, clip: Int) -> Bool {
+  any entry in order.clips { entry.id == clip }
+}
+
+pub spec fn is_possible(media: Media) -> Bool {
+  if media is :recording(frames) { frames >= 0 } else { true }
 }
 
 pub spec fn is_long_enough(clip: Clip, margin: Int) -> Bool {

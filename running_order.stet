@@ -2,6 +2,7 @@
 
 import ./media { Media }
 import ./refusals { Refusal }
+import ./rules
 
 // The control program's own number for one entry of the running order. Material that's in the show
 // twice needs two ids.
@@ -27,6 +28,8 @@ pub type RunningOrder {
   claim every a in 0..@clips.size {
     every b in 0..a { @clips[a].id != @clips[b].id }
   }
+  // Otherwise `move` could take a clip out, and then be refused when it puts it back.
+  claim every clip in @clips { rules.is_possible(clip.media) }
 
 pub fn RunningOrder.new() -> RunningOrder { RunningOrder {} }
 
