@@ -60,7 +60,8 @@ A bad id or number throws `playout::Refused`, and changes nothing. NOTES.md has 
 These hold for any sequence of calls, given what the library has been told. They assume that the standard library works as it says.
 - **On air.** No load or release is issued for a channel that was last reported on air, or before the first such report.
 - **Ready.** A clip is shown as ready, and can be played, only on a channel whose latest load was of that clip and has been confirmed. A late confirmation of an earlier load doesn't count, and a failure or an outage undoes a confirmation.
-- **Recording.** A confirmed clip is ready, and can be started, exactly when it's complete or has at least the margin of frames.
+- **Recording.** A confirmed clip is ready, and can be started, exactly when it's complete or has at least the margin of frames. That's judged by what `insert_clip` or the latest `report_media` said of it, which no other call changes.
+- **Edits.** Each edit of the running order does what was asked, and leaves the other clips as they were, in the same order.
 - **Consecutive.** A channel that was told to play gets no other clip until that play is reported finished or failed.
 - **Mirror.** Two preloaded copies of a clip are never on the same server, and nor are the main and mirror channels of a play.
 - **Jump.** Once there are no more instructions, the cued clip is loading or loaded, unless it has no frames, or every channel is on air, playing, offline or has failed to load it.
@@ -68,7 +69,7 @@ These hold for any sequence of calls, given what the library has been told. They
 - No index is out of range, and no sum overflows, apart from the ticket counter.
 
 ## What's only tested
-- The running order's edits, and where they leave the cue.
+- Where edits leave the cue.
 - That the instructions come to an end, and which channels are chosen: that later clips and mirrors get one, and that the next clip avoids the channel of one that has just finished.
 - Retries after a failure, and the warning that a recording is running short. Such a clip isn't stopped.
 - The C++ class and the demo.

@@ -67,6 +67,10 @@ pub type Playout {
       if rules.is_confirmed(@channels[id]) { @channels[id].load == (old @channels)[id].load }
     }
   }
+  // **Recording.** Only these calls change the clips, and each one claims exactly how.
+  claim every pub method except [insert_clip, move_clip, remove_clip, set_important, report_media] {
+    @order.clips == (old @order).clips
+  }
   // **Consecutive.** A channel counts as playing until the control program says otherwise.
   claim every pub method except [report_finished, report_failed] {
     every id in 0..@channels.size {
@@ -81,6 +85,7 @@ export fn Playout.new(servers: [ServerId], margin: Int) -> Playout fails Refusal
   claim succeeds == (servers.size >= 1 and margin >= 1)
   claim if succeeds {
     result.margin == margin
+      and result.order.clips.is_empty()
       and result.channels.size == servers.size
       and every id, channel in result.channels {
         channel.server == servers[id] and channel.is_on_air and channel.load is none
@@ -100,6 +105,11 @@ export fn Playout.insert_clip(edit self, position: Int, clip: Clip) fails Refusa
       and not rules.lists(old @order, clip.id)
       and rules.is_possible(clip.media))
 
+  // **Recording.**
+  claim if succeeds {
+    rules.inserts(clip, position, (old @order).clips, @order.clips)
+  }
+
   @order.insert(position, clip)
 }
 
@@ -107,12 +117,20 @@ export fn Playout.insert_clip(edit self, position: Int, clip: Clip) fails Refusa
 export fn Playout.move_clip(edit self, clip: ClipId, position: Int) fails Refusal {
   claim succeeds == (rules.lists(old @order, clip) and 0 <= position < (old @order).clips.size)
 
+  // **Recording.**
+  claim if succeeds {
+    rules.moves(clip, position, (old @order).clips, @order.clips)
+  }
+
   @order.move(clip, position)
 }
 
 // Takes a clip out of the running order. If it's playing, it plays on.
 export fn Playout.remove_clip(edit self, clip: ClipId) fails Refusal {
   claim succeeds == rules.lists(old @order, clip)
+
+  // **Recording.**
+  claim if succeeds { rules.removes(clip, (old @order).clips, @order.clips) }
 
   @order.remove(clip)
 
@@ -126,6 +144,12 @@ export fn Playout.remove_clip(edit self, clip: ClipId) fails Refusal {
 // Says whether a clip is to be mirrored on a second server.
 export fn Playout.set_important(edit self, clip: ClipId, is_important: Bool) fails Refusal {
   claim succeeds == rules.lists(old @order, clip)
+
+  // **Recording.**
+  claim @order.clips.size == (old @order).clips.size
+  claim every position, was in (old @order).clips {
+    @order.clips[position] == if was.id == clip { Clip { ..was, is_important } } else { was }
+  }
 
   @order.set_important(clip, is_important)
 }
@@ -202,8 +226,11 @@ export fn Playout.report_media(edit self, clip: ClipId, media: Media) fails Refu
   claim succeeds == (rules.lists(old @order, clip) and rules.is_possible(media))
 
   // **Recording.**
+  claim @order.clips.size == (old @order).clips.size
   claim if succeeds {
-    every entry in @order.clips { entry.id != clip or entry.media == media }
+    every position, entry in (old @order).clips {
+      @order.clips[position] == if entry.id == clip { Clip { ..entry, media } } else { entry }
+    }
   }
 
   was = @order.get(clip).media

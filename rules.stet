@@ -29,6 +29,25 @@ pub spec fn lists(order: RunningOrder, clip: Int) -> Bool {
   any entry in order.clips { entry.id == clip }
 }
 
+// The clip is put at `position`, and the others are as they were, in the same order.
+pub spec fn inserts(clip: Clip, position: Int, before: [Clip], after: [Clip]) -> Bool {
+  0 <= position <= before.size and after == before[..position] + [clip] + before[position..]
+}
+
+pub spec fn removes(clip: Int, before: [Clip], after: [Clip]) -> Bool {
+  every from, entry in before {
+    if entry.id == clip { after == before[..from] + before[from + 1..] }
+  }
+}
+
+pub spec fn moves(clip: Int, position: Int, before: [Clip], after: [Clip]) -> Bool {
+  every from, entry in before {
+    if entry.id == clip {
+      inserts(entry, position, before[..from] + before[from + 1..], after)
+    }
+  }
+}
+
 pub spec fn is_possible(media: Media) -> Bool {
   if media is :recording(frames) { frames >= 0 } else { true }
 }
