@@ -64,7 +64,7 @@ These hold for any sequence of calls, given what the library has been told. They
 - **Edits.** Each edit of the running order does what was asked, and leaves the other clips as they were, in the same order.
 - **Consecutive.** A channel that was told to play gets no other clip until that play is reported finished or failed.
 - **Mirror.** Two preloaded copies of a clip are never on the same server, and nor are the main and mirror channels of a play.
-- **Jump.** Once there are no more instructions, the cued clip is loading or loaded, unless it has no frames, or every channel is on air, playing, offline or has failed to load it.
+- **Jump.** Once there are no more instructions, the cued clip is loading or loaded, unless it has no frames, or every channel is on air, playing, offline or has failed to load it. A channel only counts as playing once it's told to play, and as offline or failed once that's reported of it. One that's reported back counts as online, with no failures against it.
 - **Refusals.** A refused call changes nothing. A call is refused exactly when an id or a number is bad, or the clip to play isn't ready.
 - No index is out of range, and no sum overflows, apart from the ticket counter.
 

@@ -77,6 +77,20 @@ pub type Playout {
       if rules.is_rolling((old @channels)[id]) { rules.is_rolling(@channels[id]) }
     }
   }
+  // **Jump.** A channel only counts as offline, or as online again, when that's reported.
+  claim every pub method except [report_online] {
+    every id, was in old @channels { @channels[id].is_online == was.is_online }
+  }
+  // **Jump.** Only a reported failure bars a clip from a channel.
+  claim every pub method except [report_failed] {
+    every id, was in old @channels { rules.has_no_new_failures(was, @channels[id]) }
+  }
+  // **Jump.** A channel only counts as playing once it's told to play.
+  claim every pub method except [play] {
+    every id, was in old @channels {
+      if rules.is_rolling(@channels[id]) { rules.is_rolling(was) }
+    }
+  }
 
 // Starts with an empty running order. `servers` says which server each channel is on, so two
 // servers with two channels each are {1, 1, 2, 2}. `margin` is how many frames a recording has to
@@ -88,7 +102,11 @@ export fn Playout.new(servers: [ServerId], margin: Int) -> Playout fails Refusal
       and result.order.clips.is_empty()
       and result.channels.size == servers.size
       and every id, channel in result.channels {
-        channel.server == servers[id] and channel.is_on_air and channel.load is none
+        channel.server == servers[id]
+          and channel.is_on_air
+          and channel.is_online
+          and channel.load is none
+          and channel.failed_clips.is_empty()
       }
   }
 
@@ -188,6 +206,13 @@ export fn Playout.play(edit self, clip: ClipId) -> Roll fails Refusal {
 
   // **Recording.**
   claim succeeds == rules.can_play(clip, old @order, old @channels, @margin)
+
+  // **Jump.** No other channel is touched.
+  claim if succeeds {
+    every id, was in old @channels {
+      id == result.main.channel or result.mirror?.channel == id or @channels[id].load == was.load
+    }
+  }
 
   :ready(route) = board.readiness(@order.get(clip), @channels, @margin) else fail :not_ready
 
@@ -299,6 +324,14 @@ export fn Playout.report_failed(edit self, ticket: Ticket) {
     if was.load is some(load) and load.ticket == ticket { @channels[id].load?.stage == :spent }
   }
 
+  // **Jump.** It bars just the clip that this load was of, and just from that channel.
+  claim every id, was in old @channels {
+    every clip: ClipId {
+      has_just_failed = was.load?.ticket == ticket and rules.preloads(was, clip)
+      @channels[id].failed_clips.has(clip) == (was.failed_clips.has(clip) or has_just_failed)
+    }
+  }
+
   edit channel = @channels.first_where(each => each.load?.ticket == ticket) else return
   if channel.preloaded_clip() is some(clip) { channel.failed_clips.push(clip) }
   channel.set_stage(:spent)
@@ -309,6 +342,16 @@ export fn Playout.report_failed(edit self, ticket: Ticket) {
 export fn Playout.report_online(edit self, channel: ChannelId, is_online: Bool) fails Refusal {
   claim succeeds == (0 <= channel < @channels.size)
   claim if succeeds and not is_online { not rules.is_confirmed(@channels[channel]) }
+
+  // **Jump.** Only the named channel changes, and it comes back with no failures against it.
+  claim every id, was in old @channels { id == channel or @channels[id] == was }
+  claim if succeeds and is_online {
+    @channels[channel] == Channel { ..(old @channels)[channel], is_online: true }
+  }
+
+  claim if succeeds and not is_online {
+    not @channels[channel].is_online and @channels[channel].failed_clips.is_empty()
+  }
 
   edit reported = @channels.get(channel) else fail :unknown_channel
   reported.is_online = is_online

@@ -97,6 +97,10 @@ pub spec fn only_ticket_changes(ticket: Int, before: [Channel], after: [Channel]
   }
 }
 
+pub spec fn has_no_new_failures(before: Channel, after: Channel) -> Bool {
+  every clip in after.failed_clips { before.failed_clips.has(clip) }
+}
+
 // The cued clip has something to load, and is on no channel, though one could take it.
 pub spec fn starves_cued_clip(order: RunningOrder, channels: [Channel]) -> Bool {
   clip = order.clips.get(order.cue) else return false
