@@ -64,12 +64,12 @@ These hold for any sequence of calls, given what the library has been told. They
 - **Edits.** Each edit of the running order does what was asked, and leaves the other clips as they were, in the same order.
 - **Consecutive.** A channel that was told to play gets no other clip until that play is reported finished or failed.
 - **Mirror.** Two preloaded copies of a clip are never on the same server, and nor are the main and mirror channels of a play.
-- **Jump.** Once there are no more instructions, the cued clip is loading or loaded, unless it has no frames, or every channel is on air, playing, offline or has failed to load it. A channel only counts as playing once it's told to play, and as offline or failed once that's reported of it. One that's reported back counts as online, with no failures against it.
+- **Jump.** The clip that the director jumps to stays cued until it's removed, or they cue or play a clip. If the cued clip is on no channel, the very next instruction loads it, unless it has no frames, or every channel is on air, playing, offline or has failed to load it. While it has frames, no instruction takes its last copy. A channel only counts as playing once it's told to play, and as offline or failed once that's reported of it. One that's reported back counts as online, with no failures against it.
 - **Refusals.** A refused call changes nothing. A call is refused exactly when an id or a number is bad, or the clip to play isn't ready.
 - No index is out of range, and no sum overflows, apart from the ticket counter.
 
 ## What's only tested
-- Where edits leave the cue.
+- Where the cue goes after a play or once the cued clip is removed, and where edits then leave it.
 - That the instructions come to an end, and which channels are chosen: that later clips and mirrors get one, and that the next clip avoids the channel of one that has just finished.
 - Retries after a failure, and the warning that a recording is running short. Such a clip isn't stopped.
 - The C++ class and the demo.

@@ -91,6 +91,12 @@ pub type Playout {
       if rules.is_rolling(@channels[id]) { rules.is_rolling(was) }
     }
   }
+  // **Jump.** The clip that the director chose stays cued while it's in the running order.
+  claim every pub method except [cue, play] {
+    if rules.chosen_clip(old @order) is some(chosen) and rules.lists(@order, chosen) {
+      rules.chosen_clip(@order) == chosen
+    }
+  }
 
 // Starts with an empty running order. `servers` says which server each channel is on, so two
 // servers with two channels each are {1, 1, 2, 2}. `margin` is how many frames a recording has to
@@ -178,7 +184,7 @@ export fn Playout.cue(edit self, clip: ClipId) fails Refusal {
   // **Jump.**
   claim succeeds == rules.lists(old @order, clip)
   claim if succeeds {
-    @order.clips.get(@order.cue)?.id == clip
+    rules.chosen_clip(@order) == clip
       and every channel in @channels { not channel.failed_clips.has(clip) }
   }
 
@@ -398,8 +404,13 @@ export fn Playout.next_instruction(edit self) -> Instruction? {
     result?.channel == id or @channels[id].load == (old @channels)[id].load
   }
 
-  // **Jump.**
-  claim if result is none { not rules.starves_cued_clip(@order, @channels) }
+  // **Jump.** The cued clip comes before everything else, and isn't pushed out again.
+  claim identical(@order, old @order)
+  claim not rules.starves_cued_clip(@order, @channels)
+  claim if rules.starves_cued_clip(@order, old @channels)
+      or rules.holds_cued_clip(@order, old @channels) {
+    rules.holds_cued_clip(@order, @channels)
+  }
 
   if planner.next_assignment(@order, @channels) is some(planner.Assignment { clip, channel }) {
     @last_ticket += 1

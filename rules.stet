@@ -101,6 +101,16 @@ pub spec fn has_no_new_failures(before: Channel, after: Channel) -> Bool {
   every clip in after.failed_clips { before.failed_clips.has(clip) }
 }
 
+pub spec fn chosen_clip(order: RunningOrder) -> Int? {
+  if order.is_pinned { order.clips.get(order.cue)?.id } else { none }
+}
+
+// The cued clip has something to load, and is loading or loaded.
+pub spec fn holds_cued_clip(order: RunningOrder, channels: [Channel]) -> Bool {
+  clip = order.clips.get(order.cue) else return false
+  clip.media is not :recording(0) and any channel in channels { preloads(channel, clip.id) }
+}
+
 // The cued clip has something to load, and is on no channel, though one could take it.
 pub spec fn starves_cued_clip(order: RunningOrder, channels: [Channel]) -> Bool {
   clip = order.clips.get(order.cue) else return false

@@ -23,7 +23,7 @@ pub type RunningOrder {
   // Whether the director chose the cued clip. If so, the cue stays on that clip through edits.
   // Otherwise it stays at its place, so a clip that's put straight after the last one played is
   // next.
-  is_pinned: Bool = false,
+  pub readonly is_pinned: Bool = false,
 } where cue <= clips.size
   claim every a in 0..@clips.size {
     every b in 0..a { @clips[a].id != @clips[b].id }
