@@ -20,6 +20,7 @@ const channels_for_mirroring = 3
 pub fn next_assignment(order: RunningOrder, channels: [Channel]) -> Assignment? {
   claim if result is some(chosen) {
     0 <= chosen.channel < channels.size
+      and rules.lists(order, chosen.clip)
       and can_take(channels[chosen.channel], chosen.clip, channels)
   }
 
@@ -27,10 +28,34 @@ pub fn next_assignment(order: RunningOrder, channels: [Channel]) -> Assignment? 
     result is some(chosen) and chosen.clip == order.clips[order.cue].id
   }
 
+  claim if result is some(chosen) and rules.holds_cued_clip(order, channels) {
+    any id in 0..channels.size {
+      id != chosen.channel and rules.preloads(channels[id], order.clips[order.cue].id)
+    }
+  }
+
   needs = ranked_needs(order, channels)
   held = List.filled_by(channels.size, id => rank_held(needs, channels, id))
 
+  // The cued clip's main copy meets the first need, so nothing can take its channel.
+  prove if rules.holds_cued_clip(order, channels) {
+    copies_of(order.clips[order.cue].id, channels).first() is some(main)
+      and 0 <= main < channels.size
+      and rules.preloads(channels[main], order.clips[order.cue].id)
+      and held[main] == 0
+  }
+
+  spec is_starved = rules.starves_cued_clip(order, channels)
   for rank, need in needs {
+    // A cued clip that's starved is the first need, and no channel holds anything as urgent.
+    invariant if is_starved { rank == 0 }
+
+    prove if is_starved {
+      every id in 0..channels.size { held[id] > 0 }
+    }
+
+    prove if is_starved { is_due(need, channels) }
+
     if not is_due(need, channels) { continue }
 
     // A clip that has failed may be bad everywhere, and would push out each later clip in turn. So
@@ -40,6 +65,8 @@ pub fn next_assignment(order: RunningOrder, channels: [Channel]) -> Assignment? 
     candidates = channel_ids(channels)
       .filter(id => held[id] > last_kept and can_take(channels[id], need.clip, channels))
 
+    prove if is_starved { not candidates.is_empty() }
+
     // The cued clip stays off the channel of the one before it, even after that has finished. Apart
     // from that, give up what's needed least, and then spread the clips over the servers.
     best = candidates.min_by(id => {
@@ -47,6 +74,7 @@ pub fn next_assignment(order: RunningOrder, channels: [Channel]) -> Assignment? 
       (is_consecutive, -held[id], preloads_on(channels[id].server, channels))
     })
 
+    prove if best is some(id) { 0 <= id < channels.size and held[id] > 0 }
     if best is some(channel) { return Assignment { clip: need.clip, channel } }
   }
 
@@ -55,6 +83,7 @@ pub fn next_assignment(order: RunningOrder, channels: [Channel]) -> Assignment? 
 
 // Returns the needs of the clips from the cue on, with the most urgent first.
 fn ranked_needs(order: RunningOrder, channels: [Channel]) -> List<Need> {
+  claim every need in result { rules.lists(order, need.clip) }
   claim if order.clips.get(order.cue) is some(cued) and cued.media.can_load() {
     result.first() == Need { clip: cued.id, is_mirror: false }
   }
@@ -83,6 +112,8 @@ fn is_due(need: Need, channels: [Channel]) -> Bool {
 // need, but before an empty channel, since they may jump back to it.
 fn rank_held(needs: [Need], channels: [Channel], id: ChannelId) -> Int {
   require 0 <= id < channels.size
+  claim result >= 0
+  claim if result < needs.size { rules.preloads(channels[id], needs[result].clip) }
 
   clip = channels[id].preloaded_clip() else return needs.size + 1
   needs.find(Need { clip, is_mirror: copies_of(clip, channels).first() != id }) else needs.size

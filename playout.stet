@@ -40,6 +40,12 @@ pub type Playout {
   claim rules.copies_are_on_different_servers(@channels)
   // **Ready.**
   claim rules.tickets_are_distinct(@channels, @last_ticket)
+  // **Ready.** So an id that comes back, or a channel that does, starts with nothing loaded.
+  claim every channel in @channels {
+    if channel.load is some(load) and rules.preloads(channel, load.clip) {
+      channel.is_online and rules.lists(@order, load.clip)
+    }
+  }
   // **Refusals.**
   claim every pub method {
     if fails { identical(self, old self) }
@@ -65,6 +71,14 @@ pub type Playout {
   claim every pub method except [report_loaded] {
     every id in 0..@channels.size {
       if rules.is_confirmed(@channels[id]) { @channels[id].load == (old @channels)[id].load }
+    }
+  }
+  // **Ready.** A load that's over can never be confirmed, whatever is reported later.
+  claim every pub method {
+    every ticket: Ticket {
+      if rules.is_over(ticket, old @channels, old @last_ticket) {
+        rules.is_over(ticket, @channels, @last_ticket)
+      }
     }
   }
   // **Recording.** Only these calls change the clips, and each one claims exactly how.
@@ -134,6 +148,11 @@ export fn Playout.insert_clip(edit self, position: Int, clip: Clip) fails Refusa
     rules.inserts(clip, position, (old @order).clips, @order.clips)
   }
 
+  // **Ready.** Even if its id has been used before, it needs a load of its own.
+  claim if succeeds {
+    every channel in @channels { not rules.preloads(channel, clip.id) }
+  }
+
   @order.insert(position, clip)
 }
 
@@ -156,13 +175,27 @@ export fn Playout.remove_clip(edit self, clip: ClipId) fails Refusal {
   // **Recording.**
   claim if succeeds { rules.removes(clip, (old @order).clips, @order.clips) }
 
+  // **Ready.** It ends this clip's loads, and no others.
+  claim if succeeds {
+    every id, was in old @channels {
+      @channels[id].load
+        == if rules.preloads(was, clip) { rules.load_at(was, :spent) } else { was.load }
+    }
+  }
+
+  // **Jump.**
+  claim if succeeds {
+    every channel in @channels { not channel.failed_clips.has(clip) }
+  }
+
   @order.remove(clip)
 
   // The id may come back with other material, which mustn't inherit these copies or failures.
-  @forget_failures(clip)
   for edit channel in @channels {
     if channel.preloaded_clip() == clip { channel.set_stage(:spent) }
   }
+
+  @forget_failures(clip)
 }
 
 // Says whether a clip is to be mirrored on a second server.
@@ -347,7 +380,13 @@ export fn Playout.report_failed(edit self, ticket: Ticket) {
 // its channels. They all start online.
 export fn Playout.report_online(edit self, channel: ChannelId, is_online: Bool) fails Refusal {
   claim succeeds == (0 <= channel < @channels.size)
-  claim if succeeds and not is_online { not rules.is_confirmed(@channels[channel]) }
+
+  // **Ready.** An outage ends a load, whether or not it has been confirmed.
+  claim if succeeds and not is_online {
+    was = (old @channels)[channel]
+    @channels[channel].load
+      == if rules.is_rolling(was) { was.load } else { rules.load_at(was, :spent) }
+  }
 
   // **Jump.** Only the named channel changes, and it comes back with no failures against it.
   claim every id, was in old @channels { id == channel or @channels[id] == was }

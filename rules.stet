@@ -2,7 +2,7 @@
 // they judge, so that a slip in that code can't change what's claimed too.
 
 import ./board { Readiness, Route }
-import ./channels { Channel }
+import ./channels { Channel, Load, Stage }
 import ./media { Media }
 import ./running_order { Clip, RunningOrder }
 
@@ -88,6 +88,19 @@ pub spec fn copies_are_on_different_servers(channels: [Channel]) -> Bool {
         channels[a].server != channels[b].server
       }
     }
+  }
+}
+
+// The channel's load, with the same clip and ticket, at another stage.
+pub spec fn load_at(channel: Channel, stage: Stage) -> Load? {
+  load = try channel.load
+  Load { ..load, stage }
+}
+
+// The ticket has been issued, and no channel is loading or loaded under it.
+pub spec fn is_over(ticket: Int, channels: [Channel], last_ticket: Int) -> Bool {
+  ticket <= last_ticket and every channel in channels {
+    if channel.load is some(load) and load.ticket == ticket { not preloads(channel, load.clip) }
   }
 }
 
