@@ -81,6 +81,20 @@ pub type Playout {
       }
     }
   }
+  // **Reports.** Only these calls change a load, and each one claims exactly how.
+  claim every pub method except [
+    remove_clip,
+    play,
+    report_progress,
+    report_loaded,
+    report_played,
+    report_finished,
+    report_failed,
+    report_online,
+    next_instruction,
+  ] {
+    every id, was in old @channels { @channels[id].load == was.load }
+  }
   // **Recording.** Only these calls change the clips, and each one claims exactly how.
   claim every pub method except [insert_clip, move_clip, remove_clip, set_important, report_media] {
     @order.clips == (old @order).clips
@@ -272,7 +286,7 @@ spec fn starts_confirmed_load(
     and rules.has_confirmed(before, sent.channel, clip)
     and before[sent.channel].load?.ticket == sent.ticket
     and after.size == before.size
-    and rules.is_rolling(after[sent.channel])
+    and after[sent.channel].load == rules.load_at(before[sent.channel], :playing(0))
 }
 
 fn Playout.start(edit self, channel: ChannelId) -> Instruction {
@@ -310,6 +324,12 @@ export fn Playout.report_media(edit self, clip: ClipId, media: Media) fails Refu
 // is out of date.
 export fn Playout.report_progress(edit self, ticket: Ticket, percent: Int) fails Refusal {
   claim succeeds == (0 <= percent <= 100)
+  claim if succeeds {
+    every id, was in old @channels {
+      applies = was.load?.ticket == ticket and rules.is_unconfirmed(was)
+      @channels[id].load == if applies { rules.load_at(was, :loading(percent)) } else { was.load }
+    }
+  }
 
   if not 0 <= percent <= 100 { fail :bad_percentage }
 
@@ -320,11 +340,9 @@ export fn Playout.report_progress(edit self, ticket: Ticket, percent: Int) fails
 // Reports that the server has confirmed a load.
 export fn Playout.report_loaded(edit self, ticket: Ticket) {
   // **Ready.**
-  claim rules.only_ticket_changes(ticket, old @channels, @channels)
   claim every id, was in old @channels {
-    if was.load is some(load) and load.ticket == ticket and load.stage is :loading(_) {
-      @channels[id].load?.stage == :loaded
-    }
+    applies = was.load?.ticket == ticket and rules.is_unconfirmed(was)
+    @channels[id].load == if applies { rules.load_at(was, :loaded) } else { was.load }
   }
 
   edit channel = @channels.first_where(each => each.load?.ticket == ticket) else return
@@ -335,6 +353,12 @@ export fn Playout.report_loaded(edit self, ticket: Ticket) {
 // still recording.
 export fn Playout.report_played(edit self, ticket: Ticket, frames: Int) fails Refusal {
   claim succeeds == (frames >= 0)
+  claim if succeeds {
+    every id, was in old @channels {
+      applies = was.load?.ticket == ticket and rules.is_rolling(was)
+      @channels[id].load == if applies { rules.load_at(was, :playing(frames)) } else { was.load }
+    }
+  }
 
   if frames < 0 { fail :bad_frame_count }
 
@@ -345,11 +369,9 @@ export fn Playout.report_played(edit self, ticket: Ticket, frames: Int) fails Re
 // Reports that a channel has played its clip to the end, or that the director is done with it
 // early. Until then, the channel is kept for that clip.
 export fn Playout.report_finished(edit self, ticket: Ticket) {
-  claim rules.only_ticket_changes(ticket, old @channels, @channels)
   claim every id, was in old @channels {
-    if was.load is some(load) and load.ticket == ticket and load.stage is :playing(_) {
-      @channels[id].load?.stage == :spent
-    }
+    applies = was.load?.ticket == ticket and rules.is_rolling(was)
+    @channels[id].load == if applies { rules.load_at(was, :spent) } else { was.load }
   }
 
   edit channel = @channels.first_where(each => each.load?.ticket == ticket) else return
@@ -358,9 +380,9 @@ export fn Playout.report_finished(edit self, ticket: Ticket) {
 
 // Reports that a load failed or took too long, or that the channel has since lost its clip.
 export fn Playout.report_failed(edit self, ticket: Ticket) {
-  claim rules.only_ticket_changes(ticket, old @channels, @channels)
   claim every id, was in old @channels {
-    if was.load is some(load) and load.ticket == ticket { @channels[id].load?.stage == :spent }
+    applies = was.load?.ticket == ticket
+    @channels[id].load == if applies { rules.load_at(was, :spent) } else { was.load }
   }
 
   // **Jump.** It bars just the clip that this load was of, and just from that channel.

@@ -17,6 +17,10 @@ pub spec fn preloads(channel: Channel, clip: Int) -> Bool {
   channel.load is some(load) and load.clip == clip and load.stage is :loading(_) | :loaded
 }
 
+pub spec fn is_unconfirmed(channel: Channel) -> Bool {
+  channel.load is some(load) and load.stage is :loading(_)
+}
+
 pub spec fn is_confirmed(channel: Channel) -> Bool {
   channel.load is some(load) and load.stage is :loaded
 }
@@ -101,12 +105,6 @@ pub spec fn load_at(channel: Channel, stage: Stage) -> Load? {
 pub spec fn is_over(ticket: Int, channels: [Channel], last_ticket: Int) -> Bool {
   ticket <= last_ticket and every channel in channels {
     if channel.load is some(load) and load.ticket == ticket { not preloads(channel, load.clip) }
-  }
-}
-
-pub spec fn only_ticket_changes(ticket: Int, before: [Channel], after: [Channel]) -> Bool {
-  after.size == before.size and every id in 0..before.size {
-    before[id].load?.ticket == ticket or after[id].load == before[id].load
   }
 }
 
