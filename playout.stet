@@ -284,6 +284,7 @@ spec fn starts_confirmed_load(
   sent.action is :play
     and sent.clip == clip
     and rules.has_confirmed(before, sent.channel, clip)
+    and before[sent.channel].is_online
     and before[sent.channel].load?.ticket == sent.ticket
     and after.size == before.size
     and after[sent.channel].load == rules.load_at(before[sent.channel], :playing(0))
@@ -445,11 +446,12 @@ export fn Playout.report_on_air(edit self, on_air: [ChannelId]) fails Refusal {
 
 // Returns the most urgent load or release, and counts it as sent. Send it before the next call.
 export fn Playout.next_instruction(edit self) -> Instruction? {
-  // **On air.** **Consecutive.**
+  // **On air.** **Consecutive.** **Instructions.**
   claim if result is some(sent) {
     sent.action is not :play
       and 0 <= sent.channel < @channels.size
       and not rules.is_live((old @channels)[sent.channel])
+      and (old @channels)[sent.channel].is_online
   }
 
   // **Ready.** Each load starts unconfirmed, with a ticket that has never been used.
@@ -460,7 +462,21 @@ export fn Playout.next_instruction(edit self) -> Instruction? {
         == Load { clip: sent.clip, ticket: sent.ticket, stage: :loading(0) }
   }
 
-  claim if result is some(sent) and sent.action is :release { @channels[sent.channel].load is none }
+  // **Instructions.**
+  claim if result is some(sent) and sent.action is :load {
+    not (old @channels)[sent.channel].failed_clips.has(sent.clip)
+  }
+
+  claim if result is some(sent) and sent.action is :release {
+    (old @channels)[sent.channel].load
+        == Load { clip: sent.clip, ticket: sent.ticket, stage: :spent }
+      and @channels[sent.channel].load is none
+  }
+
+  claim if result is none {
+    every channel in @channels { not rules.awaits_release(channel) }
+  }
+
   claim every id in 0..@channels.size {
     result?.channel == id or @channels[id].load == (old @channels)[id].load
   }

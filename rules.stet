@@ -29,6 +29,10 @@ pub spec fn has_confirmed(channels: [Channel], id: Int, clip: Int) -> Bool {
   0 <= id < channels.size and preloads(channels[id], clip) and is_confirmed(channels[id])
 }
 
+pub spec fn awaits_release(channel: Channel) -> Bool {
+  channel.is_online and not channel.is_on_air and channel.load?.stage is some(:spent)
+}
+
 pub spec fn lists(order: RunningOrder, clip: Int) -> Bool {
   any entry in order.clips { entry.id == clip }
 }
