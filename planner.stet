@@ -21,6 +21,7 @@ pub fn next_assignment(order: RunningOrder, channels: [Channel]) -> Assignment? 
   claim if result is some(chosen) {
     0 <= chosen.channel < channels.size
       and rules.lists(order, chosen.clip)
+      and rules.has_one_copy_at_most(chosen.clip, channels)
       and can_take(channels[chosen.channel], chosen.clip, channels)
   }
 

@@ -38,6 +38,7 @@ pub type Playout {
 }
   // **Mirror.**
   claim rules.copies_are_on_different_servers(@channels)
+  claim rules.has_no_third_copy(@channels)
   // **Ready.**
   claim rules.tickets_are_distinct(@channels, @last_ticket)
   // **Ready.** So an id that comes back, or a channel that does, starts with nothing loaded.
@@ -255,6 +256,15 @@ export fn Playout.play(edit self, clip: ClipId) -> Roll fails Refusal {
   claim if succeeds and result.mirror is some(mirror) {
     starts_confirmed_load(mirror, clip, old @channels, @channels)
       and @channels[mirror.channel].server != @channels[result.main.channel].server
+  }
+
+  // **Mirror.** No confirmed copy is left standing.
+  claim if succeeds {
+    every id in 0..@channels.size {
+      if rules.has_confirmed(old @channels, id, clip) {
+        id == result.main.channel or result.mirror?.channel == id
+      }
+    }
   }
 
   // **Recording.**

@@ -69,19 +69,20 @@ pub spec fn can_play(clip: Int, order: RunningOrder, channels: [Channel], margin
   is_recorded and any id in 0..channels.size { has_confirmed(channels, id, clip) }
 }
 
-pub spec fn is_safe_to_play(clip: Clip, route: Route, channels: [Channel], margin: Int) -> Bool {
+// The route is safe to play, and only lacks a mirror if no second copy has been confirmed.
+pub spec fn is_right_route(clip: Clip, route: Route, channels: [Channel], margin: Int) -> Bool {
   is_long_enough(clip, margin)
     and has_confirmed(channels, route.main, clip.id)
     and if route.mirror is some(id) {
       id != route.main and has_confirmed(channels, id, clip.id)
     } else {
-      true
+      every id in 0..channels.size { id == route.main or not has_confirmed(channels, id, clip.id) }
     }
 }
 
 // The clip is shown as ready exactly when it's safe to play.
 pub spec fn is_truthful(shown: Readiness, clip: Clip, channels: [Channel], margin: Int) -> Bool {
-  if shown is :ready(route) { return is_safe_to_play(clip, route, channels, margin) }
+  if shown is :ready(route) { return is_right_route(clip, route, channels, margin) }
   not is_long_enough(clip, margin)
     or every id in 0..channels.size { not has_confirmed(channels, id, clip.id) }
 }
@@ -94,6 +95,26 @@ pub spec fn copies_are_on_different_servers(channels: [Channel]) -> Bool {
           and preloads(channels[a], load.clip)
           and preloads(channels[b], load.clip) {
         channels[a].server != channels[b].server
+      }
+    }
+  }
+}
+
+pub spec fn has_one_copy_at_most(clip: Int, channels: [Channel]) -> Bool {
+  every a in 0..channels.size {
+    every b in 0..a {
+      not (preloads(channels[a], clip) and preloads(channels[b], clip))
+    }
+  }
+}
+
+pub spec fn has_no_third_copy(channels: [Channel]) -> Bool {
+  every a, channel in channels {
+    if channel.load is some(load) and preloads(channel, load.clip) {
+      every b in 0..a {
+        every c in 0..b {
+          not (preloads(channels[b], load.clip) and preloads(channels[c], load.clip))
+        }
       }
     }
   }
