@@ -20,7 +20,7 @@
 - Clips before the cue aren't loaded, but stay ready until their channel is needed. So does the mirror of a clip that's no longer important.
 - A clip that the director cued stays cued through edits. Otherwise the cue is a place, so a clip that's put there is next. Removing the cued clip cues the one after it.
 - A clip that has been played needs a new load to be played again, and can be cued for that while it's still playing.
-- A removed clip plays on if it has started. It's then shown only among the channels, with no warning about its recording.
+- A removed clip plays on if it has started. It's then shown only among the channels, with no warning about its recording, even if its id is used again.
 - A recording isn't loaded until it has a frame.
 - A clip isn't tried again on a channel where it failed until the director cues it, its recording reaches the margin or is completed, or that channel has been offline. Unless it's the cued clip, it doesn't push out other upcoming clips.
 - A channel that goes offline loses its preloaded clip, and is sent nothing until it's back. If it was playing, it counts as playing until that's reported finished or failed.

@@ -64,6 +64,8 @@ pub fn channel_status(channel: Channel) -> ChannelStatus {
 }
 
 fn frames_played(clip: ClipId, channel: Channel) -> Int? {
+  if channel.plays_removed_clip { return none }
+
   load = try channel.load
   if load.clip == clip and load.stage is :playing(played) { played } else { none }
 }

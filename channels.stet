@@ -36,6 +36,9 @@ pub data Channel {
   failed_clips: List<ClipId> = [],
   // Whether the latest clip to be played was played here.
   played_last: Bool = false,
+  // Whether the clip that was last started here was removed as it played. Its id may now be another
+  // clip's.
+  plays_removed_clip: Bool = false,
 }
 
 pub fn Channel.is_loading(self) -> Bool { @load?.stage is some(:loading(_)) }

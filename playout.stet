@@ -205,9 +205,10 @@ export fn Playout.remove_clip(edit self, clip: ClipId) fails Refusal {
 
   @order.remove(clip)
 
-  // The id may come back with other material, which mustn't inherit these copies or failures.
+  // The id may come back with other material, which mustn't inherit copies, playback or failures.
   for edit channel in @channels {
-    if channel.preloaded_clip() == clip { channel.set_stage(:spent) }
+    if channel.load?.clip != clip { continue }
+    if channel.is_playing() { channel.plays_removed_clip = true } else { channel.set_stage(:spent) }
   }
 
   @forget_failures(clip)
@@ -306,6 +307,7 @@ fn Playout.start(edit self, channel: ChannelId) -> Instruction {
   load = @channels[channel].load else panic("a ready channel holds a clip")
   @channels[channel].set_stage(:playing(0))
   @channels[channel].played_last = true
+  @channels[channel].plays_removed_clip = false
   Instruction { action: :play, channel, clip: load.clip, ticket: load.ticket }
 }
 

@@ -124,6 +124,23 @@ test "an id that's removed and used again has to be loaded again" {
   expect playout.status(1).readiness == :waiting
 }
 
+test "an id that's used again doesn't inherit the removed clip's playback" {
+  var playout = show_of(1, [1])
+  ticket = playout.settle()[0].ticket
+  _ = playout.play(1)
+  playout.report_played(ticket, 500)
+  playout.remove_clip(1)
+  playout.insert_clip(0, Clip { ..plain_clip(1), media: :recording(60) })
+  expect not playout.status(1).is_running_short
+  expect not playout.status(1).is_playing
+  expect playout.channel_statuses()[0].load == Load { clip: 1, ticket, stage: :playing(500) }
+
+  playout.report_finished(ticket)
+  _ = playout.settle()
+  _ = playout.play(1)
+  expect playout.status(1).is_playing
+}
+
 test "playing a clip out of turn cues the one after it" {
   var playout = show_of(9)
   _ = playout.settle()

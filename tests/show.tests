@@ -112,6 +112,9 @@ fn Truck.edit_order(edit self, edit rng: random.Rng) {
       _ = @clips.swap_remove(id)
       for edit deck in @decks {
         if deck.is_preloading(id) { deck.replace(none) }
+
+        // One that's playing plays on, but is no longer that entry of the running order.
+        if deck.clip == id { deck.clip = none }
       }
     }
     1 => @playout.move_clip(id, rng.below(@clips.size))
