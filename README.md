@@ -67,13 +67,14 @@ These hold for any sequence of calls, given what the library has been told. They
 - **Jump.** The clip that the director jumps to stays cued until it's removed, or they cue or play a clip. If the cued clip is on no channel, the very next instruction loads it, unless it has no frames, or every channel is on air, playing, offline or has failed to load it. While it has frames, no instruction takes its last copy. A channel only counts as playing once it's told to play, and as offline or failed once that's reported of it. One that's reported back counts as online, with no failures against it.
 - **Instructions.** An offline channel is sent no load, play or release. A load is of a clip in the running order, on a channel that has no failure of it on record. A release names the clip and ticket that the channel held, and is only for a load that's over. Once there are no more instructions, each such load has been released, unless its channel is on air, playing or offline.
 - **Reports.** A report about a ticket takes effect on that load alone, and is ignored if the load is at the wrong stage for it. A confirmed copy stays confirmed until its load is over.
+- **Board.** The director is shown which clip is cued, which are playing and each channel's state. A playing clip is shown as running short exactly when its recording is less than the margin ahead of the frames reported played on any of its channels. It isn't stopped.
 - **Refusals.** A refused call changes nothing. A call is refused exactly when an id or a number is bad, or the clip to play isn't ready.
 - No index is out of range, and no sum overflows, apart from the ticket counter.
 
 ## What's only tested
 - Where the cue goes after a play or once the cued clip is removed, and where edits then leave it.
 - That the instructions come to an end, and which channels are chosen: that later clips and mirrors get one, and that the next clip avoids the channel of one that has just finished.
-- Retries after a failure, and the warning that a recording is running short. Such a clip isn't stopped.
+- Retries after a failure.
 - The C++ class and the demo.
 
 The tests include random shows on a model of the truck, whose servers fail and answer out of order.

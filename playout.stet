@@ -126,6 +126,12 @@ pub type Playout {
       rules.chosen_clip(@order) == chosen
     }
   }
+  // **Board.** Only removing a clip hides its playback from the running order.
+  claim every pub method except [remove_clip] {
+    every id, was in old @channels {
+      was.plays_removed_clip or not @channels[id].plays_removed_clip
+    }
+  }
 
 // Starts with an empty running order. `servers` says which server each channel is on, so two
 // servers with two channels each are {1, 1, 2, 2}. `margin` is how many frames a recording has to
@@ -201,6 +207,13 @@ export fn Playout.remove_clip(edit self, clip: ClipId) fails Refusal {
   // **Jump.**
   claim if succeeds {
     every channel in @channels { not channel.failed_clips.has(clip) }
+  }
+
+  // **Board.**
+  claim if succeeds {
+    every id, was in old @channels {
+      @channels[id].plays_removed_clip == (was.plays_removed_clip or rules.plays(was, clip))
+    }
   }
 
   @order.remove(clip)
@@ -299,6 +312,7 @@ spec fn starts_confirmed_load(
     and before[sent.channel].load?.ticket == sent.ticket
     and after.size == before.size
     and after[sent.channel].load == rules.load_at(before[sent.channel], :playing(0))
+    and rules.plays(after[sent.channel], clip)
 }
 
 fn Playout.start(edit self, channel: ChannelId) -> Instruction {
@@ -521,10 +535,24 @@ export fn Playout.clip_statuses(self) -> List<ClipStatus> {
       and rules.is_truthful(result[position].readiness, clip, @channels, @margin)
   }
 
+  // **Board.**
+  claim every position, clip in @order.clips {
+    result[position].is_cued == (position == @order.cue)
+      and rules.shows_playback(result[position], clip, @channels, @margin)
+  }
+
   @order.clips.map(clip => board.clip_status(clip, @order, @channels, @margin))
 }
 
 // Returns what's known about each channel, in the order of their ids.
 export fn Playout.channel_statuses(self) -> List<ChannelStatus> {
+  // **Board.**
+  claim result.size == @channels.size
+  claim every id, channel in @channels {
+    result[id].is_online == channel.is_online
+      and result[id].is_on_air == channel.is_on_air
+      and result[id].load == channel.load
+  }
+
   @channels.map(board.channel_status)
 }

@@ -1,7 +1,7 @@
 // The words that the claims are written in. These only read fields, and call none of the code that
 // they judge, so that a slip in that code can't change what's claimed too.
 
-import ./board { Readiness, Route }
+import ./board { ClipStatus, Readiness, Route }
 import ./channels { Channel, Load, Stage }
 import ./media { Media }
 import ./running_order { Clip, RunningOrder }
@@ -85,6 +85,27 @@ pub spec fn is_truthful(shown: Readiness, clip: Clip, channels: [Channel], margi
   if shown is :ready(route) { return is_right_route(clip, route, channels, margin) }
   not is_long_enough(clip, margin)
     or every id in 0..channels.size { not has_confirmed(channels, id, clip.id) }
+}
+
+pub spec fn plays(channel: Channel, clip: Int) -> Bool {
+  is_rolling(channel) and channel.load?.clip == clip and not channel.plays_removed_clip
+}
+
+pub spec fn runs_short(channel: Channel, clip: Clip, margin: Int) -> Bool {
+  plays(channel, clip.id)
+    and channel.load?.stage is some(:playing(played))
+    and clip.media is :recording(frames)
+    and frames < played + margin
+}
+
+pub spec fn shows_playback(
+  shown: ClipStatus,
+  clip: Clip,
+  channels: [Channel],
+  margin: Int,
+) -> Bool {
+  shown.is_playing == (any channel in channels { plays(channel, clip.id) })
+    and shown.is_running_short == any channel in channels { runs_short(channel, clip, margin) }
 }
 
 pub spec fn copies_are_on_different_servers(channels: [Channel]) -> Bool {
