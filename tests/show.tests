@@ -2,6 +2,8 @@
 // keeps its own record of what's really in each channel, and judges the library by that.
 
 import random
+import ../board { ChannelStatus, ClipStatus }
+import ../channels { Load, Stage }
 import ../playout { Instruction, Playout }
 import ../running_order { Clip }
 
@@ -17,6 +19,10 @@ type Deck {
   activity: Activity = :idle,
   // Counts the times that its contents have changed, so the model doesn't rely on tickets.
   generation: Int = 0,
+  // The latest load that it was sent, unless that has been released.
+  last_load: Instruction? = none,
+  percent: Int = 0,
+  frames_played: Int = 0,
   is_on_air: Bool = false,
   is_online: Bool = true,
 }
@@ -29,6 +35,8 @@ type Truck {
   decks: List<Deck>,
   clips: Map<Int, Clip> = Map(),
   pending: List<Pending> = [],
+  // Every load so far, since a server may speak of one at any time.
+  loads: List<Pending> = [],
   // The clips that have failed since the director last cued them.
   suspects: Set<Int> = Set(),
 }
@@ -43,6 +51,8 @@ fn Deck.replace(edit self, clip: Int?) {
   @clip = clip
   @activity = if clip is none { :idle } else { :loading }
   @generation += 1
+  @percent = 0
+  @frames_played = 0
 }
 
 fn Deck.is_preloading(self, clip: Int) -> Bool {
@@ -51,23 +61,42 @@ fn Deck.is_preloading(self, clip: Int) -> Bool {
 
 fn Deck.is_available(self) -> Bool { @is_online and not @is_on_air and @activity != :playing }
 
+fn Deck.status(self) -> ChannelStatus {
+  stage: Stage = match @activity {
+    :loading => :loading(@percent)
+    :confirmed => :loaded
+    :playing => :playing(@frames_played)
+    :idle | :ended => :spent
+  }
+
+  load = @last_load.map(sent => Load { clip: sent.clip, ticket: sent.ticket, stage })
+  ChannelStatus { is_online: @is_online, is_on_air: @is_on_air, load }
+}
+
 fn is_long_enough(clip: Clip) -> Bool { not (clip.media is :recording(frames) and frames < margin) }
 
 fn Truck.send(edit self, instruction: Instruction) {
   edit deck = @decks[instruction.channel]
+  expect deck.is_online
   match instruction.action {
     :load => {
       expect deck.is_available()
       deck.replace(instruction.clip)
+      deck.last_load = instruction
+      @loads.push(Pending { instruction, generation: deck.generation })
     }
     :play => {
+      expect deck.last_load == Instruction { ..instruction, action: :load }
       expect deck.clip == instruction.clip and deck.activity == :confirmed
       expect is_long_enough(@clips[instruction.clip])
       deck.activity = :playing
     }
     :release => {
       expect deck.is_available()
+      expect deck.activity is :idle | :ended
+      expect deck.last_load == Instruction { ..instruction, action: :load }
       deck.replace(none)
+      deck.last_load = none
       return
     }
   }
@@ -85,10 +114,35 @@ fn Truck.answer(edit self, pending: Pending, has_worked: Bool) {
     if is_current { deck.replace(none) }
   } else if instruction.action == :load {
     @playout.report_loaded(instruction.ticket)
-    if is_current { deck.activity = :confirmed }
+    if is_current and deck.activity == :loading { deck.activity = :confirmed }
   } else {
     @playout.report_finished(instruction.ticket)
-    if is_current { deck.activity = :ended }
+    if is_current and deck.activity == :playing { deck.activity = :ended }
+  }
+}
+
+// Reports on a load or a play that's under way, or on a recent load that may be over by now.
+fn Truck.send_news(edit self, edit rng: random.Rng) {
+  subjects = if rng.below(2) == 0 { @pending[..] } else { @loads.last_items(2 * @decks.size) }
+  about = rng.choice(subjects) else return
+  edit deck = @decks[about.instruction.channel]
+  is_current = deck.generation == about.generation
+  match rng.below(7) {
+    0..=2 => {
+      percent = rng.below(101)
+      @playout.report_progress(about.instruction.ticket, percent)
+      if is_current and deck.activity == :loading { deck.percent = percent }
+    }
+    3..=5 => {
+      frames = rng.below(margin + 2)
+      @playout.report_played(about.instruction.ticket, frames)
+      if is_current and deck.activity == :playing { deck.frames_played = frames }
+    }
+    else => {
+      var stray = copy about
+      if rng.below(2) == 0 { stray.instruction.action = :play }
+      @answer(stray, rng.below(3) > 0)
+    }
   }
 }
 
@@ -96,7 +150,7 @@ fn Truck.edit_order(edit self, edit rng: random.Rng) {
   id = rng.below(clip_ids)
   clip = Clip {
     id,
-    media: if rng.below(3) == 0 { :recording(rng.below(margin + 2)) } else { :complete },
+    media: if rng.below(2) == 0 { :recording(rng.below(2 * margin + 1)) } else { :complete },
     is_important: rng.below(3) == 0,
   }
 
@@ -131,19 +185,23 @@ fn Truck.edit_order(edit self, edit rng: random.Rng) {
 }
 
 fn Truck.step(edit self, edit rng: random.Rng) {
-  match rng.below(12) {
+  match rng.below(15) {
     0..=2 => @edit_order(edit rng)
     3..=5 => if not @pending.is_empty() {
       pending = @pending.remove(rng.below(@pending.size))
       @answer(pending, rng.below(12) > 0)
     }
     6 | 7 => {
-      roll = @playout.play(rng.below(clip_ids)) catch _ { return }
+      cued = @playout.clip_statuses().first_where(status => status.is_cued)?.clip
+      clip = if cued is some(id) and rng.below(2) == 0 { id } else { rng.below(clip_ids) }
+      roll = @playout.play(clip) catch _ { return }
       @send(roll.main)
       if roll.mirror is some(mirror) {
         expect @decks[mirror.channel].server != @decks[roll.main.channel].server
         @send(mirror)
       }
+
+      expect not @decks.any(deck => deck.clip == roll.main.clip and deck.activity == :confirmed)
     }
     8 => {
       on_air = List.filled_by(rng.below(3), _ => rng.below(@decks.size))
@@ -158,6 +216,7 @@ fn Truck.step(edit self, edit rng: random.Rng) {
       if not deck.is_online and deck.activity != :playing { deck.replace(none) }
     }
     10 => if @playout.next_instruction() is some(instruction) { @send(instruction) }
+    11..=13 => @send_news(edit rng)
     else => {
       @send_all()
       @expect_good_plan()
@@ -176,6 +235,8 @@ fn Truck.send_all(edit self) {
 }
 
 fn Truck.expect_true_board(self) {
+  expect @playout.channel_statuses() == @decks.map(deck => deck.status())
+
   statuses = @playout.clip_statuses()
   expect statuses.size == @clips.size
   for status in statuses {
@@ -183,6 +244,31 @@ fn Truck.expect_true_board(self) {
     can_play = activities.has(:confirmed) and is_long_enough(@clips[status.clip])
     expect (status.readiness is :ready(_)) == can_play
     expect status.is_playing == activities.has(:playing)
+    expect status.is_running_short == @is_running_short(status.clip)
+    @expect_true_readiness(status)
+  }
+}
+
+fn Truck.is_running_short(self, clip: Int) -> Bool {
+  :recording(frames) = @clips[clip].media else return false
+  @decks.any(
+    deck => deck.clip == clip and deck.activity == :playing and deck.frames_played + margin > frames
+  )
+}
+
+fn Truck.expect_true_readiness(self, status: ClipStatus) {
+  copies = @decks.filter(deck => deck.is_preloading(status.clip))
+  confirmed = copies.count(deck => deck.activity == :confirmed)
+  match status.readiness {
+    :waiting | :failed => expect copies.is_empty()
+    :loading(percent) => expect confirmed == 0 and copies.any(deck => deck.percent == percent)
+    :needs_frames => expect confirmed > 0
+    :ready(route) => {
+      expect confirmed == if route.mirror is none { 1 } else { 2 }
+      for id in [route.main, route.mirror else route.main] {
+        expect @decks[id].clip == status.clip and @decks[id].activity == :confirmed
+      }
+    }
   }
 }
 
@@ -212,11 +298,30 @@ test "a random show breaks no rule" (seed: u64) {
   var rng = random.new(seed)
   for servers in rigs {
     var truck = Truck.new(servers)
-    for _ in 0..400 {
+    for _ in 0..500 {
       truck.step(edit rng)
       truck.expect_true_board()
     }
   }
+}
+
+// Otherwise a change to the odds could leave those checks with nothing to look at.
+test "random shows reach progress, mirrors and recordings that are caught up with" {
+  var rng = random.new(1), truck = Truck.new([1, 1, 2, 2])
+  var has_progress = false, has_mirror = false, has_caught_up = false
+  for _ in 0..5000 {
+    truck.step(edit rng)
+    truck.expect_true_board()
+    for status in truck.playout.clip_statuses() {
+      if status.readiness is :loading(1..=100) { has_progress = true }
+      if status.readiness is :ready(route) and route.mirror is not none { has_mirror = true }
+      if status.is_running_short and is_long_enough(truck.clips[status.clip]) {
+        has_caught_up = true
+      }
+    }
+  }
+
+  expect has_progress and has_mirror and has_caught_up
 }
 
 test "a show that's played in order has every clip ready, mirrored and on another channel" {
