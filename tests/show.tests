@@ -23,6 +23,8 @@ type Deck {
   last_load: Instruction? = none,
   percent: Int = 0,
   frames_played: Int = 0,
+  // The clips that mustn't be tried here for now.
+  failures: Set<Int> = Set(),
   is_on_air: Bool = false,
   is_online: Bool = true,
 }
@@ -37,8 +39,11 @@ type Truck {
   pending: List<Pending> = [],
   // Every load so far, since a server may speak of one at any time.
   loads: List<Pending> = [],
-  // The clips that have failed since the director last cued them.
-  suspects: Set<Int> = Set(),
+  // The running order is split at the cue, so the cued clip is the first one to come.
+  passed: List<Int> = [],
+  to_come: List<Int> = [],
+  // The clip that the director jumped to.
+  chosen: Int? = none,
 }
 
 fn Truck.new(servers: [Int]) -> Truck {
@@ -81,6 +86,8 @@ fn Truck.send(edit self, instruction: Instruction) {
   match instruction.action {
     :load => {
       expect deck.is_available()
+      expect @to_come.has(instruction.clip) and not deck.failures.has(instruction.clip)
+      expect @clips[instruction.clip].media != :recording(0)
       deck.replace(instruction.clip)
       deck.last_load = instruction
       @loads.push(Pending { instruction, generation: deck.generation })
@@ -110,7 +117,7 @@ fn Truck.answer(edit self, pending: Pending, has_worked: Bool) {
   is_current = deck.generation == pending.generation
   if not has_worked {
     @playout.report_failed(instruction.ticket)
-    @suspects.add(instruction.clip)
+    if is_current and deck.is_preloading(instruction.clip) { deck.failures.add(instruction.clip) }
     if is_current { deck.replace(none) }
   } else if instruction.action == :load {
     @playout.report_loaded(instruction.ticket)
@@ -146,6 +153,35 @@ fn Truck.send_news(edit self, edit rng: random.Rng) {
   }
 }
 
+fn Truck.has_failed(self, clip: Int) -> Bool { @decks.any(deck => deck.failures.has(clip)) }
+
+fn Truck.forgive(edit self, clip: Int) {
+  for edit deck in @decks { _ = deck.failures.swap_remove(clip) }
+}
+
+fn Truck.order(self) -> List<Int> { @passed + @to_come }
+
+fn Truck.split_at(edit self, clip: Int) {
+  @passed = @order()
+  position = @passed.find(clip) else panic("the clip is in the running order")
+  @to_come = @passed.split_off(position)
+}
+
+fn Truck.take_out(edit self, clip: Int) {
+  @passed.retain(other => other != clip)
+  @to_come.retain(other => other != clip)
+}
+
+fn Truck.put_in(edit self, clip: Int, position: Int) {
+  if position < @passed.size {
+    @passed.insert(position, clip)
+  } else {
+    @to_come.insert(position - @passed.size, clip)
+  }
+
+  if @chosen is some(chosen) { @split_at(chosen) }
+}
+
 fn Truck.edit_order(edit self, edit rng: random.Rng) {
   id = rng.below(clip_ids)
   clip = Clip {
@@ -155,7 +191,9 @@ fn Truck.edit_order(edit self, edit rng: random.Rng) {
   }
 
   if not @clips.has(id) {
-    @playout.insert_clip(rng.below(@clips.size + 1), clip)
+    position = rng.below(@clips.size + 1)
+    @playout.insert_clip(position, clip)
+    @put_in(id, position)
     @clips[id] = clip
     return
   }
@@ -164,6 +202,9 @@ fn Truck.edit_order(edit self, edit rng: random.Rng) {
     0 => {
       @playout.remove_clip(id)
       _ = @clips.swap_remove(id)
+      @take_out(id)
+      if @chosen == id { @chosen = none }
+      @forgive(id)
       for edit deck in @decks {
         if deck.is_preloading(id) { deck.replace(none) }
 
@@ -171,14 +212,24 @@ fn Truck.edit_order(edit self, edit rng: random.Rng) {
         if deck.clip == id { deck.clip = none }
       }
     }
-    1 => @playout.move_clip(id, rng.below(@clips.size))
+    1 => {
+      position = rng.below(@clips.size)
+      @playout.move_clip(id, position)
+      if @order()[position] == id { return }
+      @take_out(id)
+      @put_in(id, position)
+    }
     2 => {
       @playout.cue(id)
-      _ = @suspects.swap_remove(id)
+      @split_at(id)
+      @chosen = id
+      @forgive(id)
     }
     else => {
       @playout.report_media(id, clip.media)
       @playout.set_important(id, clip.is_important)
+      if is_long_enough(clip) and not is_long_enough(@clips[id]) { @forgive(id) }
+      if clip.media == :complete and @clips[id].media != :complete { @forgive(id) }
       @clips[id] = clip
     }
   }
@@ -192,9 +243,12 @@ fn Truck.step(edit self, edit rng: random.Rng) {
       @answer(pending, rng.below(12) > 0)
     }
     6 | 7 => {
-      cued = @playout.clip_statuses().first_where(status => status.is_cued)?.clip
+      cued = @to_come.first()
       clip = if cued is some(id) and rng.below(2) == 0 { id } else { rng.below(clip_ids) }
       roll = @playout.play(clip) catch _ { return }
+      @split_at(clip)
+      @passed.push(@to_come.remove(0))
+      @chosen = none
       @send(roll.main)
       if roll.mirror is some(mirror) {
         expect @decks[mirror.channel].server != @decks[roll.main.channel].server
@@ -213,6 +267,7 @@ fn Truck.step(edit self, edit rng: random.Rng) {
       edit deck = @decks[id]
       deck.is_online = rng.below(6) > 0
       @playout.report_online(id, deck.is_online)
+      if not deck.is_online { deck.failures = Set() }
       if not deck.is_online and deck.activity != :playing { deck.replace(none) }
     }
     10 => if @playout.next_instruction() is some(instruction) { @send(instruction) }
@@ -238,8 +293,9 @@ fn Truck.expect_true_board(self) {
   expect @playout.channel_statuses() == @decks.map(deck => deck.status())
 
   statuses = @playout.clip_statuses()
-  expect statuses.size == @clips.size
+  expect statuses.map(status => status.clip) == @order()
   for status in statuses {
+    expect status.is_cued == (@to_come.first() == status.clip)
     activities = @decks.filter(deck => deck.clip == status.clip).map(deck => deck.activity)
     can_play = activities.has(:confirmed) and is_long_enough(@clips[status.clip])
     expect (status.readiness is :ready(_)) == can_play
@@ -260,7 +316,8 @@ fn Truck.expect_true_readiness(self, status: ClipStatus) {
   copies = @decks.filter(deck => deck.is_preloading(status.clip))
   confirmed = copies.count(deck => deck.activity == :confirmed)
   match status.readiness {
-    :waiting | :failed => expect copies.is_empty()
+    :waiting => expect copies.is_empty() and not @has_failed(status.clip)
+    :failed => expect copies.is_empty() and @has_failed(status.clip)
     :loading(percent) => expect confirmed == 0 and copies.any(deck => deck.percent == percent)
     :needs_frames => expect confirmed > 0
     :ready(route) => {
@@ -283,12 +340,17 @@ fn Truck.expect_good_plan(self) {
     clip = @clips[status.clip]
     if clip.media == :recording(0) { continue }
     spare.retain(deck => not deck.is_preloading(clip.id))
-    if @suspects.has(clip.id) { continue }
+
+    // Until it's cued, a clip that has failed only takes a channel that no upcoming clip is on.
+    var usable = spare.filter(deck => not deck.failures.has(clip.id))
+    if @has_failed(clip.id) and not status.is_cued {
+      usable.retain(deck => not @to_come.any(other => deck.is_preloading(other)))
+    }
 
     copies = @decks.filter(deck => deck.is_preloading(clip.id))
-    if copies.is_empty() { expect spare.is_empty() }
+    if copies.is_empty() { expect usable.is_empty() }
     if copies is [only] and clip.is_important and @decks.count(deck => deck.is_online) >= 3 {
-      expect spare.all(deck => deck.server == only.server)
+      expect usable.all(deck => deck.server == only.server)
     }
   }
 }
