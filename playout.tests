@@ -177,6 +177,29 @@ test "the next clip avoids the channel that has just played" {
   expect describe(playout.drain()) == "load 2 on 1"
 }
 
+test "clips that arrive one at a time alternate between two channels" {
+  var playout = show_of(0, [1, 1]), played_on = List<ChannelId>()
+  for id in 0..4 {
+    playout.insert_clip(id, plain_clip(id))
+    _ = playout.settle()
+    roll = playout.play(id)
+    playout.report_finished(roll.main.ticket)
+    played_on.push(roll.main.channel)
+  }
+
+  expect played_on == [0, 1, 0, 1]
+}
+
+test "only the cued clip pushes out a later one to avoid the channel that has just played" {
+  var playout = show_of(3, [1, 1, 1])
+  _ = playout.settle()
+  roll = playout.play(1)
+  playout.report_finished(roll.main.ticket)
+  (position, expected) = each((1, "load 9 on 2, load 3 on 0"), (2, "load 9 on 0"))
+  playout.insert_clip(position, plain_clip(9))
+  expect describe(playout.drain()) == expected
+}
+
 test "a clip that's playing can be cued again on another channel" {
   var playout = show_of(1, [1, 1])
   _ = playout.settle()
@@ -262,6 +285,38 @@ test "the copy whose first frame is on air is the main one" {
   expect playout.play(1).main.channel == 2
 }
 
+test "the copy on the channel that has just played is the mirror" {
+  var playout = show_of(1, [1, 2, 2])
+  _ = playout.settle()
+  first = playout.play(1)
+  playout.report_finished(first.main.ticket)
+  playout.insert_clip(1, Clip { ..plain_clip(2), is_important: true })
+  _ = playout.settle()
+  expect playout.play(2).mirror?.channel == first.main.channel
+}
+
+test "a mirror that's confirmed after its clip has started is kept as a spare copy" {
+  var playout = show_of(1)
+  playout.set_important(1, true)
+  loads = playout.drain()
+  playout.report_loaded(loads[0].ticket)
+  _ = playout.play(1)
+  playout.report_loaded(loads[1].ticket)
+  expect playout.drain().is_empty()
+  expect playout.status(1).readiness == :ready(board.Route { main: 2, mirror: none })
+}
+
+test "a clip that's no longer important keeps its mirror until that channel is needed" {
+  var playout = show_of(3)
+  playout.set_important(1, true)
+  _ = playout.settle()
+  playout.set_important(1, false)
+  expect playout.drain().is_empty()
+  expect playout.status(1).readiness == :ready(board.Route { main: 0, mirror: 2 })
+  playout.insert_clip(3, plain_clip(4))
+  expect describe(playout.drain()) == "load 4 on 2"
+}
+
 test "a mirror takes a channel from a later clip on the other server" {
   var playout = show_of(9)
   _ = playout.settle()
@@ -279,6 +334,13 @@ test "with two channels, the next clip comes before a mirror" {
   var playout = show_of(2, [1, 2])
   playout.set_important(1, true)
   expect describe(playout.drain()) == "load 1 on 0, load 2 on 1"
+}
+
+test "with two of four channels online, the next clip comes before a mirror" {
+  var playout = show_of(2)
+  playout.set_important(1, true)
+  for channel in [1, 3] { playout.report_online(channel, false) }
+  expect describe(playout.drain()) == "load 1 on 0, load 2 on 2"
 }
 
 test "a failed load is tried on another channel" {
