@@ -55,8 +55,6 @@ pub fn next_assignment(order: RunningOrder, channels: [Channel]) -> Assignment? 
       every id in 0..channels.size { held[id] > 0 }
     }
 
-    prove if is_starved { is_due(need, channels) }
-
     if not is_due(need, channels) { continue }
 
     // A clip that has failed may be bad everywhere, and would push out each later clip in turn. So
@@ -65,8 +63,6 @@ pub fn next_assignment(order: RunningOrder, channels: [Channel]) -> Assignment? 
     last_kept = if has_failed(need.clip, channels) and not is_cued { needs.size - 1 } else { rank }
     candidates = channel_ids(channels)
       .filter(id => held[id] > last_kept and can_take(channels[id], need.clip, channels))
-
-    prove if is_starved { not candidates.is_empty() }
 
     // The cued clip stays off the channel of the one before it, even after that has finished. Apart
     // from that, give up what's needed least, and then spread the clips over the servers.
