@@ -69,7 +69,7 @@ These hold for any sequence of calls, given what the library has been told. They
 - **Reports.** A report about a ticket takes effect on that load alone, and is ignored if the load is at the wrong stage for it. A confirmed copy stays confirmed until its load is over.
 - **Board.** The director is shown which clip is cued, which are playing and each channel's state. A playing clip is shown as running short exactly when its recording is less than the margin ahead of the frames reported played on any of its channels. It isn't stopped.
 - **Refusals.** A refused call changes nothing. A call is refused exactly when an id or a number is bad, or the clip to play isn't ready.
-- No index is out of range, and no sum overflows, apart from the ticket counter.
+- No index is out of range, no sum overflows apart from the ticket counter, and `play` never panics.
 
 ## What's only tested
 - Where the cue goes after a play or once the cued clip is removed, and where edits then leave it.
@@ -79,4 +79,4 @@ These hold for any sequence of calls, given what the library has been told. They
 
 The tests include random shows on a model of the truck, whose servers fail and answer out of order.
 
-Three things are checked at run time, and would abort the program, as running out of memory would: that a `Media` has a valid `kind`, that a ready channel holds a clip, and that fewer than 2^56 tickets have been issued.
+Two things are checked at run time, and would abort the program, as running out of memory would: that a `Media` has a valid `kind`, and that fewer than 2^56 tickets have been issued.

@@ -283,6 +283,7 @@ export fn Playout.play(edit self, clip: ClipId) -> Roll fails Refusal {
 
   // **Recording.**
   claim succeeds == rules.can_play(clip, old @order, old @channels, @margin)
+  claim never panics
 
   // **Jump.** No other channel is touched.
   claim if succeeds {
