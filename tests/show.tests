@@ -2,7 +2,7 @@
 // keeps its own record of what's really in each channel, and judges the library by that.
 
 import random
-import ../board { ChannelStatus, ClipStatus }
+import ../board { ChannelStatus, ClipStatus, Route }
 import ../channels { Load, Stage }
 import ../playout { Instruction, Playout }
 import ../running_order { Clip }
@@ -245,7 +245,10 @@ fn Truck.step(edit self, edit rng: random.Rng) {
     6 | 7 => {
       cued = @to_come.first()
       clip = if cued is some(id) and rng.below(2) == 0 { id } else { rng.below(clip_ids) }
+      shown = @playout.clip_statuses().first_where(status => status.clip == clip)?.readiness
       roll = @playout.play(clip) catch _ { return }
+      expect shown == :ready(Route { main: roll.main.channel, mirror: roll.mirror?.channel })
+
       @split_at(clip)
       @passed.push(@to_come.remove(0))
       @chosen = none
