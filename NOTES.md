@@ -11,7 +11,7 @@
 2. **Ready.** A clip is shown as ready only after its latest load is confirmed, and only a ready clip is played.
 3. **Recording.** A clip that is still recording starts only when enough frames are safely ahead.
 4. **Consecutive.** The next clip never takes the channel of a clip that is still playing.
-5. **Mirror.** A clip's mirror is never on the same server as its main copy.
+5. **Mirror.** A clip's mirror is never on the same server as its main copy, and a confirmed one is shown and played with it.
 6. **Jump.** Wherever the director jumps, that clip gets a channel if any is free to take it.
 
 ## Other rules

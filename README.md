@@ -57,15 +57,15 @@ Your program has to:
 A bad id or number throws `playout::Refused`, and changes nothing. NOTES.md has the finer rules and the open questions.
 
 ## What's proved
-These hold for any sequence of calls, given what the library has been told. They assume that the standard library works as it says.
+These hold for any sequence of calls, given what the library has been told. They assume that the standard library works as it says. They stop at the library's calls, so they don't show that your reports are true or prompt, that instructions are sent in order, or that the servers obey them.
 - **On air.** No load or release is issued for a channel that was last reported on air, or before the first such report.
 - **Ready.** A clip is shown as ready, and can be played, only on a channel whose latest load was of that clip and has been confirmed. A load is over once it's replaced, played or reported failed, its channel goes offline, or its clip is removed. No later confirmation brings it back, so an id that's used again needs a new load.
 - **Recording.** A confirmed clip is ready, and can be started, exactly when it's complete or has at least the margin of frames. That's judged by what `insert_clip` or the latest `report_media` said of it, which no other call changes.
 - **Edits.** Each edit of the running order does what was asked, and leaves the other clips as they were, in the same order.
 - **Consecutive.** A channel that was told to play gets no other clip until that play is reported finished or failed.
 - **Mirror.** Two preloaded copies of a clip are never on the same server, and nor are the main and mirror channels of a play. There's never a third preloaded copy. Once a ready clip's mirror is confirmed, it's shown, and it's started along with the main copy.
-- **Jump.** The clip that the director jumps to stays cued until it's removed, or they cue or play a clip. If the cued clip is on no channel, the very next instruction loads it, unless it has no frames, or every channel is on air, playing, offline or has failed to load it. While it has frames, no instruction takes its last copy. A channel only counts as playing once it's told to play, and as offline or failed once that's reported of it. One that's reported back counts as online, with no failures against it.
-- **Instructions.** An offline channel is sent no load, play or release. A load is of a clip in the running order, on a channel that has no failure of it on record. A release names the clip and ticket that the channel held, and is only for a load that's over. Once there are no more instructions, each such load has been released, unless its channel is on air, playing or offline.
+- **Jump.** The clip that the director jumps to stays cued until it's removed, or they cue or play a clip. If the cued clip is on no channel, the very next instruction loads it, unless it has no frames, or every channel is on air, playing, offline or has failed to load it. While it has frames, no load or release takes its last copy. A channel only counts as playing once it's told to play, and as offline or failed once that's reported of it. One that's reported back counts as online, with no failures against it.
+- **Instructions.** An offline channel is sent no load, play or release. A load is of a clip in the running order, on a channel that has no failure of it on record. A release names the clip and ticket that the channel held, and is only for a load that's over. Once there are no more instructions, each such load has been released or replaced, unless its channel is on air, playing or offline.
 - **Reports.** A report about a ticket takes effect on that load alone, and is ignored if the load is at the wrong stage for it. A confirmed copy stays confirmed until its load is over.
 - **Board.** The director is shown which clip is cued, which are playing and each channel's state. A playing clip is shown as running short exactly when its recording is less than the margin ahead of the frames reported played on any of its channels. It isn't stopped.
 - **Refusals.** A refused call changes nothing. A call is refused exactly when an id or a number is bad, or the clip to play isn't ready.
@@ -74,9 +74,11 @@ These hold for any sequence of calls, given what the library has been told. They
 ## What's only tested
 - Where the cue goes after a play or once the cued clip is removed, and where edits then leave it.
 - That the instructions come to an end, and which channels are chosen: that later clips and mirrors get one, and that the next clip avoids the channel of one that has just finished.
-- Retries after a failure.
+- Which of two confirmed copies is the main one, and that it's the one that was shown.
+- Retries after a failure: that a growing recording is tried again, and that a failure isn't forgotten early.
+- The reason that's shown for a clip that isn't ready, with its percentage, and the reason that's given for a refusal.
 - The C++ class and the demo.
 
-The tests include random shows on a model of the truck, whose servers fail and answer out of order.
+The tests include random shows on a model of the truck, whose servers fail, repeat themselves and answer out of order. The model keeps its own running order, cue, progress and failures, and the clip and channel statuses are checked against it after every step.
 
 Two things are checked at run time, and would abort the program, as running out of memory would: that a `Media` has a valid `kind`, and that fewer than 2^56 tickets have been issued.
