@@ -295,15 +295,25 @@ test "the copy on the channel that has just played is the mirror" {
   expect playout.play(2).mirror?.channel == first.main.channel
 }
 
-test "a mirror that's confirmed after its clip has started is kept as a spare copy" {
+test "a mirror that's late doesn't let its clip be started a second time" {
   var playout = show_of(1)
   playout.set_important(1, true)
   loads = playout.drain()
   playout.report_loaded(loads[0].ticket)
   _ = playout.play(1)
   playout.report_loaded(loads[1].ticket)
-  expect playout.drain().is_empty()
-  expect playout.status(1).readiness == :ready(board.Route { main: 2, mirror: none })
+  expect playout.play(1) fails :not_ready
+  expect describe(playout.drain()) == "release 1 on 2"
+}
+
+test "a mirror that times out after its clip has started doesn't show that clip as failed" {
+  var playout = show_of(1)
+  playout.set_important(1, true)
+  loads = playout.drain()
+  playout.report_loaded(loads[0].ticket)
+  _ = playout.play(1)
+  playout.report_failed(loads[1].ticket)
+  expect playout.status(1).is_playing and playout.status(1).readiness == :waiting
 }
 
 test "a clip that's no longer important keeps its mirror until that channel is needed" {
