@@ -281,6 +281,11 @@ export fn Playout.play(edit self, clip: ClipId) -> Roll fails Refusal {
     }
   }
 
+  // **Ready.** No earlier load is left to start the clip a second time, or to fail in its name.
+  claim if succeeds {
+    every channel in @channels { not rules.preloads(channel, clip) }
+  }
+
   // **Recording.**
   claim succeeds == rules.can_play(clip, old @order, old @channels, @margin)
   claim never panics
