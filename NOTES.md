@@ -19,7 +19,7 @@
 - A load takes an empty or finished channel first, then one with a skipped clip, then the one that's needed last. Among equals, it takes the server with the fewest preloaded clips. The cued clip's avoiding the channel that played last comes before all of those.
 - Clips before the cue aren't loaded, but stay ready until their channel is needed. So does the mirror of a clip that's no longer important.
 - A clip that the director cued stays cued through edits. Otherwise the cue is a place, so a clip that's put there is next. Removing the cued clip cues the one after it.
-- A clip that has been played needs a new load to be played again, and can be cued for that while it's still playing. A mirror that was still loading when the clip started counts as such a load, and never starts by itself.
+- A clip that has been played needs a new load to be played again, and can be cued for that while it's still playing. A mirror that's still loading when the clip starts is given up.
 - A removed clip plays on if it has started. It's then shown only among the channels, with no warning about its recording, even if its id is used again.
 - A recording isn't loaded until it has a frame.
 - A clip isn't tried again on a channel where it failed until the director cues it, its recording reaches the margin or is completed, or that channel has been offline. Unless it's the cued clip, it doesn't push out other upcoming clips.

@@ -59,7 +59,7 @@ A bad id or number throws `playout::Refused`, and changes nothing. NOTES.md has 
 ## What's proved
 These hold for any sequence of calls, given what the library has been told. They assume that the standard library works as it says. They stop at the library's calls, so they don't show that your reports are true or prompt, that instructions are sent in order, or that the servers obey them.
 - **On air.** No load or release is issued for a channel that was last reported on air, or before the first such report.
-- **Ready.** A clip is shown as ready, and can be played, only on a channel whose latest load was of that clip and has been confirmed. A load is over once it's replaced, played or reported failed, its channel goes offline, or its clip is removed. No later confirmation brings it back, so an id that's used again needs a new load.
+- **Ready.** A clip is shown as ready, and can be played, only on a channel whose latest load was of that clip and has been confirmed. A load is over once it's replaced or reported failed, its channel goes offline, or its clip is played or removed. No later confirmation brings it back, so a clip that has been played, or an id that's used again, needs a new load.
 - **Recording.** A confirmed clip is ready, and can be started, exactly when it's complete or has at least the margin of frames. That's judged by what `insert_clip` or the latest `report_media` said of it, which no other call changes.
 - **Edits.** Each edit of the running order does what was asked, and leaves the other clips as they were, in the same order.
 - **Consecutive.** A channel that was told to play gets no other clip until that play is reported finished or failed.

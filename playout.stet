@@ -259,7 +259,7 @@ fn Playout.forget_failures(edit self, clip: ClipId) {
 }
 
 // Plays any clip that's ready, and cues the one after it. A clip that isn't ready is refused, and
-// never starts later by itself.
+// never starts later by itself. A mirror that's still loading is given up.
 export fn Playout.play(edit self, clip: ClipId) -> Roll fails Refusal {
   // **Ready.**
   claim if succeeds {
@@ -290,17 +290,24 @@ export fn Playout.play(edit self, clip: ClipId) -> Roll fails Refusal {
   claim succeeds == rules.can_play(clip, old @order, old @channels, @margin)
   claim never panics
 
-  // **Jump.** No other channel is touched.
+  // **Jump.** It changes this clip's loads, and no others.
   claim if succeeds {
     every id, was in old @channels {
-      id == result.main.channel or result.mirror?.channel == id or @channels[id].load == was.load
+      if not rules.has_confirmed(old @channels, id, clip) {
+        @channels[id].load
+          == if rules.preloads(was, clip) { rules.load_at(was, :spent) } else { was.load }
+      }
     }
   }
 
   :ready(route) = board.readiness(@order.get(clip), @channels, @margin) else fail :not_ready
 
   @order.advance_past(clip)
-  for edit each in @channels { each.played_last = false }
+  for edit channel in @channels {
+    channel.played_last = false
+    if channel.is_loading() and channel.load?.clip == clip { channel.set_stage(:spent) }
+  }
+
   main = @start(route.main)
   Roll { main, mirror: if route.mirror is some(channel) { @start(channel) } else { none } }
 }

@@ -259,6 +259,11 @@ fn Truck.step(edit self, edit rng: random.Rng) {
       }
 
       expect not @decks.any(deck => deck.clip == roll.main.clip and deck.activity == :confirmed)
+
+      // A mirror that's still loading is too late.
+      for edit deck in @decks {
+        if deck.is_preloading(clip) { deck.replace(none) }
+      }
     }
     8 => {
       on_air = List.filled_by(rng.below(3), _ => rng.below(@decks.size))
