@@ -363,6 +363,17 @@ test "a failed load is tried on another channel" {
   expect playout.status(1).readiness is :ready(_)
 }
 
+test "a clip that plays after a failed load isn't shown as failed" {
+  var playout = show_of(1)
+  playout.set_important(1, each(false, true))
+  playout.report_failed(playout.settle()[0].ticket)
+  _ = playout.settle()
+  roll = playout.play(1)
+  expect playout.status(1).is_playing and playout.status(1).readiness == :waiting
+  playout.report_finished(roll.main.ticket)
+  expect playout.status(1).readiness == :waiting
+}
+
 test "a bad clip is tried once on each channel, and again when it's cued" {
   var playout = show_of(1), tried = List<ChannelId>()
   while playout.next_instruction() is some(instruction) {
