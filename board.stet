@@ -33,6 +33,7 @@ pub data ChannelStatus { is_online: Bool, is_on_air: Bool, load: Load? }
 
 pub fn readiness(clip: Clip, channels: [Channel], margin: Int) -> Readiness {
   claim rules.is_truthful(result, clip, channels, margin)
+  claim (result is :failed) == rules.is_failed(clip.id, channels)
 
   copies = copies_of(clip.id, channels)
   main = copies.first() else return if has_failed(clip.id, channels) { :failed } else { :waiting }

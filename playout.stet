@@ -286,6 +286,9 @@ export fn Playout.play(edit self, clip: ClipId) -> Roll fails Refusal {
     every channel in @channels { not rules.preloads(channel, clip) }
   }
 
+  // **Board.** A clip that plays is good, whatever became of its earlier loads.
+  claim if succeeds { not rules.is_failed(clip, @channels) }
+
   // **Recording.**
   claim succeeds == rules.can_play(clip, old @order, old @channels, @margin)
   claim never panics
@@ -551,6 +554,7 @@ export fn Playout.clip_statuses(self) -> List<ClipStatus> {
   // **Board.**
   claim every position, clip in @order.clips {
     result[position].is_cued == (position == @order.cue)
+      and (result[position].readiness is :failed) == rules.is_failed(clip.id, @channels)
       and rules.shows_playback(result[position], clip, @channels, @margin)
   }
 

@@ -87,6 +87,12 @@ pub spec fn is_truthful(shown: Readiness, clip: Clip, channels: [Channel], margi
     or every id in 0..channels.size { not has_confirmed(channels, id, clip.id) }
 }
 
+// A failure of the clip is on record, and no channel is loading it or has it loaded.
+pub spec fn is_failed(clip: Int, channels: [Channel]) -> Bool {
+  (any channel in channels { channel.failed_clips.has(clip) })
+    and every channel in channels { not preloads(channel, clip) }
+}
+
 pub spec fn plays(channel: Channel, clip: Int) -> Bool {
   is_rolling(channel) and channel.load?.clip == clip and not channel.plays_removed_clip
 }
