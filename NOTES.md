@@ -22,5 +22,5 @@
 - A clip that has been played needs a new load to be played again, and can be cued for that while it's still playing. A mirror that's still loading when the clip starts is given up.
 - A removed clip plays on if it has started. It's then shown only among the channels, with no warning about its recording, even if its id is used again.
 - A recording isn't loaded until it has a frame.
-- A clip isn't tried again on a channel where it failed until the director cues it, its recording reaches the margin or is completed, or that channel has been offline. Unless it's the cued clip, it doesn't push out other upcoming clips.
+- A clip isn't tried again on a channel where it failed until the director cues or plays it, its recording reaches the margin or is completed, or that channel has been offline. Unless it's the cued clip, it doesn't push out other upcoming clips.
 - A channel that goes offline loses its preloaded clip, and is sent nothing until it's back. If it was playing, it counts as playing until that's reported finished or failed.

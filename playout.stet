@@ -287,7 +287,9 @@ export fn Playout.play(edit self, clip: ClipId) -> Roll fails Refusal {
   }
 
   // **Board.** A clip that plays is good, whatever became of its earlier loads.
-  claim if succeeds { not rules.is_failed(clip, @channels) }
+  claim if succeeds {
+    every channel in @channels { not channel.failed_clips.has(clip) }
+  }
 
   // **Recording.**
   claim succeeds == rules.can_play(clip, old @order, old @channels, @margin)
@@ -306,6 +308,7 @@ export fn Playout.play(edit self, clip: ClipId) -> Roll fails Refusal {
   :ready(route) = board.readiness(@order.get(clip), @channels, @margin) else fail :not_ready
 
   @order.advance_past(clip)
+  @forget_failures(clip)
   for edit channel in @channels {
     channel.played_last = false
     if channel.is_loading() and channel.load?.clip == clip { channel.set_stage(:spent) }

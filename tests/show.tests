@@ -252,6 +252,7 @@ fn Truck.step(edit self, edit rng: random.Rng) {
       @split_at(clip)
       @passed.push(@to_come.remove(0))
       @chosen = none
+      @forgive(clip)
       @send(roll.main)
       if roll.mirror is some(mirror) {
         expect @decks[mirror.channel].server != @decks[roll.main.channel].server
