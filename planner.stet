@@ -35,6 +35,14 @@ pub fn next_assignment(order: RunningOrder, channels: [Channel]) -> Assignment? 
     }
   }
 
+  claim if result is some(chosen)
+      and rules.holds_cued_clip(order, channels)
+      and rules.has_confirmed(channels, chosen.channel, order.clips[order.cue].id) {
+    any id in 0..channels.size {
+      id != chosen.channel and rules.has_confirmed(channels, id, order.clips[order.cue].id)
+    }
+  }
+
   needs = ranked_needs(order, channels)
   held = List.filled_by(channels.size, id => rank_held(needs, channels, id))
 

@@ -36,6 +36,8 @@ pub type Playout {
   margin: Int,
   last_ticket: Size = 0,
 }
+  // **Recording.**
+  claim @margin >= 1
   // **Mirror.**
   claim rules.copies_are_on_different_servers(@channels)
   claim rules.has_no_third_copy(@channels)
@@ -532,6 +534,12 @@ export fn Playout.next_instruction(edit self) -> Instruction? {
   claim if rules.starves_cued_clip(@order, old @channels)
       or rules.holds_cued_clip(@order, old @channels) {
     rules.holds_cued_clip(@order, @channels)
+  }
+
+  // **Jump.** If the director could play the cued clip, they still can.
+  claim if @order.clips.get(@order.cue) is some(cued)
+      and rules.can_play(cued.id, @order, old @channels, @margin) {
+    rules.can_play(cued.id, @order, @channels, @margin)
   }
 
   if planner.next_assignment(@order, @channels) is some(planner.Assignment { clip, channel }) {

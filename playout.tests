@@ -346,6 +346,16 @@ test "with two channels, the next clip comes before a mirror" {
   expect describe(playout.drain()) == "load 1 on 0, load 2 on 1"
 }
 
+test "the cued clip gives up the copy that's still loading, and stays ready" {
+  var playout = show_of(1, [1, 2])
+  playout.set_important(1, true)
+  confirmed = each(0, 1)
+  playout.report_loaded(playout.drain()[confirmed].ticket)
+  playout.insert_clip(1, plain_clip(2))
+  expect describe(playout.drain()) == "load 2 on {1 - confirmed}"
+  expect playout.play(1).main.channel == confirmed
+}
+
 test "with two of four channels online, the next clip comes before a mirror" {
   var playout = show_of(2)
   playout.set_important(1, true)
