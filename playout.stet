@@ -128,10 +128,10 @@ pub type Playout {
       rules.chosen_clip(@order) == chosen
     }
   }
-  // **Board.** Only removing a clip hides its playback from the running order.
+  // **Board.** Only removing a clip hides its playback from the running order, and it stays hidden.
   claim every pub method except [remove_clip] {
     every id, was in old @channels {
-      was.plays_removed_clip or not @channels[id].plays_removed_clip
+      if rules.is_rolling(was) { @channels[id].plays_removed_clip == was.plays_removed_clip }
     }
   }
 
