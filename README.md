@@ -52,7 +52,7 @@ Your program has to:
 - Report what's on air before it asks for instructions, and send them at once, in order. A load replaces whatever the channel holds or is loading.
 - Report each played ticket as finished or failed, the mirror's too. Its channel is kept until then.
 - Time its loads, and report one that takes too long as failed.
-- Use a Playout from one thread at a time, and only with its own tickets.
+- Use a Playout from one thread at a time, and only with its own tickets. Each Playout counts them from 1, so after a restart, drop any answer to an earlier one's instructions.
 
 A bad id or number throws `playout::Refused`, and changes nothing. NOTES.md has the finer rules and the open questions.
 
