@@ -61,6 +61,10 @@ pub fn Channel.set_stage(edit self, stage: Stage) {
   if edit @load is some(load) { load.stage = stage }
 }
 
+pub fn Channel.forget_failure(edit self, clip: ClipId) {
+  @failed_clips.retain(failed => failed != clip)
+}
+
 pub fn has_failed(clip: ClipId, channels: [Channel]) -> Bool {
   channels.any(channel => channel.failed_clips.has(clip))
 }

@@ -257,7 +257,7 @@ export fn Playout.cue(edit self, clip: ClipId) fails Refusal {
 }
 
 fn Playout.forget_failures(edit self, clip: ClipId) {
-  for edit channel in @channels { channel.failed_clips.retain(failed => failed != clip) }
+  for edit channel in @channels { channel.forget_failure(clip) }
 }
 
 // Plays any clip that's ready, and cues the one after it. A clip that isn't ready is refused, and
@@ -310,9 +310,9 @@ export fn Playout.play(edit self, clip: ClipId) -> Roll fails Refusal {
   :ready(route) = board.readiness(@order.get(clip), @channels, @margin) else fail :not_ready
 
   @order.advance_past(clip)
-  @forget_failures(clip)
   for edit channel in @channels {
     channel.played_last = false
+    channel.forget_failure(clip)
     if channel.is_loading() and channel.load?.clip == clip { channel.set_stage(:spent) }
   }
 
