@@ -1,14 +1,8 @@
 # Notes
 
 ## Open questions
-- **Is a mirrored clip ready while its mirror is still loading?** Here it is. "Its latest load" is read for each channel, since otherwise a slow backup server would keep a good copy off the air. The mirror is neither shown nor played until its own load is confirmed.
-- **What should happen if a recording stalls after its clip has started?** The only instruction that would stop it is a release, which would put black on air. So the clip plays on, and the director is warned.
-- **How many frames are "enough"?** The control program chooses one margin, of at least a frame, for the whole show.
-- **Must consecutive clips be on different channels even when the first is over and off air?** Here they are if there's a choice. The next clip does use that channel if no other can take it, or if it's already loaded there.
 - **Should one failed load cost a clip its turn?** Here it does, so that a bad file can't push out every good clip in turn. If clip 2 fails once, 3, 4 and 5 stay ready while 2 is shown as failed, until it's cued or a channel comes free. A channel that fails every load and isn't reported offline gets most of the show marked as failed. The alternative is to retry in turn, and to rest a channel that keeps failing.
 - **Should tickets be safe across a restart?** Here each Playout counts from 1, so an answer to an earlier Playout's load can show the wrong clip as ready. The control program has to drop those answers. The alternative is for it to give each Playout its first ticket.
-- **Should the director be warned about a recording that's removed as it plays?** Here they aren't, since it has no row on the board, even if it's inserted again. The alternative is to refuse the removal, or to keep the row until the clip ends.
-- **With two channels online, should a clip ever play on both?** Here it does if no other clip could be loaded when it started. A clip that arrives after that isn't loaded until one of the two is reported finished. The alternative is no mirrors with fewer than three channels.
 
 ## Rules that must always hold
 1. **On air.** A channel that is on air is never loaded with another clip, or released.
@@ -20,13 +14,18 @@
 
 ## Other rules
 - Clips get channels in order from the cue, and each mirror comes straight after its own clip. With fewer than three channels online, every clip comes before any mirror.
+- With two channels online, a clip plays on both if no other clip could be loaded when it started. A clip that arrives after that isn't loaded until one of the two is reported finished.
+- A mirrored clip is ready while its mirror is still loading, since "its latest load" is read for each channel. The mirror is neither shown nor played until its own load is confirmed.
 - No earlier clip is moved to make room for a mirror. So an important clip can be ready without one, until a channel on another server comes free.
 - While both copies of a clip are loading, the percentage that's shown is of one of them, and not always the one that's further on.
 - A load takes an empty or finished channel first, then one with a skipped clip, then the one that's needed last. Among equals, it takes the server with the fewest preloaded clips. The cued clip's avoiding the channel that played last comes before all of those.
+- Consecutive clips take different channels if there's a choice, even when the first is over and off air. The next clip does use that channel if no other can take it, or if it's already loaded there.
 - Clips before the cue aren't loaded, but stay ready until their channel is needed. So does the mirror of a clip that's no longer important.
 - A clip that the director cued stays cued through edits. Otherwise the cue is a place, so a clip that's put there is next. Removing the cued clip cues the one after it.
 - A clip that has been played needs a new load to be played again, and can be cued for that while it's still playing. A mirror that's still loading when the clip starts is given up.
 - A removed clip plays on if it has started. It's then shown only among the channels, with no warning about its recording, even if its id is used again.
+- There's one margin for the whole show, of at least a frame, which the control program chooses.
+- A recording that stalls after its clip has started plays on, and the director is warned.
 - A recording isn't loaded until it has a frame. It keeps its load if its frames then fall, even to none, so a new take has to be removed and inserted again.
 - A clip isn't tried again on a channel where it failed until the director cues or plays it, its recording reaches the margin or is completed, or that channel has been offline. Unless it's the cued clip, it doesn't push out other upcoming clips.
 - A channel that goes offline loses its preloaded clip, and is sent nothing until it's back. If it was playing, it counts as playing until that's reported finished or failed.
