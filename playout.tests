@@ -115,6 +115,18 @@ test "a late answer to an earlier load of the same clip on the same channel is i
   expect playout.status(1).readiness is :ready(_)
 }
 
+test "a late answer from before a restart doesn't make another clip ready" {
+  var earlier = show_of(1)
+  late = earlier.drain()[0].ticket
+
+  var playout = Playout.new(two_by_two, safety_margin)
+  playout.insert_clip(0, plain_clip(7))
+  playout.report_on_air([])
+  _ = playout.drain()
+  playout.report_loaded(late)
+  expect playout.status(7).readiness == :loading(0)
+}
+
 test "an id that's removed and used again has to be loaded again" {
   var playout = show_of(1)
   ticket = playout.settle()[0].ticket
