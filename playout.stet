@@ -34,6 +34,8 @@ pub type Playout {
   order: RunningOrder,
   channels: List<Channel>,
   margin: Int,
+  // Any lower ticket is from before a restart.
+  first_ticket: ProofOnly<Ticket>,
   last_ticket: Size = 0,
 }
   // **Recording.**
@@ -43,6 +45,11 @@ pub type Playout {
   claim rules.has_no_third_copy(@channels)
   // **Ready.**
   claim rules.tickets_are_distinct(@channels, @last_ticket)
+  // **Restart.** No load has a lower ticket than the first, and no later one will.
+  claim @last_ticket + 1 >= @first_ticket
+  claim every channel in @channels {
+    if channel.load is some(load) { load.ticket >= @first_ticket }
+  }
   // **Ready.** So an id that comes back, or a channel that does, starts with nothing loaded.
   claim every channel in @channels {
     if channel.load is some(load) and rules.preloads(channel, load.clip) {
@@ -53,9 +60,10 @@ pub type Playout {
   claim every pub method {
     if fails { identical(self, old self) }
   }
-  // The rig and the margin stay as they were given.
+  // The rig, the margin and the first ticket stay as they were given.
   claim every pub method {
     @margin == old @margin
+      and @first_ticket == old @first_ticket
       and @channels.size == (old @channels).size
       and every id in 0..@channels.size { @channels[id].server == (old @channels)[id].server }
   }
@@ -137,26 +145,50 @@ pub type Playout {
 
 // Starts with an empty running order. `servers` says which server each channel is on, so two
 // servers with two channels each are {1, 1, 2, 2}. `margin` is how many frames a recording has to
-// be ahead of its playback. Nothing is loaded before the first `report_on_air`.
+// be ahead of its playback. Nothing is loaded before the first `report_on_air`. Tickets count from
+// 1, so a program that may be restarted should call `with_first_ticket` instead.
 export fn Playout.new(servers: [ServerId], margin: Int) -> Playout fails Refusal {
   claim succeeds == (servers.size >= 1 and margin >= 1)
-  claim if succeeds {
-    result.margin == margin
-      and result.order.clips.is_empty()
-      and result.channels.size == servers.size
-      and every id, channel in result.channels {
-        channel.server == servers[id]
-          and channel.is_on_air
-          and channel.is_online
-          and channel.load is none
-          and channel.failed_clips.is_empty()
-      }
-  }
+  claim if succeeds { is_fresh(result, servers, margin, 1) }
+
+  Playout.with_first_ticket(servers, margin, 1)
+}
+
+// Like `new`, but tickets count up from `first_ticket`, which is from 1 to 2^53. Choose one that's
+// above every ticket from before a restart, such as the time in microseconds, and late answers to
+// those are ignored.
+export fn Playout.with_first_ticket(
+  servers: [ServerId],
+  margin: Int,
+  first_ticket: Ticket,
+) -> Playout fails Refusal {
+  claim succeeds == (servers.size >= 1 and margin >= 1 and 1 <= first_ticket <= 1 << 53)
+  claim if succeeds { is_fresh(result, servers, margin, first_ticket) }
 
   if servers.is_empty() { fail :no_channels }
   if margin < 1 { fail :bad_margin }
 
-  Playout { order: RunningOrder.new(), channels: servers.map(server => Channel { server }), margin }
+  Playout {
+    order: RunningOrder.new(),
+    channels: servers.map(server => Channel { server }),
+    margin,
+    first_ticket: proof_only(first_ticket),
+  }
+}
+
+spec fn is_fresh(playout: Playout, servers: [ServerId], margin: Int, first_ticket: Int) -> Bool {
+  playout.margin == margin
+    and playout.first_ticket == first_ticket
+    and playout.last_ticket == first_ticket - 1
+    and playout.order.clips.is_empty()
+    and playout.channels.size == servers.size
+    and every id, channel in playout.channels {
+      channel.server == servers[id]
+        and channel.is_on_air
+        and channel.is_online
+        and channel.load is none
+        and channel.failed_clips.is_empty()
+    }
 }
 
 // Adds a clip to the running order. Positions count from 0.
@@ -371,6 +403,9 @@ export fn Playout.report_media(edit self, clip: ClipId, media: Media) fails Refu
 // Reports how far a load has got. Like the other reports about a load, it's ignored if the ticket
 // is out of date.
 export fn Playout.report_progress(edit self, ticket: Ticket, percent: Int) fails Refusal {
+  // **Restart.**
+  claim if ticket < @first_ticket { identical(self, old self) }
+
   claim succeeds == (0 <= percent <= 100)
   claim if succeeds {
     every id, was in old @channels {
@@ -387,6 +422,9 @@ export fn Playout.report_progress(edit self, ticket: Ticket, percent: Int) fails
 
 // Reports that the server has confirmed a load.
 export fn Playout.report_loaded(edit self, ticket: Ticket) {
+  // **Restart.**
+  claim if ticket < @first_ticket { identical(self, old self) }
+
   // **Ready.**
   claim every id, was in old @channels {
     applies = was.load?.ticket == ticket and rules.is_unconfirmed(was)
@@ -400,6 +438,9 @@ export fn Playout.report_loaded(edit self, ticket: Ticket) {
 // Reports how many frames of its clip a channel has played. It's only needed while that clip is
 // still recording.
 export fn Playout.report_played(edit self, ticket: Ticket, frames: Int) fails Refusal {
+  // **Restart.**
+  claim if ticket < @first_ticket { identical(self, old self) }
+
   claim succeeds == (frames >= 0)
   claim if succeeds {
     every id, was in old @channels {
@@ -417,6 +458,9 @@ export fn Playout.report_played(edit self, ticket: Ticket, frames: Int) fails Re
 // Reports that a channel has played its clip to the end, or that the director is done with it
 // early. Until then, the channel is kept for that clip.
 export fn Playout.report_finished(edit self, ticket: Ticket) {
+  // **Restart.**
+  claim if ticket < @first_ticket { identical(self, old self) }
+
   claim every id, was in old @channels {
     applies = was.load?.ticket == ticket and rules.is_rolling(was)
     @channels[id].load == if applies { rules.load_at(was, :spent) } else { was.load }
@@ -428,6 +472,9 @@ export fn Playout.report_finished(edit self, ticket: Ticket) {
 
 // Reports that a load failed or took too long, or that the channel has since lost its clip.
 export fn Playout.report_failed(edit self, ticket: Ticket) {
+  // **Restart.**
+  claim if ticket < @first_ticket { identical(self, old self) }
+
   claim every id, was in old @channels {
     applies = was.load?.ticket == ticket
     @channels[id].load == if applies { rules.load_at(was, :spent) } else { was.load }
@@ -504,7 +551,8 @@ export fn Playout.next_instruction(edit self) -> Instruction? {
   // **Ready.** Each load starts unconfirmed, with a ticket that has never been used.
   claim @last_ticket >= old @last_ticket
   claim if result is some(sent) and sent.action is :load {
-    old @last_ticket < sent.ticket <= @last_ticket
+    sent.ticket == old @last_ticket + 1
+      and sent.ticket == @last_ticket
       and @channels[sent.channel].load
         == Load { clip: sent.clip, ticket: sent.ticket, stage: :loading(0) }
   }

@@ -119,7 +119,7 @@ test "a late answer from before a restart doesn't make another clip ready" {
   var earlier = show_of(1)
   late = earlier.drain()[0].ticket
 
-  var playout = Playout.new(two_by_two, safety_margin)
+  var playout = Playout.with_first_ticket(two_by_two, safety_margin, 5000)
   playout.insert_clip(0, plain_clip(7))
   playout.report_on_air([])
   _ = playout.drain()
