@@ -2,7 +2,6 @@
 
 ## Open questions
 - **Should one failed load cost a clip its turn?** Here it does, so that a bad file can't push out every good clip in turn. If clip 2 fails once, 3, 4 and 5 stay ready while 2 is shown as failed, until it's cued or a channel comes free. A channel that fails every load and isn't reported offline gets most of the show marked as failed. The alternative is to retry in turn, and to rest a channel that keeps failing.
-- **Should tickets be safe across a restart?** Here each Playout counts from 1, so an answer to an earlier Playout's load can show the wrong clip as ready. The control program has to drop those answers. The alternative is for it to give each Playout its first ticket.
 
 ## Rules that must always hold
 1. **On air.** A channel that is on air is never loaded with another clip, or released.
@@ -11,6 +10,7 @@
 4. **Consecutive.** The next clip never takes the channel of a clip that is still playing.
 5. **Mirror.** A clip's mirror is never on the same server as its main copy, and a confirmed one is shown and played with it.
 6. **Jump.** Wherever the director jumps, that clip gets a channel if any is free to take it.
+7. **Restart.** An answer to a ticket below a Playout's first never changes what it shows or does.
 
 ## Other rules
 - Clips get channels in order from the cue, and each mirror comes straight after its own clip. With fewer than three channels online, every clip comes before any mirror.

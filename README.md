@@ -7,13 +7,18 @@ It has no clock, threads or connections. Your program reports what happens, and 
 ## Using it
 Save this as show.cpp:
 ```cpp
+#include <chrono>
 #include <iostream>
 
 #include "playout.hpp"
 
 int main() {
+  // Tickets count up from the time, so that late answers from before a restart are ignored.
+  auto now = std::chrono::system_clock::now().time_since_epoch();
+  auto first_ticket = std::chrono::duration_cast<std::chrono::microseconds>(now).count();
+
   // Channels 0 and 1 are on server 1, and 2 and 3 on server 2. Recordings need 50 frames in hand.
-  playout::Playout show({1, 1, 2, 2}, 50);
+  playout::Playout show({1, 1, 2, 2}, 50, first_ticket);
   show.insert_clip(0, 101, playout::complete(), /*is_important=*/true);
   show.insert_clip(1, 102, playout::recording(20));
   show.report_on_air({});  // Nothing is loaded until you've said what's on air.
@@ -52,7 +57,8 @@ Your program has to:
 - Report what's on air before it asks for instructions, and send them at once, in order. A load replaces whatever the channel holds or is loading.
 - Report each played ticket as finished or failed, the mirror's too. Its channel is kept until then.
 - Time its loads, and report one that takes too long as failed.
-- Use a Playout from one thread at a time, and only with its own tickets. Each Playout counts them from 1, so after a restart, drop any answer to an earlier one's instructions.
+- Use a Playout from one thread at a time.
+- Give each Playout a first ticket, from 1 to 2^53, that's above every ticket from before a restart. The time in microseconds since 1970 will do, so long as the clock isn't set back between runs. If it may be, save a number that's above every ticket you've sent, and start from that. Without a first ticket they count from 1, and a late answer to an earlier Playout can show the wrong clip as ready.
 
 A bad id or number throws `playout::Refused`, and changes nothing. NOTES.md has the finer rules and the open questions.
 
@@ -60,6 +66,7 @@ A bad id or number throws `playout::Refused`, and changes nothing. NOTES.md has 
 These hold for any sequence of calls, given what the library has been told. They assume that the standard library works as it says. They stop at the library's calls, so they don't show that your reports are true or prompt, that instructions are sent in order, or that the servers obey them.
 - **On air.** No load or release is issued for a channel that was last reported on air, or before the first such report.
 - **Ready.** A clip is shown as ready, and can be played, only on a channel whose latest load was of that clip and has been confirmed. A load is over once it's replaced or reported failed, its channel goes offline, or its clip is played or removed. No later confirmation brings it back, so a clip that has been played, or an id that's used again, needs a new load.
+- **Restart.** Tickets count up from the first. A report about a lower one changes nothing.
 - **Recording.** A confirmed clip is ready, and can be started, exactly when it's complete or has at least the margin of frames. That's judged by what `insert_clip` or the latest `report_media` said of it, which no other call changes.
 - **Edits.** Each edit of the running order does what was asked, and leaves the other clips as they were, in the same order.
 - **Consecutive.** A channel that was told to play gets no other clip until that play is reported finished or failed.
@@ -81,4 +88,4 @@ These hold for any sequence of calls, given what the library has been told. They
 
 The tests include random shows on a model of the truck, whose servers fail, repeat themselves and answer out of order. The model keeps its own running order, cue, progress and failures, and the clip and channel statuses are checked against it after every step.
 
-Two things are checked at run time, and would abort the program, as running out of memory would: that a `Media` has a valid `kind`, and that fewer than 2^56 tickets have been issued.
+Two things are checked at run time, and would abort the program, as running out of memory would: that a `Media` has a valid `kind`, and that no ticket is above 2^56.

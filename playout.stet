@@ -14,6 +14,8 @@ import ./refusals { Refusal }
 import ./rules
 import ./running_order { Clip, ClipId, RunningOrder }
 
+const max_first_ticket = 1 << 53
+
 pub type Action =
   // Replace whatever the channel holds or is loading with the clip, stopped at its first frame.
   | load
@@ -36,7 +38,7 @@ pub type Playout {
   margin: Int,
   // Any lower ticket is from before a restart.
   first_ticket: ProofOnly<Ticket>,
-  last_ticket: Size = 0,
+  last_ticket: Size,
 }
   // **Recording.**
   claim @margin >= 1
@@ -167,12 +169,14 @@ export fn Playout.with_first_ticket(
 
   if servers.is_empty() { fail :no_channels }
   if margin < 1 { fail :bad_margin }
+  if not 1 <= first_ticket <= max_first_ticket { fail :bad_first_ticket }
 
   Playout {
     order: RunningOrder.new(),
     channels: servers.map(server => Channel { server }),
     margin,
     first_ticket: proof_only(first_ticket),
+    last_ticket: first_ticket - 1,
   }
 }
 

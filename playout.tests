@@ -127,6 +127,31 @@ test "a late answer from before a restart doesn't make another clip ready" {
   expect playout.status(7).readiness == :loading(0)
 }
 
+test "tickets count up from the first, and reports about lower ones are ignored" {
+  var playout = Playout.with_first_ticket(two_by_two, safety_margin, 5000)
+  playout.insert_clip(0, plain_clip(7))
+  playout.report_on_air([])
+  expect playout.drain().map(load => load.ticket) == [5000]
+
+  lower = each(1, 4999)
+  if each(true, false) { playout.report_loaded(lower) } else { playout.report_failed(lower) }
+  expect playout.status(7).readiness == :loading(0)
+  playout.report_loaded(5000)
+  expect playout.status(7).readiness is :ready(_)
+
+  playout.insert_clip(1, plain_clip(8))
+  expect playout.drain().map(load => load.ticket) == [5001]
+}
+
+test "the first ticket is from 1 to 2^53, and is 1 if it isn't given" {
+  bad = each(0, -1, (1 << 53) + 1, Int.min_value(), Int.max_value())
+  expect Playout.with_first_ticket(two_by_two, safety_margin, bad) fails :bad_first_ticket
+  expect Playout.with_first_ticket(two_by_two, safety_margin, each(1, 1 << 53)) succeeds
+
+  var playout = show_of(2)
+  expect playout.drain().map(load => load.ticket) == [1, 2]
+}
+
 test "an id that's removed and used again has to be loaded again" {
   var playout = show_of(1)
   ticket = playout.settle()[0].ticket

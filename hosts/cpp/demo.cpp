@@ -1,5 +1,6 @@
 // A small control program, which runs a short show on two simulated servers. Each second it reports
 // what has happened, sends the library's instructions, and prints the director's board.
+#include <chrono>
 #include <iostream>
 
 #include "playout.hpp"
@@ -15,6 +16,12 @@ const char* const names[] = {
     "opener", "lineups", "weather", "interview", "stats", "sponsor", "goal"};
 
 constexpr int frames_per_second = 25;
+
+// This is above every ticket of an earlier run, so the servers' late answers to those are ignored.
+playout::Ticket first_ticket() {
+  auto now = std::chrono::system_clock::now().time_since_epoch();
+  return std::chrono::duration_cast<std::chrono::microseconds>(now).count();
+}
 
 std::string describe(const playout::ClipStatus& status) {
   if (status.is_running_short) return "RUNNING SHORT";
@@ -142,7 +149,7 @@ class Truck {
   }
 
   const std::vector<playout::ServerId> servers_{1, 1, 2, 2};
-  playout::Playout show_{servers_, 2 * frames_per_second};
+  playout::Playout show_{servers_, 2 * frames_per_second, first_ticket()};
   std::vector<playout::Ticket> loading_;
   std::vector<Instruction> playing_;
   std::int64_t frames_played_ = 0;

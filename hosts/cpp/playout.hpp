@@ -54,8 +54,12 @@ class Refused : public std::runtime_error {
 // returned have been sent, so that they reach the servers in order.
 class Playout {
  public:
-  Playout(const std::vector<ServerId>& servers, std::int64_t margin_frames) {
-    auto made = playout_Playout_new({servers.data(), servers.size()}, margin_frames);
+  // Give a first ticket that's above every ticket from before a restart, such as the time in
+  // microseconds. Otherwise a late answer to one of those can be taken for an answer to a new load.
+  Playout(const std::vector<ServerId>& servers, std::int64_t margin_frames,
+          Ticket first_ticket = 1) {
+    auto made = playout_Playout_with_first_ticket({servers.data(), servers.size()}, margin_frames,
+                                                  first_ticket);
     if (made.kind == playout_PlayoutOrRefusal_failed) throw Refused(made.failed);
     handle_ = made.ok;
   }

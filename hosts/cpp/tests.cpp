@@ -104,6 +104,25 @@ void a_recording_needs_its_margin() {
   EXPECT(show.clip_statuses().at(0).is_running_short);
 }
 
+void an_answer_from_before_a_restart_is_ignored() {
+  const playout::Ticket highest = playout::Ticket{1} << 53;
+  Playout earlier({1, 1, 2, 2}, 50);
+  Playout show({1, 1, 2, 2}, 50, highest);
+  for (Playout* each : {&earlier, &show}) {
+    each->insert_clip(0, 7, playout::complete());
+    each->insert_clip(1, 8, playout::complete());
+    each->report_on_air({});
+  }
+  EXPECT(drain(earlier).at(0).ticket == 1);
+  auto loads = drain(show);
+  EXPECT(loads.at(0).ticket == highest && loads.at(1).ticket == highest + 1);
+
+  show.report_loaded(1);
+  EXPECT(!show.play(7));
+  show.report_loaded(highest);
+  EXPECT(show.play(7));
+}
+
 void bad_numbers_throw_and_do_not_abort() {
   EXPECT(refusal_of([] { Playout({}, 50); }) == playout_Refusal_no_channels);
   EXPECT(refusal_of([] { Playout({1}, INT64_MIN); }) == playout_Refusal_bad_margin);
@@ -112,6 +131,7 @@ void bad_numbers_throw_and_do_not_abort() {
   show.insert_clip(0, INT64_MIN, playout::complete());
   EXPECT(refusal_of([&] { (void)show.play(8); }) == playout_Refusal_unknown_clip);
   for (std::int64_t bad : {INT64_MIN, INT64_MAX}) {
+    EXPECT(refusal_of([&] { Playout({1}, 50, bad); }) == playout_Refusal_bad_first_ticket);
     EXPECT(refusal_of([&] { show.move_clip(INT64_MIN, bad); }) == playout_Refusal_bad_position);
     EXPECT(refusal_of([&] { show.report_on_air({bad}); }) == playout_Refusal_unknown_channel);
     EXPECT(refusal_of([&] { show.report_online(bad, true); }) == playout_Refusal_unknown_channel);
@@ -150,6 +170,7 @@ int main() {
   edits_and_jumps_reach_the_board();
   a_mirror_plays_on_when_the_main_channel_dies();
   a_recording_needs_its_margin();
+  an_answer_from_before_a_restart_is_ignored();
   bad_numbers_throw_and_do_not_abort();
   every_jump_in_a_very_long_show_can_be_played();
 }
