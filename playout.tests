@@ -24,6 +24,33 @@ fn Playout.settle(edit self) -> List<Instruction> {
   sent
 }
 
+// Takes all the instructions and answers each load in order, until there are none. Returns the
+// loads.
+fn Playout.work_through(edit self, is_bad: fn(Instruction) -> Bool) -> List<Instruction> {
+  var loads = List<Instruction>()
+  loop {
+    sent = @drain()
+    if sent.is_empty() { return loads }
+    for load in sent.filter(each => each.action == :load) {
+      if is_bad(load) { @report_failed(load.ticket) } else { @report_loaded(load.ticket) }
+      loads.push(load)
+    }
+  }
+}
+
+fn Playout.shown_as(self, readiness: board.Readiness) -> List<ClipId> {
+  @clip_statuses().filter(status => status.readiness == readiness).map(status => status.clip)
+}
+
+fn Playout.describe_ready(self) -> Text {
+  @clip_statuses()
+    .filter_map(status => {
+      :ready(route) = status.readiness else return none
+      "{status.clip} on {route.main}"
+    })
+    .join(", ")
+}
+
 fn Playout.status(self, clip: ClipId) -> ClipStatus {
   @clip_statuses().first_where(status => status.clip == clip) else panic("no such clip")
 }
@@ -439,6 +466,21 @@ test "a clip that has failed doesn't push others out until it's next" {
   expect describe(playout.settle()) == "load 5 on 2"
   _ = playout.play(1)
   expect describe(playout.drain()) == "load 2 on 3, load 4 on 2"
+}
+
+test "a clip that fails once keeps its turn" {
+  var playout = show_of(12)
+  loads = playout.work_through(load => load.clip == 2 and load.channel == 2)
+  expect describe(loads[4..]) == "load 2 on 3, load 4 on 2"
+  expect playout.describe_ready() == "1 on 0, 2 on 3, 3 on 1, 4 on 2"
+  expect playout.shown_as(:waiting) == [5, 6, 7, 8, 9, 10, 11, 12]
+}
+
+test "a dead channel gets no clip shown as failed" {
+  var playout = show_of(12)
+  _ = playout.work_through(load => load.channel == 3)
+  expect playout.describe_ready() == "1 on 0, 2 on 2, 3 on 1"
+  expect playout.shown_as(:failed) == []
 }
 
 test "a recording that failed is tried again at the margin, and when it's complete" {
