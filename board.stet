@@ -18,6 +18,8 @@ pub type Readiness =
   // It's loaded, but too little of it has been recorded.
   | needs_frames
   | ready(Route)
+  // It has failed and is on no channel, but isn't given up. It's tried on another in its turn.
+  | retrying
 
 pub data ClipStatus {
   clip: ClipId,
@@ -33,7 +35,7 @@ pub data ChannelStatus { is_online: Bool, is_on_air: Bool, load: Load? }
 
 pub fn readiness(clip: Clip, channels: [Channel], margin: Int) -> Readiness {
   claim rules.is_truthful(result, clip, channels, margin)
-  claim (result is :failed) == rules.is_failed(clip.id, channels)
+  claim rules.shows_failure(result, clip.id, channels)
 
   copies = copies_of(clip.id, channels)
   main = copies.first() else return if has_failed(clip.id, channels) { :failed } else { :waiting }

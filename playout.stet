@@ -617,7 +617,7 @@ export fn Playout.clip_statuses(self) -> List<ClipStatus> {
   // **Board.**
   claim every position, clip in @order.clips {
     result[position].is_cued == (position == @order.cue)
-      and (result[position].readiness is :failed) == rules.is_failed(clip.id, @channels)
+      and rules.shows_failure(result[position].readiness, clip.id, @channels)
       and rules.shows_playback(result[position], clip, @channels, @margin)
   }
 

@@ -87,10 +87,32 @@ pub spec fn is_truthful(shown: Readiness, clip: Clip, channels: [Channel], margi
     or every id in 0..channels.size { not has_confirmed(channels, id, clip.id) }
 }
 
-// A failure of the clip is on record, and no channel is loading it or has it loaded.
-pub spec fn is_failed(clip: Int, channels: [Channel]) -> Bool {
-  (any channel in channels { channel.failed_clips.has(clip) })
-    and every channel in channels { not preloads(channel, clip) }
+// The clip has failures on record on two servers, or has some and they cover every online channel.
+pub spec fn is_given_up(clip: Int, channels: [Channel]) -> Bool {
+  is_on_two_servers = any a in channels {
+    any b in channels {
+      a.server != b.server and a.failed_clips.has(clip) and b.failed_clips.has(clip)
+    }
+  }
+
+  is_everywhere = every channel in channels {
+    if channel.is_online { channel.failed_clips.has(clip) }
+  }
+
+  is_on_two_servers or (has_failure(clip, channels) and is_everywhere)
+}
+
+spec fn has_failure(clip: Int, channels: [Channel]) -> Bool {
+  any channel in channels { channel.failed_clips.has(clip) }
+}
+
+// A clip that has a failure on record and no copy is shown as failed if it's given up, and as
+// retrying if it isn't. No other clip is shown as either.
+pub spec fn shows_failure(shown: Readiness, clip: Int, channels: [Channel]) -> Bool {
+  has_no_copy = every channel in channels { not preloads(channel, clip) }
+  (shown is :failed) == (has_no_copy and is_given_up(clip, channels))
+    and (shown is :retrying)
+      == (has_no_copy and has_failure(clip, channels) and not is_given_up(clip, channels))
 }
 
 pub spec fn plays(channel: Channel, clip: Int) -> Bool {

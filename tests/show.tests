@@ -9,12 +9,15 @@ import ../running_order { Clip }
 
 const margin = 3
 const clip_ids = 7
+const rigs: List<List<Int>> = [[1, 1, 2, 2], [1, 2], [1, 1, 1, 1], [1, 2, 2, 2], [3, 2, 1, 3, 2, 1]]
 
 type Activity = idle | loading | confirmed | playing | ended
 
 // One real channel.
 type Deck {
   server: Int,
+  // Most of what it's told to do fails.
+  is_faulty: Bool = false,
   clip: Int? = none,
   activity: Activity = :idle,
   // Counts the times that its contents have changed, so the model doesn't rely on tickets.
@@ -81,6 +84,8 @@ fn Deck.status(self) -> ChannelStatus {
 fn is_long_enough(clip: Clip) -> Bool { not (clip.media is :recording(frames) and frames < margin) }
 
 fn Truck.send(edit self, instruction: Instruction) {
+  if instruction.action == :load { @expect_fair_load(instruction) }
+
   edit deck = @decks[instruction.channel]
   expect deck.is_online
   match instruction.action {
@@ -111,6 +116,19 @@ fn Truck.send(edit self, instruction: Instruction) {
   @pending.push(Pending { instruction, generation: deck.generation })
 }
 
+// A clip only takes the last copy of an upcoming one if it comes first, and is cued or not given
+// up.
+fn Truck.expect_fair_load(self, load: Instruction) {
+  for position, other in @to_come {
+    if @clips[other].media == :recording(0) { continue }
+    if not @decks[load.channel].is_preloading(other) { continue }
+    if @decks.count(deck => deck.is_preloading(other)) > 1 { continue }
+
+    expect @to_come[..position].has(load.clip)
+    expect @to_come.first() == load.clip or not @is_given_up(load.clip)
+  }
+}
+
 fn Truck.answer(edit self, pending: Pending, has_worked: Bool) {
   instruction = pending.instruction
   edit deck = @decks[instruction.channel]
@@ -126,6 +144,14 @@ fn Truck.answer(edit self, pending: Pending, has_worked: Bool) {
     @playout.report_finished(instruction.ticket)
     if is_current and deck.activity == :playing { deck.activity = :ended }
   }
+}
+
+fn Truck.answer_any(edit self, edit rng: random.Rng) {
+  if @pending.is_empty() { return }
+
+  pending = @pending.remove(rng.below(@pending.size))
+  failures_in_12 = if @decks[pending.instruction.channel].is_faulty { 10 } else { 1 }
+  @answer(pending, rng.below(12) >= failures_in_12)
 }
 
 // Reports on a load or a play that's under way, or on a recent load that may be over by now.
@@ -154,6 +180,12 @@ fn Truck.send_news(edit self, edit rng: random.Rng) {
 }
 
 fn Truck.has_failed(self, clip: Int) -> Bool { @decks.any(deck => deck.failures.has(clip)) }
+
+fn Truck.is_given_up(self, clip: Int) -> Bool {
+  servers = Set.of(@decks.filter(deck => deck.failures.has(clip)).map(deck => deck.server))
+  untried = @decks.count(deck => deck.is_online and not deck.failures.has(clip))
+  servers.size >= 2 or (servers.size == 1 and untried == 0)
+}
 
 fn Truck.forgive(edit self, clip: Int) {
   for edit deck in @decks { _ = deck.failures.swap_remove(clip) }
@@ -238,10 +270,7 @@ fn Truck.edit_order(edit self, edit rng: random.Rng) {
 fn Truck.step(edit self, edit rng: random.Rng) {
   match rng.below(15) {
     0..=2 => @edit_order(edit rng)
-    3..=5 => if not @pending.is_empty() {
-      pending = @pending.remove(rng.below(@pending.size))
-      @answer(pending, rng.below(12) > 0)
-    }
+    3..=5 => @answer_any(edit rng)
     6 | 7 => {
       cued = @to_come.first()
       clip = if cued is some(id) and rng.below(2) == 0 { id } else { rng.below(clip_ids) }
@@ -326,7 +355,9 @@ fn Truck.expect_true_readiness(self, status: ClipStatus) {
   confirmed = copies.count(deck => deck.activity == :confirmed)
   match status.readiness {
     :waiting => expect copies.is_empty() and not @has_failed(status.clip)
-    :failed => expect copies.is_empty() and @has_failed(status.clip)
+    :retrying =>
+      expect copies.is_empty() and @has_failed(status.clip) and not @is_given_up(status.clip)
+    :failed => expect copies.is_empty() and @is_given_up(status.clip)
     :loading(percent) => expect confirmed == 0 and copies.any(deck => deck.percent == percent)
     :needs_frames => expect confirmed > 0
     :ready(route) => {
@@ -350,9 +381,9 @@ fn Truck.expect_good_plan(self) {
     if clip.media == :recording(0) { continue }
     spare.retain(deck => not deck.is_preloading(clip.id))
 
-    // Until it's cued, a clip that has failed only takes a channel that no upcoming clip is on.
+    // Until it's cued, a clip that's given up only takes a channel that no upcoming clip is on.
     var usable = spare.filter(deck => not deck.failures.has(clip.id))
-    if @has_failed(clip.id) and not status.is_cued {
+    if @is_given_up(clip.id) and not status.is_cued {
       usable.retain(deck => not @to_come.any(other => deck.is_preloading(other)))
     }
 
@@ -365,7 +396,6 @@ fn Truck.expect_good_plan(self) {
 }
 
 test "a random show breaks no rule" (seed: u64) {
-  rigs: List<List<Int>> = [[1, 1, 2, 2], [1, 2], [1, 1, 1, 1], [1, 2, 2, 2], [3, 2, 1, 3, 2, 1]]
   var rng = random.new(seed)
   for servers in rigs {
     var truck = Truck.new(servers)
@@ -373,6 +403,25 @@ test "a random show breaks no rule" (seed: u64) {
       truck.step(edit rng)
       truck.expect_true_board()
     }
+  }
+}
+
+// It's kept busy with loads and their answers, so that failures mount up before they're forgotten.
+fn Truck.step_busily(edit self, edit rng: random.Rng) {
+  @step(edit rng)
+  @expect_true_board()
+  @send_all()
+  @expect_good_plan()
+  @answer_any(edit rng)
+  @expect_true_board()
+}
+
+test "a random show on faulty channels breaks no rule" (seed: u64) {
+  var rng = random.new(seed)
+  for servers in rigs {
+    var truck = Truck.new(servers)
+    for edit deck in truck.decks { deck.is_faulty = rng.below(2) == 0 }
+    for _ in 0..200 { truck.step_busily(edit rng) }
   }
 }
 
@@ -393,6 +442,21 @@ test "random shows reach progress, mirrors and recordings that are caught up wit
   }
 
   expect has_progress and has_mirror and has_caught_up
+}
+
+test "random shows on faulty channels reach clips that are retrying and failed" {
+  var rng = random.new(1), truck = Truck.new([1, 1, 2, 2])
+  for id in [1, 3] { truck.decks[id].is_faulty = true }
+  var has_retrying = false, has_failed = false
+  for _ in 0..1000 {
+    truck.step_busily(edit rng)
+    for status in truck.playout.clip_statuses() {
+      if status.readiness == :retrying { has_retrying = true }
+      if status.readiness == :failed { has_failed = true }
+    }
+  }
+
+  expect has_retrying and has_failed
 }
 
 test "a show that's played in order has every clip ready, mirrored and on another channel" {
