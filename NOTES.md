@@ -1,7 +1,7 @@
 # Notes
 
 ## Open questions
-- **Should one failed load cost a clip its turn?** Here it does, so that a bad file can't push out every good clip in turn. If clip 2 fails once, 3, 4 and 5 stay ready while 2 is shown as failed, until it's cued or a channel comes free. A channel that fails every load and isn't reported offline gets most of the show marked as failed. The alternative is to retry in turn, and to rest a channel that keeps failing.
+None.
 
 ## Rules that must always hold
 1. **On air.** A channel that is on air is never loaded with another clip, or released.
@@ -11,6 +11,7 @@
 5. **Mirror.** A clip's mirror is never on the same server as its main copy, and a confirmed one is shown and played with it.
 6. **Jump.** Wherever the director jumps, that clip gets a channel if any is free to take it.
 7. **Restart.** An answer to a ticket below a Playout's first never changes what it shows or does.
+8. **Failed.** A clip is shown as failed only when it's given up.
 
 ## Other rules
 - Clips get channels in order from the cue, and each mirror comes straight after its own clip. With fewer than three channels online, every clip comes before any mirror.
@@ -22,10 +23,12 @@
 - Consecutive clips take different channels if there's a choice, even when the first is over and off air. The next clip does use that channel if no other can take it, or if it's already loaded there.
 - Clips before the cue aren't loaded, but stay ready until their channel is needed. So does the mirror of a clip that's no longer important.
 - A clip that the director cued stays cued through edits. Otherwise the cue is a place, so a clip that's put there is next. Removing the cued clip cues the one after it.
-- A clip that has been played needs a new load to be played again, and can be cued for that while it's still playing. A mirror that's still loading when the clip starts is given up.
+- A clip that has been played needs a new load to be played again, and can be cued for that while it's still playing. A mirror that's still loading when the clip starts is dropped.
 - A removed clip plays on if it has started. It's then shown only among the channels, with no warning about its recording, even if its id is used again.
 - There's one margin for the whole show, of at least a frame, which the control program chooses.
 - A recording that stalls after its clip has started plays on, and the director is warned.
 - A recording isn't loaded until it has a frame. It keeps its load if its frames then fall, even to none, so a new take has to be removed and inserted again.
-- A clip isn't tried again on a channel where it failed until the director cues or plays it, its recording reaches the margin or is completed, or that channel has been offline. Unless it's the cued clip, it doesn't push out other upcoming clips.
+- A clip isn't tried again on a channel where it failed until the director cues or plays it, its recording reaches the margin or is completed, or that channel has been offline.
+- A clip is *given up* only while it has failures on record on two different servers, or has some and they cover every online channel. Until then it keeps its place in the order of loading, as does its mirror, and may push out a later clip. While it's given up, it doesn't push out other upcoming clips unless it's the cued clip.
+- A clip with a failure on record and no copy loading or loaded is shown as failed if it's given up, and otherwise as retrying. That includes one that's before the cue, or has no channel to go to for now.
 - A channel that goes offline loses its preloaded clip, and is sent nothing until it's back. If it was playing, it counts as playing until that's reported finished or failed.

@@ -74,7 +74,8 @@ These hold for any sequence of calls, given what the library has been told. They
 - **Jump.** The clip that the director jumps to stays cued until it's removed, or they cue or play a clip. If the cued clip is on no channel, the very next instruction loads it, unless it has no frames, or every channel is on air, playing, offline or has failed to load it. While it has frames, no load or release takes its last copy, and once it's ready, none stops it being ready. A channel only counts as playing once it's told to play, and as offline or failed once that's reported of it. One that's reported back counts as online, with no failures against it.
 - **Instructions.** An offline channel is sent no load, play or release. A load is of a clip in the running order, on a channel that has no failure of it on record. A release names the clip and ticket that the channel held, and is only for a load that's over. Once there are no more instructions, each such load has been released or replaced, unless its channel is on air, playing or offline.
 - **Reports.** A report about a ticket takes effect on that load alone, and is ignored if the load is at the wrong stage for it. A confirmed copy stays confirmed until its load is over.
-- **Board.** The director is shown which clip is cued, which are playing and each channel's state. A playing clip is shown as running short exactly when its recording is less than the margin ahead of the frames reported played on any of its channels. It isn't stopped. A clip that's removed as it plays is only shown among the channels, with no such warning. A clip is shown as failed exactly when it has a failure on record and no copy that's loading or loaded, and playing it clears that record.
+- **Board.** The director is shown which clip is cued, which are playing and each channel's state. A playing clip is shown as running short exactly when its recording is less than the margin ahead of the frames reported played on any of its channels. It isn't stopped. A clip that's removed as it plays is only shown among the channels, with no such warning.
+- **Failed.** A clip that has no copy loading or loaded is shown as failed exactly when it's given up: it has failures on record on two servers, or has some and they cover every online channel. With any other failure on record, it's shown as retrying. A clip that has a copy is shown as neither, and playing it clears its record.
 - **Refusals.** A refused call changes nothing. A call is refused exactly when an id or a number is bad, or the clip to play isn't ready.
 - No index is out of range, no sum overflows apart from the ticket counter, and `play` never panics.
 
@@ -82,7 +83,7 @@ These hold for any sequence of calls, given what the library has been told. They
 - Where the cue goes after a play or once the cued clip is removed, and where edits then leave it.
 - That the instructions come to an end, and which channels are chosen: that later clips and mirrors get one, and that the next clip avoids the channel of one that has just finished.
 - Which of two confirmed copies is the main one, and that it's the one that was shown.
-- Retries after a failure: that a growing recording is tried again, and that a failure isn't forgotten early.
+- Retries after a failure: that a clip keeps its turn until it's given up, that a growing recording is tried again, and that a failure isn't forgotten early.
 - Any other reason that's shown for a clip that isn't ready, with its percentage, and the reason that's given for a refusal.
 - The C++ class and the demo.
 

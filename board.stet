@@ -1,6 +1,6 @@
 // What the director is shown.
 
-import ./channels { Channel, ChannelId, Load, copies_of, has_failed }
+import ./channels { Channel, ChannelId, Load, copies_of, has_failed, is_given_up }
 import ./rules
 import ./running_order { Clip, ClipId, RunningOrder }
 
@@ -11,7 +11,8 @@ pub data Route { main: ChannelId, mirror: ChannelId? }
 pub type Readiness =
   // No channel has been given to it.
   | waiting
-  // It has failed on some channel, and isn't on any other. Cue it to try them all again.
+  // It's given up, having failed on two servers or on every online channel, and is on no channel.
+  // Cue it to try them all again.
   | failed
   // Its load is this percentage done. Even at 100, it still has to be confirmed.
   | loading(Int)
@@ -38,7 +39,11 @@ pub fn readiness(clip: Clip, channels: [Channel], margin: Int) -> Readiness {
   claim rules.shows_failure(result, clip.id, channels)
 
   copies = copies_of(clip.id, channels)
-  main = copies.first() else return if has_failed(clip.id, channels) { :failed } else { :waiting }
+  main = copies.first() else {
+    if not has_failed(clip.id, channels) { return :waiting }
+    return if is_given_up(clip.id, channels) { :failed } else { :retrying }
+  }
+
   if channels[main].load?.stage is some(:loading(percent)) { return :loading(percent) }
   if not clip.media.has_enough_ahead(0, margin) { return :needs_frames }
 

@@ -69,6 +69,13 @@ pub fn has_failed(clip: ClipId, channels: [Channel]) -> Bool {
   channels.any(channel => channel.failed_clips.has(clip))
 }
 
+// Whether the fault seems to be the clip's own, and not one channel's or one server's.
+pub fn is_given_up(clip: ClipId, channels: [Channel]) -> Bool {
+  first = channels.first_where(channel => channel.failed_clips.has(clip)) else return false
+  channels.any(channel => channel.server != first.server and channel.failed_clips.has(clip))
+    or channels.all(channel => not channel.is_online or channel.failed_clips.has(clip))
+}
+
 pub fn channel_ids(channels: [Channel]) -> List<ChannelId> {
   List.filled_by(channels.size, id => id)
 }

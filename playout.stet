@@ -297,7 +297,7 @@ fn Playout.forget_failures(edit self, clip: ClipId) {
 }
 
 // Plays any clip that's ready, and cues the one after it. A clip that isn't ready is refused, and
-// never starts later by itself. A mirror that's still loading is given up.
+// never starts later by itself. A mirror that's still loading is dropped.
 export fn Playout.play(edit self, clip: ClipId) -> Roll fails Refusal {
   // **Ready.**
   claim if succeeds {

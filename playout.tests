@@ -432,7 +432,7 @@ test "a failed load is tried on another channel" {
   ticket = playout.drain()[0].ticket
   playout.report_failed(ticket)
   playout.report_loaded(ticket)
-  expect playout.status(1).readiness == :failed
+  expect playout.status(1).readiness == :retrying
   expect describe(playout.settle()) == "load 1 on 1, release 1 on 0"
   expect playout.status(1).readiness is :ready(_)
 }
@@ -460,12 +460,12 @@ test "a bad clip is tried once on each channel, and again when it's cued" {
   expect describe(playout.drain()) == "load 1 on 0"
 }
 
-test "a clip that has failed doesn't push others out until it's next" {
-  var playout = show_of(9)
-  playout.report_failed(playout.settle()[1].ticket)
-  expect describe(playout.settle()) == "load 5 on 2"
+test "a clip that's given up doesn't push others out until it's next" {
+  var playout = show_of(9, [1, 2, 3, 4])
+  loads = playout.work_through(load => load.clip == 2)
+  expect describe(loads[4..]) == "load 2 on 3, load 4 on 1, load 5 on 3"
   _ = playout.play(1)
-  expect describe(playout.drain()) == "load 2 on 3, load 4 on 2"
+  expect describe(playout.drain()) == "load 2 on 2, load 3 on 3"
 }
 
 test "a clip that fails once keeps its turn" {
@@ -480,7 +480,51 @@ test "a dead channel gets no clip shown as failed" {
   var playout = show_of(12)
   _ = playout.work_through(load => load.channel == 3)
   expect playout.describe_ready() == "1 on 0, 2 on 2, 3 on 1"
-  expect playout.shown_as(:failed) == []
+  expect playout.shown_as(:retrying) == [4, 5, 6, 7, 8, 9, 10, 11, 12]
+}
+
+test "a dead server gets no clip shown as failed" {
+  var playout = show_of(12)
+  _ = playout.work_through(load => load.channel >= 2)
+  expect playout.describe_ready() == "1 on 0, 2 on 1"
+  expect playout.shown_as(:retrying) == [3, 4, 5, 6, 7, 8, 9, 10, 11, 12]
+}
+
+test "a mirror that fails once keeps its turn" {
+  var playout = show_of(12)
+  playout.set_important(2, true)
+  loads = playout.work_through(load => load.clip == 2 and load.channel == 2)
+  expect describe(loads[4..]) == "load 2 on 3, load 3 on 2"
+  expect playout.status(2).readiness == :ready(board.Route { main: 1, mirror: 3 })
+}
+
+test "a bad clip is given up once it has failed on two servers" {
+  var playout = show_of(12)
+  loads = playout.work_through(load => load.clip == 2)
+  expect loads.filter(load => load.clip == 2).map(load => load.channel) == [2, 3, 1]
+  expect playout.shown_as(:failed) == [2]
+  expect playout.describe_ready() == "1 on 0, 3 on 3, 4 on 2, 5 on 1"
+}
+
+test "on one server, a bad clip is given up once it has failed on every channel" {
+  var playout = show_of(3, [1, 1])
+  loads = playout.work_through(load => load.clip == 1)
+  expect loads.filter(load => load.clip == 1).map(load => load.channel) == [0, 1]
+  expect playout.shown_as(:failed) == [1]
+  expect playout.describe_ready() == "2 on 0, 3 on 1"
+}
+
+test "a clip is only given up for as long as the channels that it hasn't tried are offline" {
+  var playout = show_of(1, [1, 1])
+  playout.report_on_air([1])
+  _ = playout.work_through(_ => true)
+  expect playout.status(1).readiness == :retrying
+  playout.report_online(1, false)
+  expect playout.status(1).readiness == :failed
+  playout.report_online(1, true)
+  expect playout.status(1).readiness == :retrying
+  for channel in [0, 1] { playout.report_online(channel, false) }
+  expect playout.status(1).readiness == :waiting
 }
 
 test "a recording that failed is tried again at the margin, and when it's complete" {

@@ -27,6 +27,7 @@ std::string describe(const playout::ClipStatus& status) {
   if (status.is_running_short) return "RUNNING SHORT";
   if (status.is_playing) return "PLAYING";
   switch (status.readiness.kind) {
+    case playout_Readiness_retrying: return "retrying";
     case playout_Readiness_failed: return "failed";
     case playout_Readiness_loading: return "loading";
     case playout_Readiness_needs_frames: return "too short";

@@ -123,6 +123,16 @@ void an_answer_from_before_a_restart_is_ignored() {
   EXPECT(show.play(7));
 }
 
+void a_bad_clip_is_retried_and_then_given_up() {
+  Playout show({1, 2}, 50);
+  show.insert_clip(0, 7, playout::complete());
+  show.report_on_air({});
+  show.report_failed(drain(show).at(0).ticket);
+  EXPECT(show.clip_statuses().at(0).readiness.kind == playout_Readiness_retrying);
+  show.report_failed(drain(show).at(0).ticket);
+  EXPECT(show.clip_statuses().at(0).readiness.kind == playout_Readiness_failed);
+}
+
 void bad_numbers_throw_and_do_not_abort() {
   EXPECT(refusal_of([] { Playout({}, 50); }) == playout_Refusal_no_channels);
   EXPECT(refusal_of([] { Playout({1}, INT64_MIN); }) == playout_Refusal_bad_margin);
@@ -171,6 +181,7 @@ int main() {
   a_mirror_plays_on_when_the_main_channel_dies();
   a_recording_needs_its_margin();
   an_answer_from_before_a_restart_is_ignored();
+  a_bad_clip_is_retried_and_then_given_up();
   bad_numbers_throw_and_do_not_abort();
   every_jump_in_a_very_long_show_can_be_played();
 }
