@@ -31,4 +31,5 @@ None.
 - A clip isn't tried again on a channel where it failed until the director cues or plays it, its recording reaches the margin or is completed, or that channel has been offline.
 - A clip is *given up* only while it has failures on record on two different servers, or has some and they cover every online channel. Until then it keeps its place in the order of loading, as does its mirror, and may push out a later clip. While it's given up, it doesn't push out other upcoming clips unless it's the cued clip.
 - A clip with a failure on record and no copy loading or loaded is shown as failed if it's given up, and otherwise as retrying. That includes one that's before the cue, or has no channel to go to for now.
+- A channel is *failing* once three of its loads have been reported failed since it last had one confirmed or was offline. A confirmed clip that it then loses counts as one. A failed play doesn't count, and nor does a report that's ignored.
 - A channel that goes offline loses its preloaded clip, and is sent nothing until it's back. If it was playing, it counts as playing until that's reported finished or failed.

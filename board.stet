@@ -32,7 +32,13 @@ pub data ClipStatus {
   is_running_short: Bool,
 }
 
-pub data ChannelStatus { is_online: Bool, is_on_air: Bool, load: Load? }
+pub data ChannelStatus {
+  is_online: Bool,
+  is_on_air: Bool,
+  load: Load?,
+  // Three of its loads have failed since it last had one confirmed, or was offline.
+  is_failing: Bool,
+}
 
 pub fn readiness(clip: Clip, channels: [Channel], margin: Int) -> Readiness {
   claim rules.is_truthful(result, clip, channels, margin)
@@ -68,7 +74,12 @@ pub fn clip_status(
 }
 
 pub fn channel_status(channel: Channel) -> ChannelStatus {
-  ChannelStatus { is_online: channel.is_online, is_on_air: channel.is_on_air, load: channel.load }
+  ChannelStatus {
+    is_online: channel.is_online,
+    is_on_air: channel.is_on_air,
+    load: channel.load,
+    is_failing: channel.is_failing(),
+  }
 }
 
 fn frames_played(clip: ClipId, channel: Channel) -> Int? {

@@ -12,6 +12,8 @@ pub type ServerId = Int
 // a late answer to an earlier load can't be mistaken for an answer to the latest.
 pub type Ticket = Int
 
+const failed_loads_for_failing = 3
+
 pub type Stage =
   // The server hasn't confirmed the load. It last said that this percentage was done.
   | loading(Int)
@@ -34,6 +36,8 @@ pub data Channel {
   load: Load? = none,
   // The clips that have failed here, which aren't tried here again until something changes.
   failed_clips: List<ClipId> = [],
+  // How many loads have failed here since one was confirmed, or the channel was offline.
+  failed_loads: Size = 0,
   // Whether the latest clip to be played was played here.
   played_last: Bool = false,
   // Whether the clip that was last started here was removed as it played. Its id may now be another
@@ -46,6 +50,8 @@ pub fn Channel.is_loading(self) -> Bool { @load?.stage is some(:loading(_)) }
 pub fn Channel.is_loaded(self) -> Bool { @load?.stage is some(:loaded) }
 
 pub fn Channel.is_playing(self) -> Bool { @load?.stage is some(:playing(_)) }
+
+pub fn Channel.is_failing(self) -> Bool { @failed_loads >= failed_loads_for_failing }
 
 // Whether the channel may be loaded or released. One that's playing is kept even while it's off
 // air, since the report that it's on air may be on its way, and the director may cut away and back.

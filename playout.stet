@@ -126,6 +126,10 @@ pub type Playout {
   claim every pub method except [report_failed] {
     every id, was in old @channels { rules.has_no_new_failures(was, @channels[id]) }
   }
+  // **Failing.** Only these calls change the count, and each one claims exactly how.
+  claim every pub method except [report_loaded, report_failed, report_online] {
+    every id, was in old @channels { @channels[id].failed_loads == was.failed_loads }
+  }
   // **Jump.** A channel only counts as playing once it's told to play.
   claim every pub method except [play] {
     every id, was in old @channels {
@@ -192,6 +196,7 @@ spec fn is_fresh(playout: Playout, servers: [ServerId], margin: Int, first_ticke
         and channel.is_online
         and channel.load is none
         and channel.failed_clips.is_empty()
+        and channel.failed_loads == 0
     }
 }
 
@@ -435,8 +440,17 @@ export fn Playout.report_loaded(edit self, ticket: Ticket) {
     @channels[id].load == if applies { rules.load_at(was, :loaded) } else { was.load }
   }
 
+  // **Failing.**
+  claim every id, was in old @channels {
+    applies = was.load?.ticket == ticket and rules.is_unconfirmed(was)
+    @channels[id].failed_loads == if applies { 0 } else { was.failed_loads }
+  }
+
   edit channel = @channels.first_where(each => each.load?.ticket == ticket) else return
-  if channel.is_loading() { channel.set_stage(:loaded) }
+  if channel.is_loading() {
+    channel.set_stage(:loaded)
+    channel.failed_loads = 0
+  }
 }
 
 // Reports how many frames of its clip a channel has played. It's only needed while that clip is
@@ -492,8 +506,18 @@ export fn Playout.report_failed(edit self, ticket: Ticket) {
     }
   }
 
+  // **Failing.** A play doesn't count, and nor does a load that was already over.
+  claim every id, was in old @channels {
+    counts = was.load?.ticket == ticket and (rules.is_unconfirmed(was) or rules.is_confirmed(was))
+    @channels[id].failed_loads == if counts { was.failed_loads + 1 } else { was.failed_loads }
+  }
+
   edit channel = @channels.first_where(each => each.load?.ticket == ticket) else return
-  if channel.preloaded_clip() is some(clip) { channel.failed_clips.push(clip) }
+  if channel.preloaded_clip() is some(clip) {
+    channel.failed_clips.push(clip)
+    channel.failed_loads += 1
+  }
+
   channel.set_stage(:spent)
 }
 
@@ -516,7 +540,9 @@ export fn Playout.report_online(edit self, channel: ChannelId, is_online: Bool) 
   }
 
   claim if succeeds and not is_online {
-    not @channels[channel].is_online and @channels[channel].failed_clips.is_empty()
+    not @channels[channel].is_online
+      and @channels[channel].failed_clips.is_empty()
+      and @channels[channel].failed_loads == 0
   }
 
   edit reported = @channels.get(channel) else fail :unknown_channel
@@ -527,6 +553,7 @@ export fn Playout.report_online(edit self, channel: ChannelId, is_online: Bool) 
   // the link that's down, so one that's playing is kept until it's reported finished or failed.
   if not reported.is_playing() { reported.set_stage(:spent) }
   reported.failed_clips.clear()
+  reported.failed_loads = 0
 }
 
 // Reports all of the channels that are on air now. There may be none, or several during a mix.
@@ -632,6 +659,7 @@ export fn Playout.channel_statuses(self) -> List<ChannelStatus> {
     result[id].is_online == channel.is_online
       and result[id].is_on_air == channel.is_on_air
       and result[id].load == channel.load
+      and result[id].is_failing == rules.is_failing(channel)
   }
 
   @channels.map(board.channel_status)

@@ -42,6 +42,11 @@ fn Playout.shown_as(self, readiness: board.Readiness) -> List<ClipId> {
   @clip_statuses().filter(status => status.readiness == readiness).map(status => status.clip)
 }
 
+fn Playout.failing_channels(self) -> List<ChannelId> {
+  statuses = @channel_statuses()
+  List.filled_by(statuses.size, id => id).filter(id => statuses[id].is_failing)
+}
+
 fn Playout.describe_ready(self) -> Text {
   @clip_statuses()
     .filter_map(status => {
@@ -488,6 +493,7 @@ test "a dead server gets no clip shown as failed" {
   _ = playout.work_through(load => load.channel >= 2)
   expect playout.describe_ready() == "1 on 0, 2 on 1"
   expect playout.shown_as(:retrying) == [3, 4, 5, 6, 7, 8, 9, 10, 11, 12]
+  expect playout.failing_channels() == [2, 3]
 }
 
 test "a mirror that fails once keeps its turn" {
@@ -504,6 +510,7 @@ test "a bad clip is given up once it has failed on two servers" {
   expect loads.filter(load => load.clip == 2).map(load => load.channel) == [2, 3, 1]
   expect playout.shown_as(:failed) == [2]
   expect playout.describe_ready() == "1 on 0, 3 on 3, 4 on 2, 5 on 1"
+  expect playout.failing_channels() == []
 }
 
 test "on one server, a bad clip is given up once it has failed on every channel" {
@@ -525,6 +532,46 @@ test "a clip is only given up for as long as the channels that it hasn't tried a
   expect playout.status(1).readiness == :retrying
   for channel in [0, 1] { playout.report_online(channel, false) }
   expect playout.status(1).readiness == :waiting
+}
+
+test "a channel is failing from its third failed load" {
+  var playout = show_of(12)
+  for load in playout.drain()[..3] { playout.report_loaded(load.ticket) }
+  for failures in 1..=4 {
+    load = playout.channel_statuses()[3].load else panic("channel 3 is loading")
+    playout.report_failed(load.ticket)
+    expect playout.failing_channels() == if failures < 3 { [] } else { [3] }
+    _ = playout.drain()
+  }
+}
+
+test "a failed play, a repeated report and a replaced load don't count against a channel" {
+  var playout = show_of(9, [1])
+  played = playout.settle()[0].ticket
+  _ = playout.play(1)
+  playout.report_failed(played)
+  replaced = playout.drain()[0].ticket
+  playout.cue(3)
+  for _ in 0..2 {
+    ticket = playout.drain()[0].ticket
+    for reported in [ticket, ticket, replaced] { playout.report_failed(reported) }
+  }
+
+  expect playout.failing_channels() == []
+  playout.report_failed(playout.drain()[0].ticket)
+  expect playout.failing_channels() == [0]
+}
+
+test "a channel stays failing through a cue, a late confirmation and news that it's online" {
+  var playout = show_of(3, [1])
+  loads = playout.work_through(_ => true)
+  for load in loads {
+    playout.cue(load.clip)
+    playout.report_loaded(load.ticket)
+  }
+
+  playout.report_online(0, true)
+  expect playout.failing_channels() == [0]
 }
 
 test "a recording that failed is tried again at the margin, and when it's complete" {

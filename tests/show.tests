@@ -28,6 +28,7 @@ type Deck {
   frames_played: Int = 0,
   // The clips that mustn't be tried here for now.
   failures: Set<Int> = Set(),
+  failed_loads: Int = 0,
   is_on_air: Bool = false,
   is_online: Bool = true,
 }
@@ -69,6 +70,8 @@ fn Deck.is_preloading(self, clip: Int) -> Bool {
 
 fn Deck.is_available(self) -> Bool { @is_online and not @is_on_air and @activity != :playing }
 
+fn Deck.is_failing(self) -> Bool { @failed_loads >= 3 }
+
 fn Deck.status(self) -> ChannelStatus {
   stage: Stage = match @activity {
     :loading => :loading(@percent)
@@ -78,7 +81,7 @@ fn Deck.status(self) -> ChannelStatus {
   }
 
   load = @last_load.map(sent => Load { clip: sent.clip, ticket: sent.ticket, stage })
-  ChannelStatus { is_online: @is_online, is_on_air: @is_on_air, load }
+  ChannelStatus { is_online: @is_online, is_on_air: @is_on_air, load, is_failing: @is_failing() }
 }
 
 fn is_long_enough(clip: Clip) -> Bool { not (clip.media is :recording(frames) and frames < margin) }
@@ -135,11 +138,18 @@ fn Truck.answer(edit self, pending: Pending, has_worked: Bool) {
   is_current = deck.generation == pending.generation
   if not has_worked {
     @playout.report_failed(instruction.ticket)
-    if is_current and deck.is_preloading(instruction.clip) { deck.failures.add(instruction.clip) }
+    if is_current and deck.is_preloading(instruction.clip) {
+      deck.failures.add(instruction.clip)
+      deck.failed_loads += 1
+    }
+
     if is_current { deck.replace(none) }
   } else if instruction.action == :load {
     @playout.report_loaded(instruction.ticket)
-    if is_current and deck.activity == :loading { deck.activity = :confirmed }
+    if is_current and deck.activity == :loading {
+      deck.activity = :confirmed
+      deck.failed_loads = 0
+    }
   } else {
     @playout.report_finished(instruction.ticket)
     if is_current and deck.activity == :playing { deck.activity = :ended }
@@ -305,7 +315,11 @@ fn Truck.step(edit self, edit rng: random.Rng) {
       edit deck = @decks[id]
       deck.is_online = rng.below(6) > 0
       @playout.report_online(id, deck.is_online)
-      if not deck.is_online { deck.failures = Set() }
+      if not deck.is_online {
+        deck.failures = Set()
+        deck.failed_loads = 0
+      }
+
       if not deck.is_online and deck.activity != :playing { deck.replace(none) }
     }
     10 => if @playout.next_instruction() is some(instruction) { @send(instruction) }
