@@ -574,6 +574,23 @@ test "a channel stays failing through a cue, a late confirmation and news that i
   expect playout.failing_channels() == [0]
 }
 
+// Clips 1 to 3 are ready on the other channels.
+fn show_with_channel_3_dead() -> Playout {
+  var playout = show_of(12)
+  _ = playout.work_through(load => load.channel == 3)
+  playout
+}
+
+test "a jump avoids a failing channel, which is used again after an outage" {
+  var playout = show_with_channel_3_dead()
+  playout.cue(8)
+  expect describe(playout.settle()) == "load 8 on 2, load 9 on 0, load 10 on 1"
+
+  for is_online in [false, true] { playout.report_online(3, is_online) }
+  expect playout.failing_channels() == []
+  expect describe(playout.drain()) == "load 11 on 3"
+}
+
 test "a recording that failed is tried again at the margin, and when it's complete" {
   var playout = show_of(1, [1]), loaded_at = List<Media>()
   for media in [Media.recording(1), :recording(49), :recording(50), :recording(51), :complete] {
