@@ -621,6 +621,11 @@ export fn Playout.next_instruction(edit self) -> Instruction? {
     rules.can_play(cued.id, @order, @channels, @margin)
   }
 
+  // **Failing.** It holds for the cued clip's mirror too.
+  claim if result is some(sent) and sent.action is :load {
+    not rules.delays_cued_clip(sent.clip, (old @channels)[sent.channel], @order, old @channels)
+  }
+
   if planner.next_assignment(@order, @channels) is some(planner.Assignment { clip, channel }) {
     @last_ticket += 1
     @channels[channel].load = Load { clip, ticket: @last_ticket, stage: :loading(0) }

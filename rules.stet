@@ -208,6 +208,22 @@ pub spec fn starves_cued_clip(order: RunningOrder, channels: [Channel]) -> Bool 
     }
 }
 
+// The channel is free, the clip has no failure on record there, and its server has no copy.
+pub spec fn could_take(channel: Channel, clip: Int, channels: [Channel]) -> Bool {
+  channel.is_online
+    and not is_live(channel)
+    and not channel.failed_clips.has(clip)
+    and every other in channels { other.server != channel.server or not preloads(other, clip) }
+}
+
+// A load of the clip on `target` would leave the director waiting on a failing channel for no
+// reason: it's the cued clip, and a channel that isn't failing could take it.
+pub spec fn delays_cued_clip(clip: Int, target: Channel, order: RunningOrder, channels: [Channel]) -> Bool {
+  order.clips.get(order.cue)?.id == clip
+    and is_failing(target)
+    and any channel in channels { could_take(channel, clip, channels) and not is_failing(channel) }
+}
+
 pub spec fn tickets_are_distinct(channels: [Channel], last_ticket: Int) -> Bool {
   every a in 0..channels.size {
     if channels[a].load is some(load) {

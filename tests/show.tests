@@ -87,7 +87,10 @@ fn Deck.status(self) -> ChannelStatus {
 fn is_long_enough(clip: Clip) -> Bool { not (clip.media is :recording(frames) and frames < margin) }
 
 fn Truck.send(edit self, instruction: Instruction) {
-  if instruction.action == :load { @expect_fair_load(instruction) }
+  if instruction.action == :load {
+    @expect_fair_load(instruction)
+    @expect_no_needless_wait(instruction)
+  }
 
   edit deck = @decks[instruction.channel]
   expect deck.is_online
@@ -129,6 +132,17 @@ fn Truck.expect_fair_load(self, load: Instruction) {
 
     expect @to_come[..position].has(load.clip)
     expect @to_come.first() == load.clip or not @is_given_up(load.clip)
+  }
+}
+
+// The cued clip only goes to a failing channel if every one that could take it is failing.
+fn Truck.expect_no_needless_wait(self, load: Instruction) {
+  if @to_come.first() != load.clip or not @decks[load.channel].is_failing() { return }
+
+  used_servers = @decks.filter(deck => deck.is_preloading(load.clip)).map(deck => deck.server)
+  for deck in @decks {
+    if deck.is_failing() or used_servers.has(deck.server) { continue }
+    expect not deck.is_available() or deck.failures.has(load.clip)
   }
 }
 
