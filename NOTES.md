@@ -16,6 +16,7 @@ None.
 ## Other rules
 - Clips get channels in order from the cue, and each mirror comes straight after its own clip. With fewer than three channels online, every clip comes before any mirror.
 - With two channels online, a clip plays on both if no other clip could be loaded when it started. A clip that arrives after that isn't loaded until one of the two is reported finished.
+- With two channels online, a retrying clip can replace a load that was only just issued, once that clip's second copy has gone to the channel where the retrying one failed.
 - A mirrored clip is ready while its mirror is still loading, since "its latest load" is read for each channel. The mirror is neither shown nor played until its own load is confirmed.
 - No earlier clip is moved to make room for a mirror. So an important clip can be ready without one, until a channel on another server comes free.
 - While both copies of a clip are loading, the percentage that's shown is of one of them, and not always the one that's further on.

@@ -504,6 +504,20 @@ test "a mirror that fails once keeps its turn" {
   expect playout.status(2).readiness == :ready(board.Route { main: 1, mirror: 3 })
 }
 
+test "with two channels, a retrying clip can replace a first copy whose mirror was just sent" {
+  var playout = show_of(1, [1, 2])
+  playout.report_on_air([1])
+  _ = playout.work_through(_ => true)
+  playout.insert_clip(0, plain_clip(2))
+  _ = playout.settle()
+
+  // Clip 1 has failed on channel 0, which now holds a skipped clip.
+  playout.insert_clip(1, Clip { ..plain_clip(3), is_important: true })
+  playout.cue(3)
+  playout.report_on_air([])
+  expect describe(playout.drain()) == "load 3 on 1, load 3 on 0, load 1 on 1"
+}
+
 test "a bad clip is given up once it has failed on two servers" {
   var playout = show_of(12)
   loads = playout.work_through(load => load.clip == 2)
