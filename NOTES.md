@@ -12,6 +12,7 @@ None.
 6. **Jump.** Wherever the director jumps, that clip gets a channel if any is free to take it.
 7. **Restart.** An answer to a ticket below a Playout's first never changes what it shows or does.
 8. **Failed.** A clip is shown as failed only when it's given up.
+9. **Failing.** The cued clip is never sent to a failing channel while another could take it.
 
 ## Other rules
 - Clips get channels in order from the cue, and each mirror comes straight after its own clip. With fewer than three channels online, every clip comes before any mirror.
@@ -20,7 +21,7 @@ None.
 - A mirrored clip is ready while its mirror is still loading, since "its latest load" is read for each channel. The mirror is neither shown nor played until its own load is confirmed.
 - No earlier clip is moved to make room for a mirror. So an important clip can be ready without one, until a channel on another server comes free.
 - While both copies of a clip are loading, the percentage that's shown is of one of them, and not always the one that's further on.
-- A load takes an empty or finished channel first, then one with a skipped clip, then the one that's needed last. Among equals, it takes the server with the fewest preloaded clips. The cued clip's avoiding the channel that played last comes before all of those.
+- A load takes an empty or finished channel first, then one with a skipped clip, then the one that's needed last. Among equals, it takes the server with the fewest preloaded clips. Before all of those, the cued clip and its mirror avoid a failing channel, and then the channel that played last.
 - Consecutive clips take different channels if there's a choice, even when the first is over and off air. The next clip does use that channel if no other can take it, or if it's already loaded there.
 - Clips before the cue aren't loaded, but stay ready until their channel is needed. So does the mirror of a clip that's no longer important.
 - A clip that the director cued stays cued through edits. Otherwise the cue is a place, so a clip that's put there is next. Removing the cued clip cues the one after it.
@@ -33,4 +34,5 @@ None.
 - A clip is *given up* only while it has failures on record on two different servers, or has some and they cover every online channel. Until then it keeps its place in the order of loading, as does its mirror, and may push out a later clip. While it's given up, it doesn't push out other upcoming clips unless it's the cued clip.
 - A clip with a failure on record and no copy loading or loaded is shown as failed if it's given up, and otherwise as retrying. That includes one that's before the cue, or has no channel to go to for now.
 - A channel is *failing* once three of its loads have been reported failed since it last had one confirmed or was offline. A confirmed clip that it then loses counts as one. A failed play doesn't count, and nor does a report that's ignored.
+- A copy that's already on a failing channel isn't moved when its clip is cued. Other clips are tried there as on any channel, which is how it recovers.
 - A channel that goes offline loses its preloaded clip, and is sent nothing until it's back. If it was playing, it counts as playing until that's reported finished or failed.

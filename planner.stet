@@ -43,6 +43,10 @@ pub fn next_assignment(order: RunningOrder, channels: [Channel]) -> Assignment? 
     }
   }
 
+  claim if result is some(chosen) and rules.preloads_are_online(channels) {
+    not rules.delays_cued_clip(chosen.clip, channels[chosen.channel], order, channels)
+  }
+
   needs = ranked_needs(order, channels)
   held = List.filled_by(channels.size, id => rank_held(needs, channels, id))
 
@@ -72,11 +76,23 @@ pub fn next_assignment(order: RunningOrder, channels: [Channel]) -> Assignment? 
     candidates = channel_ids(channels)
       .filter(id => held[id] > last_kept and can_take(channels[id], need.clip, channels))
 
-    // The cued clip stays off the channel of the one before it, even after that has finished. Apart
-    // from that, give up what's needed least, and then spread the clips over the servers.
+    // No channel that could take the cued clip is kept from it. If two could take its mirror, then
+    // three are online, so the mirror comes straight after it.
+    prove if is_cued and rules.preloads_are_online(channels) and not candidates.is_empty() {
+      every id in 0..channels.size {
+        if rules.could_take(channels[id], need.clip, channels) { candidates.has(id) }
+      }
+    } by {
+      if need.is_mirror { mirror_has_choice(need.clip, channels) } else { prove rank == 0 }
+    }
+
+    // The cued clip stays off a failing channel above all, and then off the channel of the one
+    // before it, even after that has finished. Apart from that, give up what's needed least, and
+    // then spread the clips over the servers.
     best = candidates.min_by(id => {
+      risks_timeout = is_cued and channels[id].is_failing()
       is_consecutive = is_cued and channels[id].played_last
-      (is_consecutive, -held[id], preloads_on(channels[id].server, channels))
+      (risks_timeout, is_consecutive, -held[id], preloads_on(channels[id].server, channels))
     })
 
     prove if best is some(id) { 0 <= id < channels.size and held[id] > 0 }
@@ -91,6 +107,15 @@ fn ranked_needs(order: RunningOrder, channels: [Channel]) -> List<Need> {
   claim every need in result { rules.lists(order, need.clip) }
   claim if order.clips.get(order.cue) is some(cued) and cued.media.can_load() {
     result.first() == Need { clip: cued.id, is_mirror: false }
+  }
+
+  claim if order.clips.get(order.cue) is some(cued) {
+    every rank, need in result {
+      if need.clip == cued.id {
+        cued.media.can_load()
+          and (rank <= 1 or channels.count(channel => channel.is_online) < channels_for_mirroring)
+      }
+    }
   }
 
   var needs = List<Need>()
@@ -132,4 +157,19 @@ fn can_take(channel: Channel, clip: ClipId, channels: [Channel]) -> Bool {
 
 fn preloads_on(server: ServerId, channels: [Channel]) -> Int {
   channels.count(channel => channel.server == server and channel.preloaded_clip() is not none)
+}
+
+// The channel that has the clip is online, and so are any two that could take its mirror.
+proof fn mirror_has_choice(clip: ClipId, channels: [Channel]) {
+  claim if rules.preloads_are_online(channels)
+      and any channel in channels { rules.preloads(channel, clip) } {
+    every a in 0..channels.size {
+      every b in 0..a {
+        if rules.could_take(channels[a], clip, channels)
+            and rules.could_take(channels[b], clip, channels) {
+          channels.count(channel => channel.is_online) >= 3
+        }
+      }
+    }
+  }
 }

@@ -605,6 +605,42 @@ test "a jump avoids a failing channel, which is used again after an outage" {
   expect describe(playout.drain()) == "load 11 on 3"
 }
 
+test "a jump uses a failing channel if there's no other, and a confirmation clears it" {
+  var playout = show_with_channel_3_dead()
+  playout.report_on_air([0, 1, 2])
+  playout.cue(8)
+  expect describe(playout.settle()) == "load 8 on 3"
+  expect playout.status(8).readiness is :ready(_) and playout.failing_channels() == []
+}
+
+test "the cued clip takes the channel that has just played before a failing one" {
+  var playout = show_with_channel_3_dead()
+  playout.report_finished(playout.play(1).main.ticket)
+  playout.report_on_air([1, 2])
+  playout.cue(8)
+  expect describe(playout.drain()) == "load 8 on 0"
+}
+
+test "the cued clip's mirror avoids a failing channel too" {
+  var playout = show_of(12, [1, 2, 3, 3])
+  _ = playout.work_through(load => load.channel == 3)
+  playout.set_important(8, true)
+  playout.report_on_air([1])
+  playout.cue(8)
+  expect describe(playout.drain()) == "load 8 on 0, load 8 on 2"
+}
+
+test "other clips are still tried on a failing channel, and stay there when they're cued" {
+  var playout = show_with_channel_3_dead()
+  playout.insert_clip(3, plain_clip(50))
+  loads = playout.drain()
+  expect describe(loads) == "load 50 on 3"
+  playout.cue(50)
+  expect playout.drain().all(sent => sent.clip != 50)
+  playout.report_loaded(loads[0].ticket)
+  expect playout.failing_channels() == []
+}
+
 test "a recording that failed is tried again at the margin, and when it's complete" {
   var playout = show_of(1, [1]), loaded_at = List<Media>()
   for media in [Media.recording(1), :recording(49), :recording(50), :recording(51), :complete] {

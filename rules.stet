@@ -151,6 +151,12 @@ pub spec fn copies_are_on_different_servers(channels: [Channel]) -> Bool {
   }
 }
 
+pub spec fn preloads_are_online(channels: [Channel]) -> Bool {
+  every channel in channels {
+    if channel.load is some(load) and preloads(channel, load.clip) { channel.is_online }
+  }
+}
+
 pub spec fn has_one_copy_at_most(clip: Int, channels: [Channel]) -> Bool {
   every a in 0..channels.size {
     every b in 0..a {
@@ -218,10 +224,15 @@ pub spec fn could_take(channel: Channel, clip: Int, channels: [Channel]) -> Bool
 
 // A load of the clip on `target` would leave the director waiting on a failing channel for no
 // reason: it's the cued clip, and a channel that isn't failing could take it.
-pub spec fn delays_cued_clip(clip: Int, target: Channel, order: RunningOrder, channels: [Channel]) -> Bool {
-  order.clips.get(order.cue)?.id == clip
-    and is_failing(target)
-    and any channel in channels { could_take(channel, clip, channels) and not is_failing(channel) }
+pub spec fn delays_cued_clip(
+  clip: Int,
+  target: Channel,
+  order: RunningOrder,
+  channels: [Channel],
+) -> Bool {
+  order.clips.get(order.cue)?.id == clip and is_failing(target) and any channel in channels {
+    could_take(channel, clip, channels) and not is_failing(channel)
+  }
 }
 
 pub spec fn tickets_are_distinct(channels: [Channel], last_ticket: Int) -> Bool {

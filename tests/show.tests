@@ -355,7 +355,8 @@ fn Truck.send_all(edit self) {
   }
 }
 
-// With two channels online, both hold one clip, and this load is of a clip that failed on the other.
+// With two channels online, both hold one clip, and this load is of a clip that failed on the
+// other.
 fn Truck.retries_over_spare_copy(self, load: Instruction) -> Bool {
   held = @decks[load.channel].clip else return false
   online = @decks.filter(deck => deck.is_online)

@@ -133,6 +133,23 @@ void a_bad_clip_is_retried_and_then_given_up() {
   EXPECT(show.clip_statuses().at(0).readiness.kind == playout_Readiness_failed);
 }
 
+void a_jump_in_a_long_show_avoids_a_dead_channel() {
+  const int count = 500;
+  Playout show({1, 1, 2, 2}, 50);
+  for (int id = 0; id < count; ++id) show.insert_clip(id, id, playout::complete());
+  show.report_on_air({});
+  while (auto sent = show.next_instruction()) {
+    if (sent->channel == 3) show.report_failed(sent->ticket);
+    else show.report_loaded(sent->ticket);
+  }
+
+  auto channels = show.channel_statuses();
+  EXPECT(!channels.at(2).is_failing && channels.at(3).is_failing);
+  EXPECT(show.clip_statuses().back().readiness.kind == playout_Readiness_retrying);
+  show.cue(count - 1);
+  EXPECT(drain(show).at(0).channel == 2);
+}
+
 void bad_numbers_throw_and_do_not_abort() {
   EXPECT(refusal_of([] { Playout({}, 50); }) == playout_Refusal_no_channels);
   EXPECT(refusal_of([] { Playout({1}, INT64_MIN); }) == playout_Refusal_bad_margin);
@@ -182,6 +199,7 @@ int main() {
   a_recording_needs_its_margin();
   an_answer_from_before_a_restart_is_ignored();
   a_bad_clip_is_retried_and_then_given_up();
+  a_jump_in_a_long_show_avoids_a_dead_channel();
   bad_numbers_throw_and_do_not_abort();
   every_jump_in_a_very_long_show_can_be_played();
 }
