@@ -630,6 +630,16 @@ test "the cued clip's mirror avoids a failing channel too" {
   expect describe(playout.drain()) == "load 8 on 0, load 8 on 2"
 }
 
+test "the cued clip doesn't lose a good channel for having its mirror on a failing one" {
+  var playout = show_of(4, [1, 2])
+  _ = playout.work_through(load => load.channel == 0)
+  playout.set_important(3, true)
+  playout.cue(3)
+  expect describe(playout.drain()) == "load 3 on 1, load 3 on 0"
+  playout.insert_clip(3, plain_clip(50))
+  expect describe(playout.drain()) == "load 50 on 0"
+}
+
 test "other clips are still tried on a failing channel, and stay there when they're cued" {
   var playout = show_with_channel_3_dead()
   playout.insert_clip(3, plain_clip(50))
