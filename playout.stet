@@ -626,6 +626,11 @@ export fn Playout.next_instruction(edit self) -> Instruction? {
     not rules.delays_cued_clip(sent.clip, (old @channels)[sent.channel], @order, old @channels)
   }
 
+  // **Failing.** Nor is the director left waiting on one by the loss of a better copy.
+  claim if rules.holds_cued_clip_soundly(@order, old @channels) {
+    rules.holds_cued_clip_soundly(@order, @channels)
+  }
+
   if planner.next_assignment(@order, @channels) is some(planner.Assignment { clip, channel }) {
     @last_ticket += 1
     @channels[channel].load = Load { clip, ticket: @last_ticket, stage: :loading(0) }

@@ -204,6 +204,16 @@ pub spec fn holds_cued_clip(order: RunningOrder, channels: [Channel]) -> Bool {
   clip.media is not :recording(0) and any channel in channels { preloads(channel, clip.id) }
 }
 
+// The clip is confirmed here, or is loading on a channel that isn't failing.
+pub spec fn has_sound_copy(channel: Channel, clip: Int) -> Bool {
+  preloads(channel, clip) and (is_confirmed(channel) or not is_failing(channel))
+}
+
+pub spec fn holds_cued_clip_soundly(order: RunningOrder, channels: [Channel]) -> Bool {
+  clip = order.clips.get(order.cue) else return false
+  clip.media is not :recording(0) and any channel in channels { has_sound_copy(channel, clip.id) }
+}
+
 // The cued clip has something to load, and is on no channel, though one could take it.
 pub spec fn starves_cued_clip(order: RunningOrder, channels: [Channel]) -> Bool {
   clip = order.clips.get(order.cue) else return false
