@@ -47,12 +47,18 @@ pub fn next_assignment(order: RunningOrder, channels: [Channel]) -> Assignment? 
     not rules.delays_cued_clip(chosen.clip, channels[chosen.channel], order, channels)
   }
 
+  claim if result is some(chosen) and rules.holds_cued_clip_soundly(order, channels) {
+    any id in 0..channels.size {
+      id != chosen.channel and rules.has_sound_copy(channels[id], order.clips[order.cue].id)
+    }
+  }
+
   needs = ranked_needs(order, channels)
-  held = List.filled_by(channels.size, id => rank_held(needs, channels, id))
+  held = List.filled_by(channels.size, id => rank_held(needs, order.cued(), channels, id))
 
   // The cued clip's main copy meets the first need, so nothing can take its channel.
   prove if rules.holds_cued_clip(order, channels) {
-    copies_of(order.clips[order.cue].id, channels).first() is some(main)
+    main_copy(order.clips[order.cue].id, true, channels) is some(main)
       and 0 <= main < channels.size
       and rules.preloads(channels[main], order.clips[order.cue].id)
       and held[main] == 0
@@ -140,13 +146,35 @@ fn is_due(need: Need, channels: [Channel]) -> Bool {
 
 // The rank of the need that a channel meets. A clip that the director skipped comes after every
 // need, but before an empty channel, since they may jump back to it.
-fn rank_held(needs: [Need], channels: [Channel], id: ChannelId) -> Int {
+fn rank_held(needs: [Need], cued: ClipId?, channels: [Channel], id: ChannelId) -> Int {
   require 0 <= id < channels.size
   claim result >= 0
   claim if result < needs.size { rules.preloads(channels[id], needs[result].clip) }
 
   clip = channels[id].preloaded_clip() else return needs.size + 1
-  needs.find(Need { clip, is_mirror: copies_of(clip, channels).first() != id }) else needs.size
+  needs.find(Need { clip, is_mirror: main_copy(clip, cued == clip, channels) != id })
+    else needs.size
+}
+
+// The copy that a clip keeps longest. The cued clip won't give up a good one to wait on a failing
+// channel.
+fn main_copy(clip: ClipId, is_cued: Bool, channels: [Channel]) -> ChannelId? {
+  claim (result is none) == every channel in channels { not rules.preloads(channel, clip) }
+  claim if result is some(main) {
+    0 <= main < channels.size
+      and rules.preloads(channels[main], clip)
+      and every id, channel in channels {
+        (rules.has_confirmed(channels, main, clip) or not rules.has_confirmed(channels, id, clip))
+          and if is_cued and rules.has_sound_copy(channel, clip) {
+            rules.has_sound_copy(channels[main], clip)
+          }
+      }
+  }
+
+  copies = copies_of(clip, channels)
+  if not is_cued { return copies.first() }
+  copies.first_where(id => channels[id].is_loaded() or not channels[id].is_failing())
+    else copies.first()
 }
 
 fn can_take(channel: Channel, clip: ClipId, channels: [Channel]) -> Bool {
