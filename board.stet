@@ -1,6 +1,6 @@
 // What the director is shown.
 
-import ./channels { Channel, ChannelId, Load, copies_of, has_failed, is_given_up }
+import ./channels { Channel, ChannelId, Load, copies_of, standing }
 import ./rules
 import ./running_order { Clip, ClipId, RunningOrder }
 
@@ -45,9 +45,10 @@ pub fn readiness(clip: Clip, channels: [Channel], margin: Int) -> Readiness {
   claim rules.shows_failure(result, clip.id, channels)
 
   copies = copies_of(clip.id, channels)
-  main = copies.first() else {
-    if not has_failed(clip.id, channels) { return :waiting }
-    return if is_given_up(clip.id, channels) { :failed } else { :retrying }
+  main = copies.first() else return match standing(clip.id, channels) {
+    :no_failures => :waiting
+    :retrying => :retrying
+    :given_up => :failed
   }
 
   if channels[main].load?.stage is some(:loading(percent)) { return :loading(percent) }

@@ -1,5 +1,6 @@
 // What's known about one playback channel.
 
+import ./rules
 import ./running_order { ClipId }
 
 // A channel's position in the list that the Playout was made with, from 0.
@@ -71,15 +72,29 @@ pub fn Channel.forget_failure(edit self, clip: ClipId) {
   @failed_clips.retain(failed => failed != clip)
 }
 
-pub fn has_failed(clip: ClipId, channels: [Channel]) -> Bool {
-  channels.any(channel => channel.failed_clips.has(clip))
-}
+// What a clip's failures on record say of it. It's given up once the fault seems to be its own, and
+// not one channel's or one server's.
+pub type Standing = no_failures | retrying | given_up
 
-// Whether the fault seems to be the clip's own, and not one channel's or one server's.
-pub fn is_given_up(clip: ClipId, channels: [Channel]) -> Bool {
-  first = channels.first_where(channel => channel.failed_clips.has(clip)) else return false
-  channels.any(channel => channel.server != first.server and channel.failed_clips.has(clip))
-    or channels.all(channel => not channel.is_online or channel.failed_clips.has(clip))
+pub fn standing(clip: ClipId, channels: [Channel]) -> Standing {
+  claim (result is :no_failures) == not rules.has_failure(clip, channels)
+  claim (result is :given_up) == rules.is_given_up(clip, channels)
+
+  var failed_on: ServerId? = none, has_untried_channel = false
+  for at, channel in channels {
+    invariant every seen in channels[..at] {
+      if seen.failed_clips.has(clip) { failed_on == seen.server }
+    }
+
+    if channel.failed_clips.has(clip) {
+      if failed_on is some(server) and server != channel.server { return :given_up }
+      failed_on = channel.server
+    } else if channel.is_online {
+      has_untried_channel = true
+    }
+  }
+
+  if failed_on is none { :no_failures } else if has_untried_channel { :retrying } else { :given_up }
 }
 
 pub fn channel_ids(channels: [Channel]) -> List<ChannelId> {

@@ -4,7 +4,7 @@
 // less urgent, so the loads always come to an end, and a clip that's in place is never moved for
 // the sake of it.
 
-import ./channels { Channel, ChannelId, ServerId, channel_ids, copies_of, is_given_up }
+import ./channels { Channel, ChannelId, ServerId, channel_ids, copies_of, standing }
 import ./rules
 import ./running_order { ClipId, RunningOrder }
 
@@ -78,7 +78,8 @@ pub fn next_assignment(order: RunningOrder, channels: [Channel]) -> Assignment? 
     // A clip that's given up may be bad everywhere, and would push out each later clip in turn. So
     // until it's cued, it only gets channels that hold nothing needed.
     is_cued = order.cued() == need.clip
-    last_kept = if is_given_up(need.clip, channels) and not is_cued { needs.size - 1 } else { rank }
+    is_given_up = standing(need.clip, channels) is :given_up
+    last_kept = if is_given_up and not is_cued { needs.size - 1 } else { rank }
     candidates = channel_ids(channels)
       .filter(id => held[id] > last_kept and can_take(channels[id], need.clip, channels))
 

@@ -104,7 +104,7 @@ pub spec fn is_given_up(clip: Int, channels: [Channel]) -> Bool {
   is_on_two_servers or (has_failure(clip, channels) and is_everywhere)
 }
 
-spec fn has_failure(clip: Int, channels: [Channel]) -> Bool {
+pub spec fn has_failure(clip: Int, channels: [Channel]) -> Bool {
   any channel in channels { channel.failed_clips.has(clip) }
 }
 
