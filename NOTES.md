@@ -1,7 +1,7 @@
 # Notes
 
 ## Open questions
-None.
+- **Should a failing channel be tried again after every upcoming clip has failed on it?** Here it isn't, since each has a failure on record there, and a clip that's cued avoids it. So a channel that has been mended can sit idle, and be shown as failing, until a clip that hasn't failed there needs a channel. Reporting it offline and back brings it into use at once. The alternative is to forget its failures now and then, such as at each play.
 
 ## Rules that must always hold
 1. **On air.** A channel that is on air is never loaded with another clip, or released.

@@ -76,7 +76,7 @@ These hold for any sequence of calls, given what the library has been told. They
 - **Reports.** A report about a ticket takes effect on that load alone, and is ignored if the load is at the wrong stage for it. A confirmed copy stays confirmed until its load is over.
 - **Board.** The director is shown which clip is cued, which are playing and each channel's state. A playing clip is shown as running short exactly when its recording is less than the margin ahead of the frames reported played on any of its channels. It isn't stopped. A clip that's removed as it plays is only shown among the channels, with no such warning.
 - **Failed.** A clip that has no copy loading or loaded is shown as failed exactly when it's given up: it has failures on record on two servers, or has some and they cover every online channel. With any other failure on record, it's shown as retrying. A clip that has a copy is shown as neither, and playing it clears its record.
-- **Failing.** A channel is shown as failing exactly when three or more of its loads have been reported failed since it last had one confirmed or was offline. A failed play doesn't count, and nor does a report that's ignored. The cued clip, or its mirror, is only loaded on a failing channel if every channel that could take it is failing. While it has frames, no instruction takes its only copy on a channel that isn't failing, unless its other copy is confirmed.
+- **Failing.** A channel is shown as failing exactly when three or more of its loads have been reported failed since it last had one confirmed or was offline. A failed play doesn't count, and nor does a report that's ignored. The cued clip, or its mirror, is only loaded on a failing channel if every channel that could take it is failing. If that clip has frames, and a copy that's confirmed or on a channel that isn't failing, no instruction leaves it without such a copy.
 - **Refusals.** A refused call changes nothing. A call is refused exactly when an id or a number is bad, or the clip to play isn't ready.
 - No index is out of range, no sum overflows apart from the counts of tickets and failed loads, and `play` never panics.
 
@@ -90,4 +90,4 @@ These hold for any sequence of calls, given what the library has been told. They
 
 The tests include random shows on a model of the truck, whose servers fail, repeat themselves and answer out of order. The model keeps its own running order, cue, progress and failures, and the clip and channel statuses are checked against it after every step.
 
-Two things are checked at run time, and would abort the program, as running out of memory would: that a `Media` has a valid `kind`, and that neither of those counts passes 2^56.
+Two things are checked at run time, and would abort the program, as running out of memory would: that a `Media` has a valid `kind`, and that no ticket or count of failed loads passes 2^56.

@@ -94,7 +94,7 @@ pub fn next_assignment(order: RunningOrder, channels: [Channel]) -> Assignment? 
     }
 
     // The cued clip stays off a failing channel above all, and then off the channel of the one
-    // before it, even after that has finished. Apart from that, give up what's needed least, and
+    // before it, even after that has finished. Apart from that, drop what's needed least, and
     // then spread the clips over the servers.
     best = candidates.min_by(id => {
       risks_timeout = is_cued and channels[id].is_failing()
@@ -157,7 +157,7 @@ fn rank_held(needs: [Need], cued: ClipId?, channels: [Channel], id: ChannelId) -
     else needs.size
 }
 
-// The copy that a clip keeps longest. The cued clip won't give up a good one to wait on a failing
+// The copy that a clip keeps longest. The cued clip won't drop a good one to wait on a failing
 // channel.
 fn main_copy(clip: ClipId, is_cued: Bool, channels: [Channel]) -> ChannelId? {
   claim (result is none) == every channel in channels { not rules.preloads(channel, clip) }
