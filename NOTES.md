@@ -1,7 +1,7 @@
 # Notes
 
 ## Open questions
-- **Should a failing channel be tried again after every upcoming clip has failed on it?** Here it isn't, since each has a failure on record there, and a clip that's cued avoids it. So a channel that has been mended can sit idle, and be shown as failing, until a clip that hasn't failed there needs a channel. Reporting it offline and back brings it into use at once. The alternative is to forget its failures now and then, such as at each play.
+- **Once the clip that the director jumped to is marked as a standby, should the place still follow it through edits?** Here it doesn't: the place stays where it is, as it does after a play. So moving that standby to the end doesn't skip the rest of the show, and a clip that's put just before it is next up. The alternative is to keep the place on that clip until the next jump, or the next play of a clip that isn't a standby.
 
 ## Rules that must always hold
 1. **On air.** A channel that is on air is never loaded with another clip, or released.
@@ -13,27 +13,36 @@
 7. **Restart.** An answer to a ticket below a Playout's first never changes what it shows or does.
 8. **Failed.** A clip is shown as failed only when it's given up.
 9. **Failing.** The cued clip is never sent to a failing channel while another could take it.
+10. **Standby.** A standby that has frames loses its last copy to a load only for the cued clip, the one next up, an earlier standby, or a mirror of one of those.
+11. **Place.** Playing or cueing a standby never changes which clip is next up.
+12. **Take.** Take plays something exactly when the cued clip or a standby is ready.
+13. **No waste.** With no news in between, no channel is sent two instructions.
 
 ## Other rules
-- Clips get channels in order from the cue, and each mirror comes straight after its own clip. With fewer than three channels online, every clip comes before any mirror.
+- Clips get channels in this order: the cued clip, the one next up, the standbys in running order, and the rest from the place on. Each mirror comes straight after its own clip. With fewer than three channels online, every clip comes before any mirror.
 - With two channels online, a clip plays on both if no other clip could be loaded when it started. A clip that arrives after that isn't loaded until one of the two is reported finished.
-- With two channels online, a retrying clip can replace a load that was only just issued, once that clip's second copy has gone to the channel where the retrying one failed.
+- With two channels online, an important clip isn't sent to a channel that a retrying clip would take from it as soon as its second copy had gone out. It goes straight to the other one.
 - A mirrored clip is ready while its mirror is still loading, since "its latest load" is read for each channel. The mirror is neither shown nor played until its own load is confirmed.
 - No earlier clip is moved to make room for a mirror. So an important clip can be ready without one, until a channel on another server comes free.
 - While both copies of a clip are loading, the percentage that's shown is of one of them, and not always the one that's further on.
 - A load takes an empty or finished channel first, then one with a skipped clip, then the one that's needed last. Among equals, it takes the server with the fewest preloaded clips. Before all of those, the cued clip and its mirror avoid a failing channel, and then the channel that played last.
 - Consecutive clips take different channels if there's a choice, even when the first is over and off air. The next clip does use that channel if no other can take it, or if it's already loaded there.
-- Clips before the cue aren't loaded, but stay ready until their channel is needed. So does the mirror of a clip that's no longer important.
-- A clip that the director cued stays cued through edits. Otherwise the cue is a place, so a clip that's put there is next. Removing the cued clip cues the one after it.
-- A clip that has been played needs a new load to be played again, and can be cued for that while it's still playing. A mirror that's still loading when the clip starts is dropped.
+- Clips before the place aren't loaded unless they're standbys, but stay ready until their channel is needed. So does the mirror of a clip that's no longer important.
+- The show's *place* moves to a clip that's cued, and to just after one that's played, unless that clip is a standby. The clip that's *next up* is the first from there on that isn't a standby. It's the cued clip, unless the director has cued a standby.
+- The place follows the clip that the director jumped to through edits, even while a standby is cued, until that clip is removed or marked. Otherwise it stays where it is, so a clip that's put there is next up.
+- A standby that the director cues stays cued until it's played or removed, another clip is cued, or a clip that isn't a standby is played. Playing another standby leaves it cued.
+- Marking the clip that the director cued leaves it cued, and the place where it is. That includes one that's cued again because a standby's turn is over. Unmarking the cued standby leaves it cued, and moves the place to it.
+- A standby's mark stays through moves and plays, and goes when the clip is removed. Marking or unmarking a clip doesn't forget its failures.
+- A clip that has been played needs a new load to be played again, and can be cued for that while it's still playing. A standby is due that load at once. A mirror that's still loading when the clip starts is dropped.
 - A removed clip plays on if it has started. It's then shown only among the channels, with no warning about its recording, even if its id is used again.
 - There's one margin for the whole show, of at least a frame, which the control program chooses.
 - A recording that stalls after its clip has started plays on, and the director is warned.
 - A recording isn't loaded until it has a frame. It keeps its load if its frames then fall, even to none, so a new take has to be removed and inserted again.
 - A clip isn't tried again on a channel where it failed until the director cues or plays it, its recording reaches the margin or is completed, or that channel has been offline.
-- A clip is *given up* only while it has failures on record on two different servers, or has some and they cover every online channel. Until then it keeps its place in the order of loading, as does its mirror, and may push out a later clip. While it's given up, it doesn't push out other upcoming clips unless it's the cued clip.
-- A clip with a failure on record and no copy loading or loaded is shown as failed if it's given up, and otherwise as retrying. That includes one that's before the cue, or has no channel to go to for now.
+- A clip is *given up* only while it has failures on record on two different servers, or has some and they cover every online channel. Until then it keeps its place in the order of loading, as does its mirror, and may push out a later clip. While it's given up, it doesn't push out a standby or an upcoming clip unless it's the cued clip. Being a standby or next up isn't enough.
+- A clip with a failure on record and no copy loading or loaded is shown as failed if it's given up, and otherwise as retrying. That includes one that's before the place, or has no channel to go to for now.
 - A channel is *failing* once three of its loads have been reported failed since it last had one confirmed or was offline. A confirmed clip that it then loses counts as one. A failed play doesn't count, and nor does a report that's ignored.
+- A failing channel's failures aren't forgotten with time or plays. So a mended one can sit idle until a clip that hasn't failed there needs it, or it's reported offline and back.
 - A copy that's already on a failing channel isn't moved when its clip is cued. Other clips are tried there as on any channel, which is how it recovers.
 - If the cued clip has to lose one of two copies that are both loading, and only one is on a failing channel, it loses that one.
 - A channel that goes offline loses its preloaded clip, and is sent nothing until it's back. If it was playing, it counts as playing until that's reported finished or failed.
