@@ -94,12 +94,14 @@ pub fn next_assignment(order: RunningOrder, channels: [Channel]) -> Assignment? 
     }
 
     // The cued clip stays off a failing channel above all, and then off the channel of the one
-    // before it, even after that has finished. Apart from that, drop what's needed least, and
-    // then spread the clips over the servers.
+    // before it, even after that has finished. Apart from that, waste no load, drop what's needed
+    // least, and then spread the clips over the servers.
+    doomed = doomed_channel(need.clip, candidates, needs, channels)
     best = candidates.min_by(id => {
       risks_timeout = is_cued and channels[id].is_failing()
       is_consecutive = is_cued and channels[id].played_last
-      (risks_timeout, is_consecutive, -held[id], preloads_on(channels[id].server, channels))
+      preloads = preloads_on(channels[id].server, channels)
+      (risks_timeout, is_consecutive, doomed == id, -held[id], preloads)
     })
 
     prove if best is some(id) { 0 <= id < channels.size and held[id] > 0 }
@@ -107,6 +109,40 @@ pub fn next_assignment(order: RunningOrder, channels: [Channel]) -> Assignment? 
   }
 
   none
+}
+
+// The candidate where a clip's load would be replaced with no news in between. That takes two
+// channels, where mirrors come last: if no other clip can use one of them, this clip's mirror goes
+// there, and if that's then the better copy, another clip takes the channel of the first.
+fn doomed_channel(
+  clip: ClipId,
+  candidates: [ChannelId],
+  needs: [Need],
+  channels: [Channel],
+) -> ChannelId? {
+  require every id in candidates { 0 <= id < channels.size }
+
+  [low, high] = candidates else return none
+  if not puts_mirrors_last(channels) or channels[low].server == channels[high].server {
+    return none
+  }
+
+  // This is how `copies_of` would rank two copies that are loading.
+  is_high_better = channels[low].played_last and not channels[high].played_last
+  (kept, spare) = if is_high_better { (high, low) } else { (low, high) }
+  is_doomed = needs.has(Need { clip, is_mirror: true })
+    and not suits_another_clip(channels[kept], clip, needs)
+    and suits_another_clip(channels[spare], clip, needs)
+
+  if is_doomed { spare } else { none }
+}
+
+fn suits_another_clip(channel: Channel, clip: ClipId, needs: [Need]) -> Bool {
+  needs.any(need => need.clip != clip and not channel.failed_clips.has(need.clip))
+}
+
+fn puts_mirrors_last(channels: [Channel]) -> Bool {
+  channels.count(channel => channel.is_online) < channels_for_mirroring
 }
 
 // Returns the needs of the clips from the cue on, with the most urgent first.
@@ -132,9 +168,7 @@ fn ranked_needs(order: RunningOrder, channels: [Channel]) -> List<Need> {
     if clip.is_important { needs.push(Need { clip: clip.id, is_mirror: true }) }
   }
 
-  if channels.count(channel => channel.is_online) < channels_for_mirroring {
-    needs.sort_by(need => need.is_mirror)
-  }
+  if puts_mirrors_last(channels) { needs.sort_by(need => need.is_mirror) }
 
   needs
 }

@@ -504,7 +504,7 @@ test "a mirror that fails once keeps its turn" {
   expect playout.status(2).readiness == :ready(board.Route { main: 1, mirror: 3 })
 }
 
-test "with two channels, a retrying clip can replace a first copy whose mirror was just sent" {
+test "with two channels, a clip isn't sent to the one that a retrying clip would then take" {
   var playout = show_of(1, [1, 2])
   playout.report_on_air([1])
   _ = playout.work_through(_ => true)
@@ -515,7 +515,24 @@ test "with two channels, a retrying clip can replace a first copy whose mirror w
   playout.insert_clip(1, Clip { ..plain_clip(3), is_important: true })
   playout.cue(3)
   playout.report_on_air([])
-  expect describe(playout.drain()) == "load 3 on 1, load 3 on 0, load 1 on 1"
+  expect describe(playout.drain()) == "load 3 on 0, load 1 on 1"
+}
+
+test "with two channels, no load is wasted, whatever they hold and whatever has failed" {
+  var playout = show_of(4, [1, 2])
+  playout.cue(2)
+  playout.set_important(each(2, 3), true)
+  playout.report_media(2, each(Media.complete, :recording(0)))
+  for edit channel in playout.channels {
+    channel.failed_clips = each<List<ClipId>>([], [3], [4], [3, 4])
+  }
+
+  held = each(0, 1)
+  playout.channels[held].load = each<Load?>(none, Load { clip: 1, ticket: 0, stage: :loaded })
+  playout.channels[each(0, 1)].played_last = each(false, true)
+  playout.channels[each(0, 1)].failed_loads = each(0, 3)
+  sent = playout.drain()
+  expect Set.of(sent.map(instruction => instruction.channel)).size == sent.size
 }
 
 test "a bad clip is given up once it has failed on two servers" {

@@ -349,21 +349,10 @@ fn Truck.send_all(edit self) {
   var used = Set<Int>()
   while @playout.next_instruction() is some(instruction) {
     // With no news in between, a second instruction would mean that the first was wasted.
-    expect not used.has(instruction.channel) or @retries_over_spare_copy(instruction)
+    expect not used.has(instruction.channel)
     used.add(instruction.channel)
     @send(instruction)
   }
-}
-
-// With two channels online, both hold one clip, and this load is of a clip that failed on the
-// other.
-fn Truck.retries_over_spare_copy(self, load: Instruction) -> Bool {
-  held = @decks[load.channel].clip else return false
-  online = @decks.filter(deck => deck.is_online)
-  load.action == :load
-    and online.size == 2
-    and online.all(deck => deck.is_preloading(held))
-    and online.any(deck => deck.failures.has(load.clip))
 }
 
 fn Truck.expect_true_board(self) {
