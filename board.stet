@@ -30,6 +30,10 @@ pub data ClipStatus {
   is_playing: Bool,
   // It's playing, and its recording is no longer the safety margin ahead. Cut away soon.
   is_running_short: Bool,
+  is_standby: Bool,
+  // It's the first clip from the show's place on that isn't a standby. It's the cued clip too,
+  // unless the director has cued a standby.
+  is_next_up: Bool,
 }
 
 pub data ChannelStatus {
@@ -58,20 +62,21 @@ pub fn readiness(clip: Clip, channels: [Channel], margin: Int) -> Readiness {
   :ready(Route { main, mirror })
 }
 
-pub fn clip_status(
-  clip: Clip,
-  order: RunningOrder,
-  channels: [Channel],
-  margin: Int,
-) -> ClipStatus {
-  playheads = channels.filter_map(channel => frames_played(clip.id, channel))
-  ClipStatus {
-    clip: clip.id,
-    readiness: readiness(clip, channels, margin),
-    is_cued: order.cued() == clip.id,
-    is_playing: not playheads.is_empty(),
-    is_running_short: playheads.any(played => not clip.media.has_enough_ahead(played, margin)),
-  }
+pub fn clip_statuses(order: RunningOrder, channels: [Channel], margin: Int) -> List<ClipStatus> {
+  cued = order.cued()
+  next_up = order.next_up()
+  order.clips.map(clip => {
+    playheads = channels.filter_map(channel => frames_played(clip.id, channel))
+    ClipStatus {
+      clip: clip.id,
+      readiness: readiness(clip, channels, margin),
+      is_cued: cued == clip.id,
+      is_playing: not playheads.is_empty(),
+      is_running_short: playheads.any(played => not clip.media.has_enough_ahead(played, margin)),
+      is_standby: order.standbys.has(clip.id),
+      is_next_up: next_up == clip.id,
+    }
+  })
 }
 
 pub fn channel_status(channel: Channel) -> ChannelStatus {

@@ -6,7 +6,7 @@
 
 import ./channels { Channel, ChannelId, ServerId, channel_ids, copies_of, standing }
 import ./rules
-import ./running_order { ClipId, RunningOrder }
+import ./running_order { Clip, ClipId, RunningOrder }
 
 pub data Assignment { clip: ClipId, channel: ChannelId }
 
@@ -26,20 +26,23 @@ pub fn next_assignment(order: RunningOrder, channels: [Channel]) -> Assignment? 
   }
 
   claim if rules.starves_cued_clip(order, channels) {
-    result is some(chosen) and chosen.clip == order.clips[order.cue].id
+    result is some(chosen) and chosen.clip == rules.cued_clip(order)?.id
   }
 
-  claim if result is some(chosen) and rules.holds_cued_clip(order, channels) {
+  claim if result is some(chosen)
+      and rules.cued_clip(order) is some(cued)
+      and rules.holds_cued_clip(order, channels) {
     any id in 0..channels.size {
-      id != chosen.channel and rules.preloads(channels[id], order.clips[order.cue].id)
+      id != chosen.channel and rules.preloads(channels[id], cued.id)
     }
   }
 
   claim if result is some(chosen)
+      and rules.cued_clip(order) is some(cued)
       and rules.holds_cued_clip(order, channels)
-      and rules.has_confirmed(channels, chosen.channel, order.clips[order.cue].id) {
+      and rules.has_confirmed(channels, chosen.channel, cued.id) {
     any id in 0..channels.size {
-      id != chosen.channel and rules.has_confirmed(channels, id, order.clips[order.cue].id)
+      id != chosen.channel and rules.has_confirmed(channels, id, cued.id)
     }
   }
 
@@ -47,20 +50,23 @@ pub fn next_assignment(order: RunningOrder, channels: [Channel]) -> Assignment? 
     not rules.delays_cued_clip(chosen.clip, channels[chosen.channel], order, channels)
   }
 
-  claim if result is some(chosen) and rules.holds_cued_clip_soundly(order, channels) {
+  claim if result is some(chosen)
+      and rules.cued_clip(order) is some(cued)
+      and rules.holds_cued_clip_soundly(order, channels) {
     any id in 0..channels.size {
-      id != chosen.channel and rules.has_sound_copy(channels[id], order.clips[order.cue].id)
+      id != chosen.channel and rules.has_sound_copy(channels[id], cued.id)
     }
   }
 
   needs = ranked_needs(order, channels)
-  held = List.filled_by(channels.size, id => rank_held(needs, order.cued(), channels, id))
+  cued_id = order.cued()
+  held = List.filled_by(channels.size, id => rank_held(needs, cued_id, channels, id))
 
   // The cued clip's main copy meets the first need, so nothing can take its channel.
-  prove if rules.holds_cued_clip(order, channels) {
-    main_copy(order.clips[order.cue].id, true, channels) is some(main)
+  prove if rules.cued_clip(order) is some(cued) and rules.holds_cued_clip(order, channels) {
+    main_copy(cued.id, true, channels) is some(main)
       and 0 <= main < channels.size
-      and rules.preloads(channels[main], order.clips[order.cue].id)
+      and rules.preloads(channels[main], cued.id)
       and held[main] == 0
   }
 
@@ -77,7 +83,7 @@ pub fn next_assignment(order: RunningOrder, channels: [Channel]) -> Assignment? 
 
     // A clip that's given up may be bad everywhere, and would push out each later clip in turn. So
     // until it's cued, it only gets channels that hold nothing needed.
-    is_cued = order.cued() == need.clip
+    is_cued = cued_id == need.clip
     is_given_up = standing(need.clip, channels) is :given_up
     last_kept = if is_given_up and not is_cued { needs.size - 1 } else { rank }
     candidates = channel_ids(channels)
@@ -145,14 +151,14 @@ fn puts_mirrors_last(channels: [Channel]) -> Bool {
   channels.count(channel => channel.is_online) < channels_for_mirroring
 }
 
-// Returns the needs of the clips from the cue on, with the most urgent first.
+// Returns the show's needs, with the most urgent first.
 fn ranked_needs(order: RunningOrder, channels: [Channel]) -> List<Need> {
   claim every need in result { rules.lists(order, need.clip) }
-  claim if order.clips.get(order.cue) is some(cued) and cued.media.can_load() {
+  claim if rules.cued_clip(order) is some(cued) and cued.media.can_load() {
     result.first() == Need { clip: cued.id, is_mirror: false }
   }
 
-  claim if order.clips.get(order.cue) is some(cued) {
+  claim if rules.cued_clip(order) is some(cued) {
     every rank, need in result {
       if need.clip == cued.id {
         cued.media.can_load()
@@ -162,7 +168,7 @@ fn ranked_needs(order: RunningOrder, channels: [Channel]) -> List<Need> {
   }
 
   var needs = List<Need>()
-  for clip in order.clips[order.cue..] {
+  for clip in loading_order(order) {
     if not clip.media.can_load() { continue }
     needs.push(Need { clip: clip.id, is_mirror: false })
     if clip.is_important { needs.push(Need { clip: clip.id, is_mirror: true }) }
@@ -171,6 +177,19 @@ fn ranked_needs(order: RunningOrder, channels: [Channel]) -> List<Need> {
   if puts_mirrors_last(channels) { needs.sort_by(need => need.is_mirror) }
 
   needs
+}
+
+// The cued clip, the one next up, the standbys, and then the rest from the place on.
+fn loading_order(order: RunningOrder) -> List<Clip> {
+  standbys = order.clips.filter(clip => order.standbys.has(clip.id))
+  upcoming = order.clips[order.place..].filter(clip => not order.standbys.has(clip.id))
+  next_up = upcoming.first_items(1)
+
+  var clips = standbys.filter(clip => order.cued_standby == clip.id)
+  clips.extend(next_up)
+  clips.extend(standbys.filter(clip => order.cued_standby != clip.id))
+  clips.extend(upcoming[next_up.size..])
+  clips
 }
 
 // Whether this is the next copy that its clip lacks.

@@ -283,8 +283,14 @@ export fn Playout.set_important(edit self, clip: ClipId, is_important: Bool) fai
   @order.set_important(clip, is_important)
 }
 
-// Jumps to a clip, so that it and the ones after it are loaded first. If it has failed, it's tried
-// again.
+// Marks a clip as a standby, which is kept loaded wherever it is, or unmarks it. A clip that the
+// director cued stays cued either way, and unmarking it moves the show's place to it.
+export fn Playout.set_standby(edit self, clip: ClipId, is_standby: Bool) fails Refusal {
+  @order.set_standby(clip, is_standby)
+}
+
+// Jumps to a clip, so that it and the ones after it are loaded first. A standby is just cued, and
+// the show keeps its place. If the clip has failed, it's tried again.
 export fn Playout.cue(edit self, clip: ClipId) fails Refusal {
   // **Jump.**
   claim succeeds == rules.lists(old @order, clip)
@@ -301,8 +307,9 @@ fn Playout.forget_failures(edit self, clip: ClipId) {
   for edit channel in @channels { channel.forget_failure(clip) }
 }
 
-// Plays any clip that's ready, and cues the one after it. A clip that isn't ready is refused, and
-// never starts later by itself. A mirror that's still loading is dropped.
+// Plays any clip that's ready, and moves the show's place past it unless it's a standby. A clip
+// that isn't ready is refused, and never starts later by itself. A mirror that's still loading is
+// dropped.
 export fn Playout.play(edit self, clip: ClipId) -> Roll fails Refusal {
   // **Ready.**
   claim if succeeds {
@@ -616,7 +623,7 @@ export fn Playout.next_instruction(edit self) -> Instruction? {
   }
 
   // **Jump.** If the director could play the cued clip, they still can.
-  claim if @order.clips.get(@order.cue) is some(cued)
+  claim if rules.cued_clip(@order) is some(cued)
       and rules.can_play(cued.id, @order, old @channels, @margin) {
     rules.can_play(cued.id, @order, @channels, @margin)
   }
@@ -653,12 +660,12 @@ export fn Playout.clip_statuses(self) -> List<ClipStatus> {
 
   // **Board.**
   claim every position, clip in @order.clips {
-    result[position].is_cued == (position == @order.cue)
+    result[position].is_cued == (rules.cued_clip(@order)?.id == clip.id)
       and rules.shows_failure(result[position].readiness, clip.id, @channels)
       and rules.shows_playback(result[position], clip, @channels, @margin)
   }
 
-  @order.clips.map(clip => board.clip_status(clip, @order, @channels, @margin))
+  board.clip_statuses(@order, @channels, @margin)
 }
 
 // Returns what's known about each channel, in the order of their ids.

@@ -714,3 +714,141 @@ test "a clip that's playing keeps its channel through an outage, unless it has f
   playout.report_failed(roll.main.ticket)
   expect describe(playout.drain()) == "load 2 on 0"
 }
+
+fn Playout.standbys(self) -> List<ClipId> {
+  @clip_statuses().filter(status => status.is_standby).map(status => status.clip)
+}
+
+test "any clips can be marked as standbys, and an unknown one is refused" {
+  var playout = show_of(3)
+  for clip in [3, 1, 3] { playout.set_standby(clip, true) }
+  expect playout.standbys() == [1, 3]
+  for clip in [3, 2, 3] { playout.set_standby(clip, false) }
+  expect playout.set_standby(99, each(true, false)) fails :unknown_clip
+  expect playout.standbys() == [1]
+}
+
+test "a standby's mark stays through moves and plays, and goes when it's removed" {
+  var playout = show_of(3)
+  playout.set_standby(2, true)
+  playout.move_clip(2, each(0..3))
+  _ = playout.settle()
+  _ = playout.play(2)
+  expect playout.standbys() == [2]
+  playout.remove_clip(2)
+  playout.insert_clip(0, plain_clip(2))
+  expect playout.standbys() == []
+}
+
+fn show_with_standbys(standbys: [ClipId]) -> Playout {
+  var playout = show_of(12)
+  for clip in standbys { playout.set_standby(clip, true) }
+  playout
+}
+
+fn Playout.describe_cue(self) -> Text {
+  statuses = @clip_statuses()
+  cued = statuses.filter(status => status.is_cued).map(status => status.clip)
+  next_up = statuses.filter(status => status.is_next_up).map(status => status.clip)
+  "cued {cued}, next up {next_up}"
+}
+
+test "marking and unmarking leave the director's clip cued" {
+  var playout = show_with_standbys([12])
+  _ = playout.settle()
+  playout.set_standby(1, true)
+  expect playout.describe_cue() == "cued [2], next up [2]"
+  playout.cue(3)
+  playout.set_standby(3, true)
+  expect playout.describe_cue() == "cued [3], next up [4]"
+  playout.cue(12)
+  expect playout.describe_cue() == "cued [12], next up [4]"
+  playout.set_standby(12, false)
+  expect playout.describe_cue() == "cued [12], next up [12]"
+}
+
+test "a cued standby is loaded first, and playing it keeps the show's place" {
+  var playout = show_with_standbys([12])
+  playout.cue(12)
+  expect describe(playout.settle()) == "load 12 on 0, load 1 on 2, load 2 on 1, load 3 on 3"
+  _ = playout.play(12)
+  expect playout.describe_cue() == "cued [1], next up [1]"
+}
+
+// Plays a clip, and cuts to its main channel.
+fn Playout.put_on_air(edit self, clip: ClipId) -> Roll {
+  roll = @play(clip)
+  @report_on_air([roll.main.channel])
+  roll
+}
+
+test "a standby is loaded straight after the cued clip, and stays ready through a jump" {
+  var playout = show_with_standbys([12])
+  expect describe(playout.settle()) == "load 1 on 0, load 12 on 2, load 2 on 1, load 3 on 3"
+  playout.cue(6)
+  expect describe(playout.settle()) == "load 6 on 0, load 7 on 1, load 8 on 3"
+  expect playout.describe_ready() == "6 on 0, 7 on 1, 8 on 3, 12 on 2"
+  expect playout.set_standby(99, true) fails :unknown_clip
+}
+
+test "a standby is passed over, and is loaded again while it's playing" {
+  var playout = show_with_standbys([2])
+  _ = playout.settle()
+  first = playout.put_on_air(1)
+  expect playout.describe_cue() == "cued [3], next up [3]"
+  expect playout.put_on_air(2).main.channel == 2
+  playout.report_finished(first.main.ticket)
+  expect describe(playout.settle()) == "load 2 on 0"
+  expect playout.status(2).is_playing and playout.status(2).readiness is :ready(_)
+  expect playout.describe_cue() == "cued [3], next up [3]"
+}
+
+test "the cued standby and the clip that's next up come before the other standbys" {
+  var playout = show_with_standbys([9, 10, 11, 12])
+  expect describe(playout.settle()) == "load 1 on 0, load 9 on 2, load 10 on 1, load 11 on 3"
+  playout.cue(12)
+  expect describe(playout.settle()) == "load 12 on 3"
+  expect playout.describe_cue() == "cued [12], next up [1]"
+  playout.move_clip(5, 0)
+  expect describe(playout.settle()) == "load 5 on 0"
+  expect playout.describe_cue() == "cued [12], next up [5]"
+  _ = playout.put_on_air(12)
+  expect playout.describe_cue() == "cued [5], next up [5]"
+  expect playout.drain().is_empty()
+}
+
+test "the cued clip's mirror comes before a standby" {
+  var playout = show_with_standbys([12])
+  for clip in [1, 2] { playout.set_important(clip, true) }
+  expect describe(playout.settle()) == "load 1 on 0, load 1 on 2, load 12 on 1, load 2 on 3"
+  roll = playout.put_on_air(1)
+  expect describe(playout.settle()) == "load 2 on 1"
+  playout.report_on_air([])
+  for sent in [roll.main, roll.mirror else panic("1 is mirrored")] {
+    playout.report_finished(sent.ticket)
+  }
+
+  expect describe(playout.settle()) == "load 12 on 0, load 3 on 2"
+}
+
+test "with two channels, a standby comes before the cued clip's mirror" {
+  var playout = show_of(3, [1, 2])
+  playout.set_important(1, true)
+  playout.set_standby(3, true)
+  expect describe(playout.drain()) == "load 1 on 0, load 3 on 1"
+}
+
+test "a standby that's given up pushes out nothing until it's cued" {
+  var playout = show_with_standbys([12])
+  loads = playout.work_through(load => load.clip == 12)
+  expect loads.filter(load => load.clip == 12).map(load => load.channel) == [2, 3, 1]
+  expect playout.shown_as(:failed) == [12]
+  expect playout.describe_ready() == "1 on 0, 2 on 3, 3 on 2, 4 on 1"
+
+  playout.cue(12)
+  expect describe(playout.settle()) == "load 12 on 1"
+  playout.remove_clip(12)
+  expect playout.describe_cue() == "cued [1], next up [1]"
+  playout.insert_clip(11, plain_clip(12))
+  expect not playout.status(12).is_standby
+}

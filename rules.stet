@@ -194,13 +194,25 @@ pub spec fn has_no_new_failures(before: Channel, after: Channel) -> Bool {
   every clip in after.failed_clips { before.failed_clips.has(clip) }
 }
 
+// The first clip from the show's place on that isn't a standby.
+pub spec fn next_up(order: RunningOrder) -> Clip? {
+  order.clips[order.place..].first_where(clip => not order.standbys.has(clip.id))
+}
+
+pub spec fn cued_clip(order: RunningOrder) -> Clip? {
+  standby = order.cued_standby else return next_up(order)
+  order.clips.first_where(clip => clip.id == standby)
+}
+
+// The cued clip, if it was the director who cued it.
 pub spec fn chosen_clip(order: RunningOrder) -> Int? {
-  if order.is_pinned { order.clips.get(order.cue)?.id } else { none }
+  if order.cued_standby is not none { return order.cued_standby }
+  if order.is_pinned { order.clips.get(order.place)?.id } else { none }
 }
 
 // The cued clip has something to load, and is loading or loaded.
 pub spec fn holds_cued_clip(order: RunningOrder, channels: [Channel]) -> Bool {
-  clip = order.clips.get(order.cue) else return false
+  clip = cued_clip(order) else return false
   clip.media is not :recording(0) and any channel in channels { preloads(channel, clip.id) }
 }
 
@@ -210,13 +222,13 @@ pub spec fn has_sound_copy(channel: Channel, clip: Int) -> Bool {
 }
 
 pub spec fn holds_cued_clip_soundly(order: RunningOrder, channels: [Channel]) -> Bool {
-  clip = order.clips.get(order.cue) else return false
+  clip = cued_clip(order) else return false
   clip.media is not :recording(0) and any channel in channels { has_sound_copy(channel, clip.id) }
 }
 
 // The cued clip has something to load, and is on no channel, though one could take it.
 pub spec fn starves_cued_clip(order: RunningOrder, channels: [Channel]) -> Bool {
-  clip = order.clips.get(order.cue) else return false
+  clip = cued_clip(order) else return false
   clip.media is not :recording(0)
     and (every channel in channels { not preloads(channel, clip.id) })
     and any channel in channels {
@@ -240,7 +252,7 @@ pub spec fn delays_cued_clip(
   order: RunningOrder,
   channels: [Channel],
 ) -> Bool {
-  order.clips.get(order.cue)?.id == clip and is_failing(target) and any channel in channels {
+  cued_clip(order)?.id == clip and is_failing(target) and any channel in channels {
     could_take(channel, clip, channels) and not is_failing(channel)
   }
 }

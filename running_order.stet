@@ -17,14 +17,17 @@ pub data Clip {
 
 pub type RunningOrder {
   pub readonly clips: List<Clip> = [],
-  // The position of the cued clip, which is the one to play next. After the last clip has been
-  // played, it's `clips.size`.
-  pub readonly cue: Size = 0,
-  // Whether the director chose the cued clip. If so, the cue stays on that clip through edits.
-  // Otherwise it stays at its place, so a clip that's put straight after the last one played is
-  // next.
+  // The position that the show has got to. After the last clip has been played, it's `clips.size`.
+  pub readonly place: Size = 0,
+  // Whether the director jumped to the clip that's there, which is never a standby. If so, the
+  // place follows that clip through edits. Otherwise it stays where it is, so a clip that's put
+  // straight after the last one played is next up.
   pub readonly is_pinned: Bool = false,
-} where cue <= clips.size
+  // The clips that are kept loaded, to cut to when something goes wrong.
+  pub readonly standbys: Set<ClipId> = Set(),
+  // The standby that the director has cued, ahead of the clip that's next up.
+  pub readonly cued_standby: ClipId? = none,
+} where place <= clips.size
   claim every a in 0..@clips.size {
     every b in 0..a { @clips[a].id != @clips[b].id }
   }
@@ -33,7 +36,11 @@ pub type RunningOrder {
 
 pub fn RunningOrder.new() -> RunningOrder { RunningOrder {} }
 
-pub fn RunningOrder.cued(self) -> ClipId? { @clips.get(@cue)?.id }
+pub fn RunningOrder.next_up(self) -> ClipId? {
+  @clips[@place..].first_where(clip => not @standbys.has(clip.id))?.id
+}
+
+pub fn RunningOrder.cued(self) -> ClipId? { @cued_standby else @next_up() }
 
 pub fn RunningOrder.position_of(self, id: ClipId) -> Size fails Refusal {
   claim if succeeds { result < @clips.size and @clips[result].id == id }
@@ -49,13 +56,20 @@ pub fn RunningOrder.insert(edit self, position: Int, clip: Clip) fails Refusal {
   if not clip.media.is_valid() { fail :bad_frame_count }
 
   @clips.insert(position, clip)
-  if position < @cue or (position == @cue and @is_pinned) { @cue += 1 }
+  if position < @place or (position == @place and @is_pinned) { @place += 1 }
 }
 
 pub fn RunningOrder.remove(edit self, id: ClipId) fails Refusal {
+  @take_out(id)
+  _ = @standbys.swap_remove(id)
+  if @cued_standby == id { @cued_standby = none }
+}
+
+// A standby keeps its mark and any cue, so that a move can put it back.
+fn RunningOrder.take_out(edit self, id: ClipId) fails Refusal {
   position = @position_of(id)
-  if position == @cue { @is_pinned = false }
-  if position < @cue { @cue -= 1 }
+  if position == @place { @is_pinned = false }
+  if position < @place { @place -= 1 }
   _ = @clips.remove(position)
 }
 
@@ -66,10 +80,10 @@ pub fn RunningOrder.move(edit self, id: ClipId, position: Int) fails Refusal {
   if position == from { return }
 
   clip = @clips[from]
-  carries_cue = @is_pinned and from == @cue
-  @remove(id)
+  carries_place = @is_pinned and from == @place
+  @take_out(id)
   @insert(position, clip)
-  if carries_cue { @jump_to(id) }
+  if carries_place { @pin(position) }
 }
 
 pub fn RunningOrder.set_media(edit self, id: ClipId, media: Media) fails Refusal {
@@ -84,12 +98,47 @@ pub fn RunningOrder.set_important(edit self, id: ClipId, is_important: Bool) fai
   @clips[position].is_important = is_important
 }
 
+pub fn RunningOrder.set_standby(edit self, id: ClipId, is_standby: Bool) fails Refusal {
+  position = @position_of(id)
+
+  // The clip that the director cued stays cued either way.
+  if is_standby {
+    @standbys.add(id)
+    if @is_pinned and position == @place {
+      @is_pinned = false
+      if @cued_standby is none { @cued_standby = id }
+    }
+  } else {
+    _ = @standbys.swap_remove(id)
+    if @cued_standby == id { @jump_to(id) }
+  }
+}
+
 pub fn RunningOrder.jump_to(edit self, id: ClipId) fails Refusal {
-  @cue = @position_of(id)
+  position = @position_of(id)
+  if @standbys.has(id) {
+    @cued_standby = id
+  } else {
+    @cued_standby = none
+    @pin(position)
+  }
+}
+
+fn RunningOrder.pin(edit self, position: Size) {
+  require position < @clips.size
+
+  @place = position
   @is_pinned = true
 }
 
+// Moves on from a clip that has been played.
 pub fn RunningOrder.advance_past(edit self, id: ClipId) fails Refusal {
-  @cue = @position_of(id) + 1
-  @is_pinned = false
+  position = @position_of(id)
+  if @standbys.has(id) {
+    if @cued_standby == id { @cued_standby = none }
+  } else {
+    @cued_standby = none
+    @place = position + 1
+    @is_pinned = false
+  }
 }

@@ -59,3 +59,81 @@ test "removing the cued clip cues the one after it" {
   order.remove(2)
   expect order.cued() == 3
 }
+
+// Clips 1 to 5, of which 2 and 5 are standbys.
+fn order_with_standbys() -> RunningOrder {
+  var order = order_of([1, 2, 3, 4, 5])
+  for id in [2, 5] { order.set_standby(id, true) }
+  order
+}
+
+test "the show passes over standbys, and may have nothing next up" {
+  var order = order_with_standbys()
+  order.advance_past(1)
+  expect order.cued() == 3 and order.next_up() == 3
+  order.advance_past(4)
+  expect order.cued() is none and order.next_up() is none
+  order.set_standby(5, false)
+  expect order.cued() == 5 and order.next_up() == 5
+}
+
+test "a cued standby stays cued through edits and another standby's play" {
+  var order = order_with_standbys()
+  order.jump_to(each(1, 3))
+  next_up = order.next_up()
+  order.jump_to(5)
+  order.insert(each(0..6), plain_clip(6))
+  order.move(each(1..7), each(0..6))
+  order.advance_past(2)
+  expect order.cued() == 5 and order.next_up() == next_up
+}
+
+test "a standby's cue ends when it's played or removed" {
+  var order = order_with_standbys()
+  order.jump_to(5)
+  if each(true, false) { order.advance_past(5) } else { order.remove(5) }
+  expect order.cued() == 1
+}
+
+test "a standby's cue ends when another clip is cued, or one that isn't a standby is played" {
+  var order = order_with_standbys()
+  order.jump_to(5)
+  if each(true, false) { order.advance_past(1) } else { order.jump_to(3) }
+  expect order.cued() == 3
+  order.jump_to(5)
+  order.jump_to(2)
+  expect order.cued() == 2
+}
+
+test "once the clip that the director cued is marked, moving it leaves the place behind" {
+  var order = order_with_standbys()
+  order.jump_to(3)
+  order.set_standby(3, true)
+  order.move(3, each(0, 4))
+  expect order.cued() == 3 and order.next_up() == 4
+}
+
+test "marking the clip that's next up doesn't take the cue from a standby" {
+  var order = order_with_standbys()
+  for id in [3, 5] { order.jump_to(id) }
+  order.set_standby(3, true)
+  expect order.cued() == 5 and order.next_up() == 4
+}
+
+test "a cued standby that's unmarked stays cued through edits" {
+  var order = order_with_standbys()
+  order.jump_to(5)
+  order.set_standby(5, false)
+  order.insert(4, plain_clip(6))
+  expect order.cued() == 5 and order.next_up() == 5
+}
+
+test "repeating a mark changes nothing" {
+  var order = order_with_standbys()
+  order.jump_to(each(1..6))
+  (id, is_standby) = (each(1..6), each(true, false))
+  order.set_standby(id, is_standby)
+  once = order
+  order.set_standby(id, is_standby)
+  expect order == once
+}

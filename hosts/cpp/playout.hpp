@@ -88,6 +88,10 @@ class Playout {
     check(playout_Playout_set_important(&handle_, clip, is_important));
   }
 
+  void set_standby(ClipId clip, bool is_standby) {
+    check(playout_Playout_set_standby(&handle_, clip, is_standby));
+  }
+
   // The director's controls.
 
   void cue(ClipId clip) { check(playout_Playout_cue(&handle_, clip)); }
