@@ -62,6 +62,19 @@ pub fn readiness(clip: Clip, channels: [Channel], margin: Int) -> Readiness {
   :ready(Route { main, mirror })
 }
 
+// The cued clip if it's ready, and otherwise the first standby that is.
+pub fn clip_to_take(order: RunningOrder, channels: [Channel], margin: Int) -> ClipId? {
+  cued = order.cued()
+  if order.clips.any(clip => cued == clip.id and is_ready(clip, channels, margin)) { return cued }
+  order.clips.first_where(
+    clip => order.standbys.has(clip.id) and is_ready(clip, channels, margin)
+  )?.id
+}
+
+fn is_ready(clip: Clip, channels: [Channel], margin: Int) -> Bool {
+  readiness(clip, channels, margin) is :ready(_)
+}
+
 pub fn clip_statuses(order: RunningOrder, channels: [Channel], margin: Int) -> List<ClipStatus> {
   cued = order.cued()
   next_up = order.next_up()

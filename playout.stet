@@ -368,6 +368,13 @@ export fn Playout.play(edit self, clip: ClipId) -> Roll fails Refusal {
   Roll { main, mirror: if route.mirror is some(channel) { @start(channel) } else { none } }
 }
 
+// The director's one button. Plays the cued clip if that's ready, and otherwise the first standby
+// in the running order that is, just as `play` would. It's refused if there's no such clip.
+export fn Playout.take(edit self) -> Roll fails Refusal {
+  clip = board.clip_to_take(@order, @channels, @margin) else fail :nothing_ready
+  @play(clip)
+}
+
 spec fn starts_confirmed_load(
   sent: Instruction,
   clip: Int,

@@ -784,6 +784,7 @@ fn Playout.put_on_air(edit self, clip: ClipId) -> Roll {
 
 test "a standby is loaded straight after the cued clip, and stays ready through a jump" {
   var playout = show_with_standbys([12])
+  expect playout.take() fails :nothing_ready
   expect describe(playout.settle()) == "load 1 on 0, load 12 on 2, load 2 on 1, load 3 on 3"
   playout.cue(6)
   expect describe(playout.settle()) == "load 6 on 0, load 7 on 1, load 8 on 3"
@@ -851,4 +852,57 @@ test "a standby that's given up pushes out nothing until it's cued" {
   expect playout.describe_cue() == "cued [1], next up [1]"
   playout.insert_clip(11, plain_clip(12))
   expect not playout.status(12).is_standby
+}
+
+fn Playout.is_same_as(self, other: Playout) -> Bool {
+  @order == other.order and @channels == other.channels and @last_ticket == other.last_ticket
+}
+
+test "take covers a late recording with a standby, and then plays the recording" {
+  var playout = show_with_standbys([12])
+  for clip in 1..=4 { playout.report_media(clip, :recording(20)) }
+  expect describe(playout.settle()) == "load 1 on 0, load 12 on 2, load 2 on 1, load 3 on 3"
+  expect describe([playout.take().main]) == "play 12 on 2"
+  playout.report_on_air([2])
+  expect playout.describe_cue() == "cued [1], next up [1]"
+  expect describe(playout.settle()) == "load 12 on 3"
+
+  playout.report_media(1, :recording(50))
+  expect describe([playout.take().main]) == "play 1 on 0"
+  expect playout.describe_cue() == "cued [2], next up [2]"
+}
+
+test "take plays no clip but the cued one or a standby, and otherwise changes nothing" {
+  var playout = show_with_standbys([11, 12])
+  playout.cue(12)
+  loads = playout.drain()
+  for load in loads.filter(load => load.clip <= 2) { playout.report_loaded(load.ticket) }
+  expect playout.describe_ready() == "1 on 2, 2 on 3"
+  before = playout
+  expect playout.take() fails :nothing_ready
+  expect playout.is_same_as(before)
+
+  var empty = show_of(0)
+  expect empty.take() fails :nothing_ready
+}
+
+test "take plays the first standby that's ready, and leaves one that isn't cued" {
+  var playout = show_with_standbys([12, 11, 10])
+  playout.report_media(10, :recording(20))
+  playout.cue(10)
+  _ = playout.settle()
+  expect playout.take().main.clip == 11
+  expect playout.take().main.clip == 12
+  expect playout.describe_cue() == "cued [10], next up [1]"
+}
+
+test "take starts a standby's mirror too, even when the show has run out" {
+  var playout = show_of(1)
+  playout.set_important(1, true)
+  playout.set_standby(1, true)
+  _ = playout.settle()
+  expect playout.describe_cue() == "cued [], next up []"
+  var played = copy playout
+  roll = playout.take()
+  expect roll.mirror is not none and roll == played.play(1) and playout.is_same_as(played)
 }

@@ -13,6 +13,7 @@ pub table Refusal  | message: Str {
   bad_margin       | "the safety margin has to be at least one frame"
   not_ready        | "that clip isn't ready to play"
   bad_first_ticket | "the first ticket has to be from 1 to 2^53"
+  nothing_ready    | "neither the cued clip nor any standby is ready to play"
 }
 
 // Says what went wrong, for a log or a person. The text is a constant, and needn't be freed.

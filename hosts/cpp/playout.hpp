@@ -98,12 +98,13 @@ class Playout {
 
   // Returns nothing if the clip isn't ready, since that's a normal part of a show.
   [[nodiscard]] std::optional<Roll> play(ClipId clip) {
-    auto played = playout_Playout_play(&handle_, clip);
-    if (played.kind == playout_RollOrRefusal_ok) {
-      return Roll{played.ok.main, to_optional(played.ok.mirror)};
-    }
-    if (played.failed == playout_Refusal_not_ready) return std::nullopt;
-    throw Refused(played.failed);
+    return to_roll(playout_Playout_play(&handle_, clip), playout_Refusal_not_ready);
+  }
+
+  // Plays the cued clip if it's ready, and otherwise the first standby that is. Returns nothing if
+  // there's no such clip.
+  [[nodiscard]] std::optional<Roll> take() {
+    return to_roll(playout_Playout_take(&handle_), playout_Refusal_nothing_ready);
   }
 
   // News from the vision mixer and the servers.
@@ -151,6 +152,14 @@ class Playout {
  private:
   static void check(playout_NothingOrRefusal outcome) {
     if (outcome.kind == playout_NothingOrRefusal_failed) throw Refused(outcome.failed);
+  }
+
+  static std::optional<Roll> to_roll(const playout_RollOrRefusal& played, playout_Refusal normal) {
+    if (played.kind == playout_RollOrRefusal_ok) {
+      return Roll{played.ok.main, to_optional(played.ok.mirror)};
+    }
+    if (played.failed == normal) return std::nullopt;
+    throw Refused(played.failed);
   }
 
   static std::optional<Instruction> to_optional(playout_InstructionOrNone instruction) {

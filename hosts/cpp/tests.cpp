@@ -104,6 +104,24 @@ void a_recording_needs_its_margin() {
   EXPECT(show.clip_statuses().at(0).is_running_short);
 }
 
+void take_covers_a_late_recording_with_a_standby() {
+  Playout show({1, 1, 2, 2}, 50);
+  show.insert_clip(0, 7, playout::recording(20));
+  show.insert_clip(1, 8, playout::complete(), true);
+  show.set_standby(8, true);
+  EXPECT(refusal_of([&] { show.set_standby(9, true); }) == playout_Refusal_unknown_clip);
+  show.report_on_air({});
+  EXPECT(!show.take());
+
+  settle(show);
+  auto roll = show.take();
+  EXPECT(roll && roll->main.clip == 8 && roll->mirror && roll->mirror->clip == 8);
+  show.cue(8);
+  auto board = show.clip_statuses();
+  EXPECT(!board[0].is_standby && board[0].is_next_up && !board[0].is_cued);
+  EXPECT(board[1].is_standby && !board[1].is_next_up && board[1].is_cued);
+}
+
 void an_answer_from_before_a_restart_is_ignored() {
   const playout::Ticket highest = playout::Ticket{1} << 53;
   Playout earlier({1, 1, 2, 2}, 50);
@@ -197,6 +215,7 @@ int main() {
   edits_and_jumps_reach_the_board();
   a_mirror_plays_on_when_the_main_channel_dies();
   a_recording_needs_its_margin();
+  take_covers_a_late_recording_with_a_standby();
   an_answer_from_before_a_restart_is_ignored();
   a_bad_clip_is_retried_and_then_given_up();
   a_jump_in_a_long_show_avoids_a_dead_channel();
