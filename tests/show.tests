@@ -4,7 +4,7 @@
 import random
 import ../board { ChannelStatus, ClipStatus, Route }
 import ../channels { Load, Stage }
-import ../playout { Instruction, Playout }
+import ../playout { Instruction, Playout, Roll }
 import ../running_order { Clip }
 
 const margin = 3
@@ -43,11 +43,15 @@ type Truck {
   pending: List<Pending> = [],
   // Every load so far, since a server may speak of one at any time.
   loads: List<Pending> = [],
-  // The running order is split at the cue, so the cued clip is the first one to come.
+  // The running order is split at the show's place.
   passed: List<Int> = [],
   to_come: List<Int> = [],
-  // The clip that the director jumped to.
+  // The clip that the director jumped to, which the place follows.
   chosen: Int? = none,
+  // Whether the director marks standbys, and uses take.
+  uses_standbys: Bool = false,
+  standbys: Set<Int> = Set(),
+  cued_standby: Int? = none,
 }
 
 fn Truck.new(servers: [Int]) -> Truck {
@@ -88,6 +92,7 @@ fn is_long_enough(clip: Clip) -> Bool { not (clip.media is :recording(frames) an
 
 fn Truck.send(edit self, instruction: Instruction) {
   if instruction.action == :load {
+    expect @wanted().has(instruction.clip)
     @expect_fair_load(instruction)
     @expect_no_needless_wait(instruction)
   }
@@ -97,7 +102,7 @@ fn Truck.send(edit self, instruction: Instruction) {
   match instruction.action {
     :load => {
       expect deck.is_available()
-      expect @to_come.has(instruction.clip) and not deck.failures.has(instruction.clip)
+      expect not deck.failures.has(instruction.clip)
       expect @clips[instruction.clip].media != :recording(0)
       deck.replace(instruction.clip)
       deck.last_load = instruction
@@ -122,22 +127,23 @@ fn Truck.send(edit self, instruction: Instruction) {
   @pending.push(Pending { instruction, generation: deck.generation })
 }
 
-// A clip only takes the last copy of an upcoming one if it comes first, and is cued or not given
+// A clip only takes the last copy of a wanted one if it comes first, and is cued or not given
 // up.
 fn Truck.expect_fair_load(self, load: Instruction) {
-  for position, other in @to_come {
+  wanted = @wanted()
+  for position, other in wanted {
     if @clips[other].media == :recording(0) { continue }
     if not @decks[load.channel].is_preloading(other) { continue }
     if @decks.count(deck => deck.is_preloading(other)) > 1 { continue }
 
-    expect @to_come[..position].has(load.clip)
-    expect @to_come.first() == load.clip or not @is_given_up(load.clip)
+    expect wanted[..position].has(load.clip)
+    expect @cued() == load.clip or not @is_given_up(load.clip)
   }
 }
 
 // The cued clip only goes to a failing channel if every one that could take it is failing.
 fn Truck.expect_no_needless_wait(self, load: Instruction) {
-  if @to_come.first() != load.clip or not @decks[load.channel].is_failing() { return }
+  if @cued() != load.clip or not @decks[load.channel].is_failing() { return }
 
   used_servers = @decks.filter(deck => deck.is_preloading(load.clip)).map(deck => deck.server)
   for deck in @decks {
@@ -217,6 +223,36 @@ fn Truck.forgive(edit self, clip: Int) {
 
 fn Truck.order(self) -> List<Int> { @passed + @to_come }
 
+fn Truck.next_up(self) -> Int? { @to_come.first_where(clip => not @standbys.has(clip)) }
+
+fn Truck.cued(self) -> Int? { @cued_standby else @next_up() }
+
+fn Truck.standbys_in_order(self) -> List<Int> { @order().filter(clip => @standbys.has(clip)) }
+
+// The clips that should have channels, with the most urgent first.
+fn Truck.wanted(self) -> List<Int> {
+  var wanted = [@cued(), @next_up()].filter_map(clip => clip)
+  wanted.dedup()
+  for clip in @standbys_in_order() + @to_come { wanted.push_unique(clip) }
+  wanted
+}
+
+fn Truck.is_ready(self, clip: Int) -> Bool {
+  is_long_enough(@clips[clip])
+    and @decks.any(deck => deck.clip == clip and deck.activity == :confirmed)
+}
+
+fn Truck.jump_to(edit self, clip: Int) {
+  if @standbys.has(clip) {
+    @cued_standby = clip
+    return
+  }
+
+  @split_at(clip)
+  @chosen = clip
+  @cued_standby = none
+}
+
 fn Truck.split_at(edit self, clip: Int) {
   @passed = @order()
   position = @passed.find(clip) else panic("the clip is in the running order")
@@ -259,7 +295,9 @@ fn Truck.edit_order(edit self, edit rng: random.Rng) {
       @playout.remove_clip(id)
       _ = @clips.swap_remove(id)
       @take_out(id)
+      _ = @standbys.swap_remove(id)
       if @chosen == id { @chosen = none }
+      if @cued_standby == id { @cued_standby = none }
       @forgive(id)
       for edit deck in @decks {
         if deck.is_preloading(id) { deck.replace(none) }
@@ -277,8 +315,7 @@ fn Truck.edit_order(edit self, edit rng: random.Rng) {
     }
     2 => {
       @playout.cue(id)
-      @split_at(id)
-      @chosen = id
+      @jump_to(id)
       @forgive(id)
     }
     else => {
@@ -291,33 +328,75 @@ fn Truck.edit_order(edit self, edit rng: random.Rng) {
   }
 }
 
+fn Truck.mark(edit self, clip: Int, is_standby: Bool) {
+  if not @clips.has(clip) {
+    expect @playout.set_standby(clip, is_standby) fails :unknown_clip
+    return
+  }
+
+  @playout.set_standby(clip, is_standby)
+  was_cued_by_director = (@cued_standby else @chosen) == clip
+  if is_standby {
+    @standbys.add(clip)
+    if @chosen == clip { @chosen = none }
+  } else {
+    _ = @standbys.swap_remove(clip)
+  }
+
+  if was_cued_by_director { @jump_to(clip) }
+}
+
+fn Truck.press_take(edit self) {
+  choices = [@cued()].filter_map(clip => clip) + @standbys_in_order()
+  clip = choices.first_where(each => @is_ready(each)) else {
+    expect @playout.take() fails :nothing_ready
+    return
+  }
+
+  shown = @playout.clip_statuses()
+  roll = @playout.take()
+  @start(clip, roll, shown)
+}
+
+// Carries out a play. `shown` is the board from just before it.
+fn Truck.start(edit self, clip: Int, roll: Roll, shown: [ClipStatus]) {
+  expect roll.main.clip == clip
+  expect shown.first_where(status => status.clip == clip)?.readiness
+    == :ready(Route { main: roll.main.channel, mirror: roll.mirror?.channel })
+
+  if not @standbys.has(clip) {
+    @split_at(clip)
+    @passed.push(@to_come.remove(0))
+    @chosen = none
+    @cued_standby = none
+  }
+
+  if @cued_standby == clip { @cued_standby = none }
+  @forgive(clip)
+  @send(roll.main)
+  if roll.mirror is some(mirror) {
+    expect @decks[mirror.channel].server != @decks[roll.main.channel].server
+    @send(mirror)
+  }
+
+  expect not @decks.any(deck => deck.clip == clip and deck.activity == :confirmed)
+
+  // A mirror that's still loading is too late.
+  for edit deck in @decks {
+    if deck.is_preloading(clip) { deck.replace(none) }
+  }
+}
+
 fn Truck.step(edit self, edit rng: random.Rng) {
-  match rng.below(15) {
+  match rng.below(if @uses_standbys { 17 } else { 15 }) {
     0..=2 => @edit_order(edit rng)
     3..=5 => @answer_any(edit rng)
     6 | 7 => {
-      cued = @to_come.first()
+      cued = @cued()
       clip = if cued is some(id) and rng.below(2) == 0 { id } else { rng.below(clip_ids) }
-      shown = @playout.clip_statuses().first_where(status => status.clip == clip)?.readiness
+      shown = @playout.clip_statuses()
       roll = @playout.play(clip) catch _ { return }
-      expect shown == :ready(Route { main: roll.main.channel, mirror: roll.mirror?.channel })
-
-      @split_at(clip)
-      @passed.push(@to_come.remove(0))
-      @chosen = none
-      @forgive(clip)
-      @send(roll.main)
-      if roll.mirror is some(mirror) {
-        expect @decks[mirror.channel].server != @decks[roll.main.channel].server
-        @send(mirror)
-      }
-
-      expect not @decks.any(deck => deck.clip == roll.main.clip and deck.activity == :confirmed)
-
-      // A mirror that's still loading is too late.
-      for edit deck in @decks {
-        if deck.is_preloading(clip) { deck.replace(none) }
-      }
+      @start(clip, roll, shown)
     }
     8 => {
       on_air = List.filled_by(rng.below(3), _ => rng.below(@decks.size))
@@ -338,6 +417,8 @@ fn Truck.step(edit self, edit rng: random.Rng) {
     }
     10 => if @playout.next_instruction() is some(instruction) { @send(instruction) }
     11..=13 => @send_news(edit rng)
+    15 => @mark(rng.below(clip_ids), rng.below(2) == 0)
+    16 => @press_take()
     else => {
       @send_all()
       @expect_good_plan()
@@ -361,10 +442,11 @@ fn Truck.expect_true_board(self) {
   statuses = @playout.clip_statuses()
   expect statuses.map(status => status.clip) == @order()
   for status in statuses {
-    expect status.is_cued == (@to_come.first() == status.clip)
+    expect status.is_cued == (@cued() == status.clip)
+    expect status.is_next_up == (@next_up() == status.clip)
+    expect status.is_standby == @standbys.has(status.clip)
     activities = @decks.filter(deck => deck.clip == status.clip).map(deck => deck.activity)
-    can_play = activities.has(:confirmed) and is_long_enough(@clips[status.clip])
-    expect (status.readiness is :ready(_)) == can_play
+    expect (status.readiness is :ready(_)) == @is_ready(status.clip)
     expect status.is_playing == activities.has(:playing)
     expect status.is_running_short == @is_running_short(status.clip)
     @expect_true_readiness(status)
@@ -401,18 +483,17 @@ fn Truck.expect_true_readiness(self, status: ClipStatus) {
 fn Truck.expect_good_plan(self) {
   expect not @decks.any(deck => deck.is_available() and deck.activity == :ended)
 
-  statuses = @playout.clip_statuses()
-  cue = statuses.find_where(status => status.is_cued) else return
+  wanted = @wanted()
   var spare = @decks.filter(deck => deck.is_available())
-  for status in statuses[cue..] {
-    clip = @clips[status.clip]
+  for id in wanted {
+    clip = @clips[id]
     if clip.media == :recording(0) { continue }
     spare.retain(deck => not deck.is_preloading(clip.id))
 
-    // Until it's cued, a clip that's given up only takes a channel that no upcoming clip is on.
+    // Until it's cued, a clip that's given up only takes a channel that no wanted clip is on.
     var usable = spare.filter(deck => not deck.failures.has(clip.id))
-    if @is_given_up(clip.id) and not status.is_cued {
-      usable.retain(deck => not @to_come.any(other => deck.is_preloading(other)))
+    if @is_given_up(clip.id) and @cued() != id {
+      usable.retain(deck => not wanted.any(other => deck.is_preloading(other)))
     }
 
     copies = @decks.filter(deck => deck.is_preloading(clip.id))
@@ -453,6 +534,20 @@ test "a random show on faulty channels breaks no rule" (seed: u64) {
   }
 }
 
+test "a random show with standbys breaks no rule" (seed: u64) {
+  var rng = random.new(seed)
+  for servers in rigs {
+    var truck = Truck { ..Truck.new(servers), uses_standbys: true }
+    for _ in 0..300 {
+      truck.step(edit rng)
+      truck.expect_true_board()
+    }
+
+    for edit deck in truck.decks { deck.is_faulty = rng.below(2) == 0 }
+    for _ in 0..200 { truck.step_busily(edit rng) }
+  }
+}
+
 // Otherwise a change to the odds could leave those checks with nothing to look at.
 test "random shows reach progress, mirrors and recordings that are caught up with" {
   var rng = random.new(1), truck = Truck.new([1, 1, 2, 2])
@@ -485,6 +580,22 @@ test "random shows on faulty channels reach clips that are retrying and failed" 
   }
 
   expect has_retrying and has_failed
+}
+
+test "random shows reach standbys that are cued, given up, and ready as they play" {
+  var rng = random.new(1), truck = Truck { ..Truck.new([1, 1, 2, 2]), uses_standbys: true }
+  for id in [1, 3] { truck.decks[id].is_faulty = true }
+  var has_cued = false, has_failed = false, has_reloaded = false
+  for _ in 0..1000 {
+    truck.step_busily(edit rng)
+    for status in truck.playout.clip_statuses().filter(each => each.is_standby) {
+      if status.is_cued { has_cued = true }
+      if status.readiness == :failed { has_failed = true }
+      if status.is_playing and status.readiness is :ready(_) { has_reloaded = true }
+    }
+  }
+
+  expect has_cued and has_failed and has_reloaded
 }
 
 test "a show that's played in order has every clip ready, mirrored and on another channel" {
