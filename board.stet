@@ -67,7 +67,7 @@ pub fn clip_to_take(order: RunningOrder, channels: [Channel], margin: Int) -> Cl
   cued = order.cued()
   if order.clips.any(clip => cued == clip.id and is_ready(clip, channels, margin)) { return cued }
   order.clips.first_where(
-    clip => order.standbys.has(clip.id) and is_ready(clip, channels, margin)
+    clip => order.is_standby(clip.id) and is_ready(clip, channels, margin)
   )?.id
 }
 
@@ -86,7 +86,7 @@ pub fn clip_statuses(order: RunningOrder, channels: [Channel], margin: Int) -> L
       is_cued: cued == clip.id,
       is_playing: not playheads.is_empty(),
       is_running_short: playheads.any(played => not clip.media.has_enough_ahead(played, margin)),
-      is_standby: order.standbys.has(clip.id),
+      is_standby: order.is_standby(clip.id),
       is_next_up: next_up == clip.id,
     }
   })

@@ -1,8 +1,8 @@
 // Chooses which clip to load next, and where.
 //
-// The show's needs are ranked, starting at the cue. A need may only take a channel from one that's
-// less urgent, so the loads always come to an end, and a clip that's in place is never moved for
-// the sake of it.
+// The show's needs are ranked, starting with the cued clip. A need may only take a channel from one
+// that's less urgent, so the loads always come to an end, and a clip that's in place is never moved
+// for the sake of it.
 
 import ./channels { Channel, ChannelId, ServerId, channel_ids, copies_of, standing }
 import ./rules
@@ -151,7 +151,8 @@ fn puts_mirrors_last(channels: [Channel]) -> Bool {
   channels.count(channel => channel.is_online) < channels_for_mirroring
 }
 
-// Returns the show's needs, with the most urgent first.
+// Returns the show's needs, with the most urgent first: those of the cued clip, the one next up,
+// the standbys, and then the rest from the place on.
 fn ranked_needs(order: RunningOrder, channels: [Channel]) -> List<Need> {
   claim every need in result { rules.lists(order, need.clip) }
   claim if rules.cued_clip(order) is some(cued) and cued.media.can_load() {
@@ -168,28 +169,32 @@ fn ranked_needs(order: RunningOrder, channels: [Channel]) -> List<Need> {
   }
 
   var needs = List<Need>()
-  for clip in loading_order(order) {
-    if not clip.media.can_load() { continue }
-    needs.push(Need { clip: clip.id, is_mirror: false })
-    if clip.is_important { needs.push(Need { clip: clip.id, is_mirror: true }) }
+  if order.cued_standby is some(id)
+      and order.clips.first_where(each => each.id == id) is some(clip) {
+    add_needs(edit needs, clip)
+  }
+
+  upcoming = order.upcoming()
+  if upcoming.first() is some(next_up) { add_needs(edit needs, next_up) }
+
+  if not order.standbys.is_empty() {
+    for clip in order.clips {
+      if order.is_standby(clip.id) and order.cued_standby != clip.id { add_needs(edit needs, clip) }
+    }
+  }
+
+  for at, clip in upcoming {
+    if at > 0 and not order.is_standby(clip.id) { add_needs(edit needs, clip) }
   }
 
   if puts_mirrors_last(channels) { needs.sort_by(need => need.is_mirror) }
-
   needs
 }
 
-// The cued clip, the one next up, the standbys, and then the rest from the place on.
-fn loading_order(order: RunningOrder) -> List<Clip> {
-  standbys = order.clips.filter(clip => order.standbys.has(clip.id))
-  upcoming = order.clips[order.place..].filter(clip => not order.standbys.has(clip.id))
-  next_up = upcoming.first_items(1)
-
-  var clips = standbys.filter(clip => order.cued_standby == clip.id)
-  clips.extend(next_up)
-  clips.extend(standbys.filter(clip => order.cued_standby != clip.id))
-  clips.extend(upcoming[next_up.size..])
-  clips
+fn add_needs(edit needs: List<Need>, clip: Clip) {
+  if not clip.media.can_load() { return }
+  needs.push(Need { clip: clip.id, is_mirror: false })
+  if clip.is_important { needs.push(Need { clip: clip.id, is_mirror: true }) }
 }
 
 // Whether this is the next copy that its clip lacks.

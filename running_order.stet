@@ -36,9 +36,18 @@ pub type RunningOrder {
 
 pub fn RunningOrder.new() -> RunningOrder { RunningOrder {} }
 
-pub fn RunningOrder.next_up(self) -> ClipId? {
-  @clips[@place..].first_where(clip => not @standbys.has(clip.id))?.id
+// The first test spares a show with no standbys a lookup for each clip.
+pub fn RunningOrder.is_standby(self, id: ClipId) -> Bool {
+  not @standbys.is_empty() and @standbys.has(id)
 }
+
+// The clips from the one that's next up to the end, including any standbys among them.
+pub fn RunningOrder.upcoming(self) -> [Clip] {
+  ahead = @clips[@place..]
+  ahead[(ahead.find_where(clip => not @is_standby(clip.id)) else ahead.size)..]
+}
+
+pub fn RunningOrder.next_up(self) -> ClipId? { @upcoming().first()?.id }
 
 pub fn RunningOrder.cued(self) -> ClipId? { @cued_standby else @next_up() }
 
@@ -116,7 +125,7 @@ pub fn RunningOrder.set_standby(edit self, id: ClipId, is_standby: Bool) fails R
 
 pub fn RunningOrder.jump_to(edit self, id: ClipId) fails Refusal {
   position = @position_of(id)
-  if @standbys.has(id) {
+  if @is_standby(id) {
     @cued_standby = id
   } else {
     @cued_standby = none
@@ -134,7 +143,7 @@ fn RunningOrder.pin(edit self, position: Size) {
 // Moves on from a clip that has been played.
 pub fn RunningOrder.advance_past(edit self, id: ClipId) fails Refusal {
   position = @position_of(id)
-  if @standbys.has(id) {
+  if @is_standby(id) {
     if @cued_standby == id { @cued_standby = none }
   } else {
     @cued_standby = none
