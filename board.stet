@@ -64,6 +64,8 @@ pub fn readiness(clip: Clip, channels: [Channel], margin: Int) -> Readiness {
 
 // The cued clip if it's ready, and otherwise the first standby that is.
 pub fn clip_to_take(order: RunningOrder, channels: [Channel], margin: Int) -> ClipId? {
+  claim result == rules.clip_to_take(order, channels, margin)
+
   cued = order.cued()
   if order.clips.any(clip => cued == clip.id and is_ready(clip, channels, margin)) { return cued }
   order.clips.first_where(

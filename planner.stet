@@ -58,6 +58,16 @@ pub fn next_assignment(order: RunningOrder, channels: [Channel]) -> Assignment? 
     }
   }
 
+  claim if result is some(chosen) {
+    every clip in order.clips {
+      if rules.holds_standby(clip, order, channels) {
+        rules.outranks_standby(chosen.clip, clip.id, order) or any id in 0..channels.size {
+          id != chosen.channel and rules.preloads(channels[id], clip.id)
+        }
+      }
+    }
+  }
+
   needs = ranked_needs(order, channels)
   cued_id = order.cued()
   held = List.filled_by(channels.size, id => rank_held(needs, cued_id, channels, id))
@@ -168,6 +178,9 @@ fn ranked_needs(order: RunningOrder, channels: [Channel]) -> List<Need> {
     }
   }
 
+  claim has_standbys(result, order.clips, order)
+  claim puts_standbys_in_turn(result, order)
+
   var needs = List<Need>()
   if order.cued_standby is some(id)
       and order.clips.first_where(each => each.id == id) is some(clip) {
@@ -178,17 +191,60 @@ fn ranked_needs(order: RunningOrder, channels: [Channel]) -> List<Need> {
   if upcoming.first() is some(next_up) { add_needs(edit needs, next_up) }
 
   if not order.standbys.is_empty() {
-    for clip in order.clips {
+    for at, clip in order.clips {
+      invariant puts_cued_clip_first(needs, order)
+      invariant puts_standbys_in_turn(needs, order)
+      invariant has_standbys(needs, order.clips[..at], order)
+      invariant if rules.cued_clip(order) is some(cued) and cued.media.can_load() {
+        needs.has(Need { clip: cued.id, is_mirror: false })
+      }
+
+      invariant every need in needs {
+        rules.cued_clip(order)?.id == need.clip
+          or rules.next_up(order)?.id == need.clip
+          or (order.standbys.has(need.clip)
+            and any before in 0..at { order.clips[before].id == need.clip })
+      }
+
       if order.is_standby(clip.id) and order.cued_standby != clip.id { add_needs(edit needs, clip) }
     }
   }
 
   for at, clip in upcoming {
+    invariant puts_cued_clip_first(needs, order)
+    invariant puts_standbys_in_turn(needs, order)
+    invariant has_standbys(needs, order.clips, order)
+
     if at > 0 and not order.is_standby(clip.id) { add_needs(edit needs, clip) }
   }
 
   if puts_mirrors_last(channels) { needs.sort_by(need => need.is_mirror) }
   needs
+}
+
+spec fn puts_cued_clip_first(needs: [Need], order: RunningOrder) -> Bool {
+  cued = rules.cued_clip(order) else return true
+  every rank, need in needs {
+    if need.clip == cued.id { cued.media.can_load() and rank <= 1 }
+  }
+}
+
+spec fn has_standbys(needs: [Need], clips: [Clip], order: RunningOrder) -> Bool {
+  every clip in clips {
+    if order.standbys.has(clip.id) and clip.media.can_load() {
+      needs.has(Need { clip: clip.id, is_mirror: false })
+    }
+  }
+}
+
+spec fn puts_standbys_in_turn(needs: [Need], order: RunningOrder) -> Bool {
+  every rank, need in needs {
+    if order.standbys.has(need.clip) and not need.is_mirror {
+      every earlier in 0..rank {
+        rules.outranks_standby(needs[earlier].clip, need.clip, order)
+      }
+    }
+  }
 }
 
 fn add_needs(edit needs: List<Need>, clip: Clip) {

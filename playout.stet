@@ -58,6 +58,8 @@ pub type Playout {
       channel.is_online and rules.lists(@order, load.clip)
     }
   }
+  // **Marks.** So an id that comes back isn't a standby.
+  claim every clip in @order.standbys { rules.lists(@order, clip) }
   // **Refusals.**
   claim every pub method {
     if fails { identical(self, old self) }
@@ -98,6 +100,7 @@ pub type Playout {
   claim every pub method except [
     remove_clip,
     play,
+    take,
     report_progress,
     report_loaded,
     report_played,
@@ -131,16 +134,21 @@ pub type Playout {
     every id, was in old @channels { @channels[id].failed_loads == was.failed_loads }
   }
   // **Jump.** A channel only counts as playing once it's told to play.
-  claim every pub method except [play] {
+  claim every pub method except [play, take] {
     every id, was in old @channels {
       if rules.is_rolling(@channels[id]) { rules.is_rolling(was) }
     }
   }
   // **Jump.** The clip that the director chose stays cued while it's in the running order.
-  claim every pub method except [cue, play] {
+  claim every pub method except [cue, play, take] {
     if rules.chosen_clip(old @order) is some(chosen) and rules.lists(@order, chosen) {
       rules.chosen_clip(@order) == chosen
     }
+  }
+  claim if rules.chosen_clip(@order) is some(chosen) { rules.cued_clip(@order)?.id == chosen }
+  // **Marks.** Only these calls change the marks, and each one claims exactly how.
+  claim every pub method except [set_standby, remove_clip] {
+    identical(@order.standbys, (old @order).standbys)
   }
   // **Board.** Only removing a clip hides its playback from the running order, and it stays hidden.
   claim every pub method except [remove_clip] {
@@ -239,6 +247,9 @@ export fn Playout.remove_clip(edit self, clip: ClipId) fails Refusal {
   // **Recording.**
   claim if succeeds { rules.removes(clip, (old @order).clips, @order.clips) }
 
+  // **Marks.**
+  claim not @order.standbys.has(clip) and rules.keeps_other_marks(clip, old @order, @order)
+
   // **Ready.** It ends this clip's loads, and no others.
   claim if succeeds {
     every id, was in old @channels {
@@ -286,6 +297,19 @@ export fn Playout.set_important(edit self, clip: ClipId, is_important: Bool) fai
 // Marks a clip as a standby, which is kept loaded wherever it is, or unmarks it. A clip that the
 // director cued stays cued either way, and unmarking it moves the show's place to it.
 export fn Playout.set_standby(edit self, clip: ClipId, is_standby: Bool) fails Refusal {
+  // **Marks.**
+  claim succeeds == rules.lists(old @order, clip)
+  claim if succeeds { @order.standbys.has(clip) == is_standby }
+  claim rules.keeps_other_marks(clip, old @order, @order)
+  claim if (old @order).standbys.has(clip) == is_standby { identical(self, old self) }
+
+  // **Place.**
+  claim if succeeds and not is_standby and (old @order).cued_standby == clip {
+    @order.clips.get(@order.place)?.id == clip
+  } else {
+    @order.place == (old @order).place
+  }
+
   @order.set_standby(clip, is_standby)
 }
 
@@ -297,6 +321,11 @@ export fn Playout.cue(edit self, clip: ClipId) fails Refusal {
   claim if succeeds {
     rules.chosen_clip(@order) == clip
       and every channel in @channels { not channel.failed_clips.has(clip) }
+  }
+
+  // **Place.**
+  claim if (old @order).standbys.has(clip) {
+    rules.keeps_place(old @order, @order) and rules.next_up(@order) == rules.next_up(old @order)
   }
 
   @order.jump_to(clip)
@@ -355,6 +384,16 @@ export fn Playout.play(edit self, clip: ClipId) -> Roll fails Refusal {
     }
   }
 
+  // **Place.**
+  claim if (old @order).standbys.has(clip) {
+    rules.keeps_place(old @order, @order) and rules.next_up(@order) == rules.next_up(old @order)
+  }
+
+  // **Jump.** A standby that covers for the director's clip leaves it cued.
+  claim if (old @order).standbys.has(clip) and rules.chosen_clip(old @order) is some(chosen) {
+    chosen == clip or rules.chosen_clip(@order) == chosen
+  }
+
   :ready(route) = board.readiness(@order.get(clip), @channels, @margin) else fail :not_ready
 
   @order.advance_past(clip)
@@ -371,8 +410,26 @@ export fn Playout.play(edit self, clip: ClipId) -> Roll fails Refusal {
 // The director's one button. Plays the cued clip if that's ready, and otherwise the first standby
 // in the running order that is, just as `play` would. It's refused if there's no such clip.
 export fn Playout.take(edit self) -> Roll fails Refusal {
+  // **Take.**
+  claim never panics
+  claim succeeds == any clip in (old @order).clips {
+    (rules.cued_clip(old @order)?.id == clip.id or (old @order).standbys.has(clip.id))
+      and rules.can_play(clip.id, old @order, old @channels, @margin)
+  }
+
+  claim if succeeds {
+    rules.clip_to_take(old @order, old @channels, @margin) is some(clip)
+      and identical(after_playing(old self, clip), (self, result))
+  }
+
   clip = board.clip_to_take(@order, @channels, @margin) else fail :nothing_ready
   @play(clip)
+}
+
+// What `play` would leave and return, for `take`'s claim.
+fn after_playing(take playout: Playout, clip: ClipId) -> (Playout, Roll) fails Refusal {
+  roll = playout.play(clip)
+  (playout, roll)
 }
 
 spec fn starts_confirmed_load(
@@ -645,6 +702,16 @@ export fn Playout.next_instruction(edit self) -> Instruction? {
     rules.holds_cued_clip_soundly(@order, @channels)
   }
 
+  // **Standby.**
+  claim every clip in @order.clips {
+    if rules.holds_standby(clip, @order, old @channels)
+        and not rules.holds_standby(clip, @order, @channels) {
+      result is some(sent)
+        and sent.action is :load
+        and rules.outranks_standby(sent.clip, clip.id, @order)
+    }
+  }
+
   if planner.next_assignment(@order, @channels) is some(planner.Assignment { clip, channel }) {
     @last_ticket += 1
     @channels[channel].load = Load { clip, ticket: @last_ticket, stage: :loading(0) }
@@ -668,6 +735,8 @@ export fn Playout.clip_statuses(self) -> List<ClipStatus> {
   // **Board.**
   claim every position, clip in @order.clips {
     result[position].is_cued == (rules.cued_clip(@order)?.id == clip.id)
+      and result[position].is_next_up == (rules.next_up(@order)?.id == clip.id)
+      and result[position].is_standby == @order.standbys.has(clip.id)
       and rules.shows_failure(result[position].readiness, clip.id, @channels)
       and rules.shows_playback(result[position], clip, @channels, @margin)
   }

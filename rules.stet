@@ -210,6 +210,46 @@ pub spec fn chosen_clip(order: RunningOrder) -> Int? {
   if order.is_pinned { order.clips.get(order.place)?.id } else { none }
 }
 
+// The same clips are standbys, apart perhaps from this one.
+pub spec fn keeps_other_marks(clip: Int, before: RunningOrder, after: RunningOrder) -> Bool {
+  every other: Int {
+    other == clip or after.standbys.has(other) == before.standbys.has(other)
+  }
+}
+
+pub spec fn keeps_place(before: RunningOrder, after: RunningOrder) -> Bool {
+  after.place == before.place and after.is_pinned == before.is_pinned
+}
+
+// The clip is cued, or next up, or a standby that's before this one in the running order.
+pub spec fn outranks_standby(clip: Int, standby: Int, order: RunningOrder) -> Bool {
+  is_earlier = any b in 0..order.clips.size {
+    order.clips[b].id == standby and any a in 0..b { order.clips[a].id == clip }
+  }
+
+  cued_clip(order)?.id == clip
+    or next_up(order)?.id == clip
+    or (order.standbys.has(clip) and is_earlier)
+}
+
+// The clip is a standby that has something to load, and is loading or loaded.
+pub spec fn holds_standby(clip: Clip, order: RunningOrder, channels: [Channel]) -> Bool {
+  order.standbys.has(clip.id)
+    and clip.media is not :recording(0)
+    and any channel in channels { preloads(channel, clip.id) }
+}
+
+// The cued clip if it can be played, and otherwise the first standby that can.
+pub spec fn clip_to_take(order: RunningOrder, channels: [Channel], margin: Int) -> Int? {
+  if cued_clip(order) is some(cued) and can_play(cued.id, order, channels, margin) {
+    return cued.id
+  }
+
+  order.clips.first_where(
+    clip => order.standbys.has(clip.id) and can_play(clip.id, order, channels, margin)
+  )?.id
+}
+
 // The cued clip has something to load, and is loading or loaded.
 pub spec fn holds_cued_clip(order: RunningOrder, channels: [Channel]) -> Bool {
   clip = cued_clip(order) else return false

@@ -33,6 +33,10 @@ pub type RunningOrder {
   }
   // Otherwise `move` could take a clip out, and then be refused when it puts it back.
   claim every clip in @clips { rules.is_possible(clip.media) }
+  claim if @is_pinned {
+    @place < @clips.size and not @standbys.has(@clips[@place].id)
+  }
+  claim if @cued_standby is some(id) { @standbys.has(id) }
 
 pub fn RunningOrder.new() -> RunningOrder { RunningOrder {} }
 
@@ -43,6 +47,8 @@ pub fn RunningOrder.is_standby(self, id: ClipId) -> Bool {
 
 // The clips from the one that's next up to the end, including any standbys among them.
 pub fn RunningOrder.upcoming(self) -> [Clip] {
+  claim result.first() == rules.next_up(self)
+
   ahead = @clips[@place..]
   ahead[(ahead.find_where(clip => not @is_standby(clip.id)) else ahead.size)..]
 }
@@ -119,7 +125,10 @@ pub fn RunningOrder.set_standby(edit self, id: ClipId, is_standby: Bool) fails R
     }
   } else {
     _ = @standbys.swap_remove(id)
-    if @cued_standby == id { @jump_to(id) }
+    if @cued_standby == id {
+      @cued_standby = none
+      @pin(position)
+    }
   }
 }
 
@@ -134,7 +143,7 @@ pub fn RunningOrder.jump_to(edit self, id: ClipId) fails Refusal {
 }
 
 fn RunningOrder.pin(edit self, position: Size) {
-  require position < @clips.size
+  require position < @clips.size and not @is_standby(@clips[position].id)
 
   @place = position
   @is_pinned = true
