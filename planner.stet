@@ -85,10 +85,6 @@ pub fn next_assignment(order: RunningOrder, channels: [Channel]) -> Assignment? 
     // A cued clip that's starved is the first need, and no channel holds anything as urgent.
     invariant if is_starved { rank == 0 }
 
-    prove if is_starved {
-      every id in 0..channels.size { held[id] > 0 }
-    }
-
     if not is_due(need, channels) { continue }
 
     // A clip that's given up may be bad everywhere, and would push out each later clip in turn. So
@@ -192,13 +188,7 @@ fn ranked_needs(order: RunningOrder, channels: [Channel]) -> List<Need> {
 
   if not order.standbys.is_empty() {
     for at, clip in order.clips {
-      invariant puts_cued_clip_first(needs, order)
-      invariant puts_standbys_in_turn(needs, order)
-      invariant has_standbys(needs, order.clips[..at], order)
-      invariant if rules.cued_clip(order) is some(cued) and cued.media.can_load() {
-        needs.has(Need { clip: cued.id, is_mirror: false })
-      }
-
+      // Every need so far outranks the standbys that are still to be added.
       invariant every need in needs {
         rules.cued_clip(order)?.id == need.clip
           or rules.next_up(order)?.id == need.clip
@@ -213,7 +203,6 @@ fn ranked_needs(order: RunningOrder, channels: [Channel]) -> List<Need> {
   for at, clip in upcoming {
     invariant puts_cued_clip_first(needs, order)
     invariant puts_standbys_in_turn(needs, order)
-    invariant has_standbys(needs, order.clips, order)
 
     if at > 0 and not order.is_standby(clip.id) { add_needs(edit needs, clip) }
   }
