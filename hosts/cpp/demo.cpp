@@ -11,9 +11,9 @@ using playout::ChannelId;
 using playout::ClipId;
 using playout::Instruction;
 
-enum : ClipId { opener, lineups, weather, interview, stats, sponsor, goal };
+enum : ClipId { opener, lineups, weather, interview, stats, sponsor, slate, goal };
 const char* const names[] = {
-    "opener", "lineups", "weather", "interview", "stats", "sponsor", "goal"};
+    "opener", "lineups", "weather", "interview", "stats", "sponsor", "slate", "goal"};
 
 constexpr int frames_per_second = 25;
 
@@ -40,9 +40,10 @@ std::string describe(const playout::ClipStatus& status) {
 class Truck {
  public:
   Truck() {
-    for (ClipId clip = opener; clip <= sponsor; ++clip) {
+    for (ClipId clip = opener; clip <= slate; ++clip) {
       show_.insert_clip(clip, clip, playout::complete(), clip == sponsor);
     }
+    show_.set_standby(slate, true);
     show_.report_on_air({});
   }
 
@@ -73,7 +74,7 @@ class Truck {
     switch (second) {
       case 1: return play(opener);
       case 2: return record_goal();
-      case 3: case 4: return play(goal);
+      case 3: case 4: return take();
       case 5: return jump_to(sponsor);
       case 6: return play(sponsor);
       case 7: return lose_on_air_server();
@@ -97,14 +98,23 @@ class Truck {
     auto roll = show_.play(clip);
     std::cout << "  The director asks for " << names[clip]
               << (roll ? ".\n" : ", but it isn't ready.\n");
-    if (!roll) return;
+    if (roll) start(*roll);
+  }
 
+  // While the cued clip isn't ready, this plays the slate, and the show keeps its place.
+  void take() {
+    auto roll = show_.take();
+    std::cout << "  The director presses take" << (roll ? ".\n" : ", but nothing is ready.\n");
+    if (roll) start(*roll);
+  }
+
+  void start(const playout::Roll& roll) {
     for (const Instruction& copy : playing_) show_.report_finished(copy.ticket);
     playing_.clear();
     frames_played_ = 0;
-    send(roll->main);
-    if (roll->mirror) send(*roll->mirror);
-    cut_to(roll->main.channel);
+    send(roll.main);
+    if (roll.mirror) send(*roll.mirror);
+    cut_to(roll.main.channel);
   }
 
   void lose_on_air_server() {
@@ -143,8 +153,8 @@ class Truck {
   void print_board() const {
     std::cout << " ";
     for (const auto& status : show_.clip_statuses()) {
-      std::cout << " [" << (status.is_cued ? "*" : "") << names[status.clip] << " "
-                << describe(status) << "]";
+      std::cout << " [" << (status.is_cued ? "*" : "") << names[status.clip]
+                << (status.is_standby ? " (standby) " : " ") << describe(status) << "]";
     }
     std::cout << "\n";
   }
