@@ -208,6 +208,25 @@ void every_jump_in_a_very_long_show_can_be_played() {
   }
 }
 
+void a_very_long_show_that_is_half_standbys_is_taken_in_order() {
+  const int count = 2000;
+  Playout show({1, 1, 2, 2}, 50);
+  for (int id = 0; id < count; ++id) {
+    show.insert_clip(id, id, playout::complete());
+    show.set_standby(id, id % 2 == 1);
+  }
+  show.report_on_air({});
+
+  // Once the other clips have run out, take falls back on the first standby.
+  for (int next = 0; next <= count; next += 2) {
+    settle(show);
+    auto roll = show.take();
+    EXPECT(roll && roll->main.clip == (next < count ? next : 1));
+    show.report_on_air({roll->main.channel});
+    show.report_finished(roll->main.ticket);
+  }
+}
+
 }  // namespace
 
 int main() {
@@ -221,4 +240,5 @@ int main() {
   a_jump_in_a_long_show_avoids_a_dead_channel();
   bad_numbers_throw_and_do_not_abort();
   every_jump_in_a_very_long_show_can_be_played();
+  a_very_long_show_that_is_half_standbys_is_taken_in_order();
 }
