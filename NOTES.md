@@ -42,7 +42,6 @@
 - A clip is *given up* only while it has failures on record on two different servers, or has some and they cover every online channel. Until then it keeps its place in the order of loading, as does its mirror, and may push out a later clip. While it's given up, it doesn't push out a standby or an upcoming clip unless it's the cued clip. Being a standby or next up isn't enough.
 - A clip with a failure on record and no copy loading or loaded is shown as failed if it's given up, and otherwise as retrying. That includes one that's before the place, or has no channel to go to for now.
 - A channel is *failing* once three of its loads have been reported failed since it last had one confirmed or was offline. A confirmed clip that it then loses counts as one. A failed play doesn't count, and nor does a report that's ignored.
-- A failing channel's failures aren't forgotten with time or plays. So a mended one can sit idle until a clip that hasn't failed there needs it, or it's reported offline and back.
 - A copy that's already on a failing channel isn't moved when its clip is cued. Other clips are tried there as on any channel, which is how it recovers.
 - If the cued clip has to lose one of two copies that are both loading, and only one is on a failing channel, it loses that one.
 - A channel that goes offline loses its preloaded clip, and is sent nothing until it's back. If it was playing, it counts as playing until that's reported finished or failed.

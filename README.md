@@ -1,6 +1,6 @@
 # Clip playout channel assigner
 
-A library for a broadcast truck's C++ control program. It decides which video server channel preloads each upcoming clip, so that the director can jump around the running order without meeting a black screen. It keeps consecutive clips on different channels, mirrors important ones on a second server, and says which are ready.
+A library for a broadcast truck's C++ control program. It decides which video server channel preloads each upcoming clip, so that the director can jump around the running order without meeting a black screen. It keeps consecutive clips on different channels, mirrors important ones on a second server, keeps standbys loaded, and says which are ready.
 
 It has no clock, threads or connections. Your program reports what happens, and sends on the instructions that it gets back.
 
@@ -41,12 +41,12 @@ int main() {
 stet release playout.stet --lib c -o out
 c++ -std=c++17 -Iout -Ihosts/cpp show.cpp out/libplayout.a -o out/show && out/show
 ```
-Build hosts/cpp/demo.cpp in the same way to watch a short show with a late replay, two jumps and a server failure. The class is in hosts/cpp/playout.hpp, and out/playout.h describes each call.
+Build hosts/cpp/demo.cpp in the same way to watch a short show with a late replay that a standby covers, two jumps and a server failure. The class is in hosts/cpp/playout.hpp, and out/playout.h describes each call.
 
 | When | Call |
 |-|-|
-| The running order is edited | `insert_clip`, `move_clip`, `remove_clip`, `set_important` |
-| The director jumps to a clip, or starts one | `cue`, `play` |
+| The running order is edited | `insert_clip`, `move_clip`, `remove_clip`, `set_important`, `set_standby` |
+| The director jumps to a clip, or starts one | `cue`, `play`, `take` |
 | The vision mixer cuts | `report_on_air`, with every channel that's on air |
 | A server answers | `report_progress`, `report_loaded`, `report_played`, `report_finished` or `report_failed`, with the instruction's ticket |
 | A recording grows or ends | `report_media`, with the frames that every working server can read |
@@ -57,10 +57,26 @@ Your program has to:
 - Report what's on air before it asks for instructions, and send them at once, in order. A load replaces whatever the channel holds or is loading.
 - Report each played ticket as finished or failed, the mirror's too. Its channel is kept until then.
 - Time its loads, and report one that takes too long as failed.
+- Report a channel offline and back once it's mended. Its failures aren't forgotten with time or plays, so until then it can sit idle, and be shown as failing.
 - Use a Playout from one thread at a time.
 - Give each Playout a first ticket, from 1 to 2^53, that's above every ticket from before a restart. The time in microseconds since 1970 will do, so long as the clock isn't set back between runs. If it may be, save a number that's above every ticket you've sent, and start from that. Without a first ticket they count from 1, and a late answer to an earlier Playout can show the wrong clip as ready.
 
 A bad id or number throws `playout::Refused`, and changes nothing. NOTES.md has the finer rules and the open questions.
+
+## Standbys
+A *standby* is a filler or a slate that's kept loaded, to cut to when something goes wrong. Any clip in the running order can be one:
+```cpp
+show.insert_clip(2, 900, playout::complete());
+show.set_standby(900, true);
+
+// The director's one button, once the loads have been sent and confirmed:
+if (auto roll = show.take()) std::cout << "play " << roll->main.clip << "\n";
+```
+`take` plays the cued clip if that's ready, and otherwise the first ready standby in running order. If there's no such clip, it changes nothing, and returns nothing. In C it's refused as `nothing_ready`.
+
+Cueing or playing a standby doesn't lose the show's *place*. The clip that's *next up* is the first from that place on that isn't a standby, and it's the cued clip unless the director has cued a standby. A clip's status has `is_standby` and `is_next_up`.
+
+Clips get channels in this order: the cued clip, the one next up, the standbys in running order, and then the rest from the place on. So **each standby costs a channel that would hold a later clip**, and an important one costs two. With four channels and one on air, one standby leaves room for the cued clip and the one after it, and two leave room for just the cued clip. A standby that's played is loaded again at once, on another channel if it's still playing.
 
 ## What's proved
 These hold for any sequence of calls, given what the library has been told. They assume that the standard library works as it says. They stop at the library's calls, so they don't show that your reports are true or prompt, that instructions are sent in order, or that the servers obey them.
@@ -71,23 +87,28 @@ These hold for any sequence of calls, given what the library has been told. They
 - **Edits.** Each edit of the running order does what was asked, and leaves the other clips as they were, in the same order.
 - **Consecutive.** A channel that was told to play gets no other clip until that play is reported finished or failed.
 - **Mirror.** Two preloaded copies of a clip are never on the same server, and nor are the main and mirror channels of a play. There's never a third preloaded copy. Once a ready clip's mirror is confirmed, it's shown, and it's started along with the main copy.
-- **Jump.** The clip that the director jumps to stays cued until it's removed, or they cue or play a clip. If the cued clip is on no channel, the very next instruction loads it, unless it has no frames, or every channel is on air, playing, offline or has failed to load it. While it has frames, no load or release takes its last copy, and once it's ready, none stops it being ready. A channel only counts as playing once it's told to play, and as offline or failed once that's reported of it. One that's reported back counts as online, with no failures against it.
+- **Jump.** The clip that the director jumps to stays cued until it's removed, or they cue another clip, play it or play one that isn't a standby. If the cued clip is on no channel, the very next instruction loads it, unless it has no frames, or every channel is on air, playing, offline or has failed to load it. While it has frames, no load or release takes its last copy, and once it's ready, none stops it being ready. A channel only counts as playing once it's told to play, and as offline or failed once that's reported of it. One that's reported back counts as online, with no failures against it.
+- **Standby.** A standby that has frames loses its last copy to a load only for the cued clip, the one next up, an earlier standby, or a mirror of one of those. No release takes it.
+- **Marks.** `set_standby` changes that clip's mark alone, and repeating it changes nothing. The only other call that changes a mark is removing its clip, so an id that's used again isn't a standby.
+- **Place.** Playing or cueing a standby never changes the show's place, or which clip is next up. Marking or unmarking a clip leaves the place too, except that unmarking the cued standby moves the place to it.
+- **Take.** Take plays something exactly when the cued clip or a standby is ready. That's the cued clip if it's ready, and otherwise the first ready standby. It answers and acts exactly as `play` of that clip would.
 - **Instructions.** An offline channel is sent no load, play or release. A load is of a clip in the running order, on a channel that has no failure of it on record. A release names the clip and ticket that the channel held, and is only for a load that's over. Once there are no more instructions, each such load has been released or replaced, unless its channel is on air, playing or offline.
 - **Reports.** A report about a ticket takes effect on that load alone, and is ignored if the load is at the wrong stage for it. A confirmed copy stays confirmed until its load is over.
-- **Board.** The director is shown which clip is cued, which are playing and each channel's state. A playing clip is shown as running short exactly when its recording is less than the margin ahead of the frames reported played on any of its channels. It isn't stopped. A clip that's removed as it plays is only shown among the channels, with no such warning.
+- **Board.** The director is shown which clip is cued, which is next up, which are standbys, which are playing and each channel's state. A playing clip is shown as running short exactly when its recording is less than the margin ahead of the frames reported played on any of its channels. It isn't stopped. A clip that's removed as it plays is only shown among the channels, with no such warning.
 - **Failed.** A clip that has no copy loading or loaded is shown as failed exactly when it's given up: it has failures on record on two servers, or has some and they cover every online channel. With any other failure on record, it's shown as retrying. A clip that has a copy is shown as neither, and playing it clears its record.
 - **Failing.** A channel is shown as failing exactly when three or more of its loads have been reported failed since it last had one confirmed or was offline. A failed play doesn't count, and nor does a report that's ignored. The cued clip, or its mirror, is only loaded on a failing channel if every channel that could take it is failing. If that clip has frames, and a copy that's confirmed or on a channel that isn't failing, no instruction leaves it without such a copy.
-- **Refusals.** A refused call changes nothing. A call is refused exactly when an id or a number is bad, or the clip to play isn't ready.
-- No index is out of range, no sum overflows apart from the counts of tickets and failed loads, and `play` never panics.
+- **Refusals.** A refused call changes nothing. A call is refused exactly when an id or a number is bad, the clip to play isn't ready, or there's nothing to take.
+- No index is out of range, no sum overflows apart from the counts of tickets and failed loads, and `play` and `take` never panic.
 
 ## What's only tested
-- Where the cue goes after a play or once the cued clip is removed, and where edits then leave it.
-- That the instructions come to an end, and which channels are chosen: that later clips and mirrors get one, and that the next clip avoids the channel of one that has just finished.
+- Where the place goes after a play or once the cued clip is removed, and where edits then leave it. Also that a standby's cue ends when it's played, or when a clip that isn't a standby is.
+- That with no news in between, no channel is sent two instructions.
+- That the instructions come to an end, and which channels are chosen: that standbys, later clips and mirrors get one in their turn, and that the next clip avoids the channel of one that has just finished.
 - Which of two confirmed copies is the main one, and that it's the one that was shown.
 - Retries after a failure: that a clip keeps its turn until it's given up, that a growing recording is tried again, and that a failure isn't forgotten early.
 - Any other reason that's shown for a clip that isn't ready, with its percentage, and the reason that's given for a refusal.
 - The C++ class and the demo.
 
-The tests include random shows on a model of the truck, whose servers fail, repeat themselves and answer out of order. The model keeps its own running order, cue, progress and failures, and the clip and channel statuses are checked against it after every step.
+The tests include random shows on a model of the truck, whose servers fail, repeat themselves and answer out of order. The model keeps its own running order, place, standbys, progress and failures, and the clip and channel statuses are checked against it after every step.
 
 Two things are checked at run time, and would abort the program, as running out of memory would: that a `Media` has a valid `kind`, and that no ticket or count of failed loads passes 2^56.
