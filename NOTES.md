@@ -1,12 +1,12 @@
 # Notes
 
 ## Open questions
-- **Once the clip that the director jumped to is marked as a standby, should the place still follow it through edits?** Here it doesn't: the place stays where it is, as it does after a play. So moving that standby to the end doesn't skip the rest of the show, and a clip that's put just before it is next up. The alternative is to keep the place on that clip until the next jump, or the next play of a clip that isn't a standby.
+- **Should a recording's load wait until its start frame has been recorded?** Here it doesn't: it's loaded once it has any frame, since a frame that a server can't start at is "a failed load like any other". So it can be shown as failed, and count against the channels that it tried, until it's the margin past its start frame and is tried again. The alternative is to show it as waiting and give it no channel until then, even if it's cued, which would be a new exception to rule 6.
 
 ## Rules that must always hold
 1. **On air.** A channel that is on air is never loaded with another clip, or released.
 2. **Ready.** A clip is shown as ready only after its latest load is confirmed, and only a ready clip is played.
-3. **Recording.** A clip that is still recording starts only when enough frames are safely ahead.
+3. **Recording.** A clip that is still recording starts only when enough frames are safely ahead of its start frame.
 4. **Consecutive.** The next clip never takes the channel of a clip that is still playing.
 5. **Mirror.** A clip's mirror is never on the same server as its main copy, and a confirmed one is shown and played with it.
 6. **Jump.** Wherever the director jumps, that clip gets a channel if any is free to take it.
@@ -17,6 +17,8 @@
 11. **Place.** Playing or cueing a standby never changes which clip is next up.
 12. **Take.** Take plays something exactly when the cued clip or a standby is ready.
 13. **No waste.** With no news in between, no channel is sent two instructions.
+14. **Start frame.** A clip is only ever started from the start frame that it has at that moment.
+15. **No start frames.** A show in which no start frame is set behaves exactly as if there were no such call.
 
 ## Other rules
 - Clips get channels in this order: the cued clip, the one next up, the standbys in running order, and the rest from the place on. Each mirror comes straight after its own clip. With fewer than three channels online, every clip comes before any mirror.
@@ -36,9 +38,12 @@
 - A clip that has been played needs a new load to be played again, and can be cued for that while it's still playing. A standby is due that load at once. A mirror that's still loading when the clip starts is dropped.
 - A removed clip plays on if it has started. It's then shown only among the channels, with no warning about its recording, even if its id is used again.
 - There's one margin for the whole show, of at least a frame, which the control program chooses.
-- A recording that stalls after its clip has started plays on, and the director is warned.
-- A recording isn't loaded until it has a frame. It keeps its load if its frames then fall, even to none, so a new take has to be removed and inserted again.
-- A clip isn't tried again on a channel where it failed until the director cues or plays it, its recording reaches the margin or is completed, or that channel has been offline.
+- A clip starts at frame 0 until it's given a start frame, which stays through moves and plays, and goes when the clip is removed. Any frame from 0 up is accepted, even one that's past the end or isn't recorded yet.
+- Changing a clip's start frame ends its copies that are loading or loaded, even one whose still frame is on air, and forgets its failures. A copy that's playing plays on. Setting the frame that it already has changes nothing.
+- Failed loads at a bad start frame count toward a channel's failing like any others, and changing the frame doesn't take them back.
+- A recording that stalls after its clip has started plays on, and the director is warned. Frames played count from where that copy started, whatever the clip's start frame is by then.
+- A recording isn't loaded until it has a frame, which needn't be its start frame. It keeps its load if its frames then fall, even to none, so a new take has to be removed and inserted again.
+- A clip isn't tried again on a channel where it failed until the director cues or plays it, its start frame changes, its recording gets the margin past its start frame or is completed, or that channel has been offline.
 - A clip is *given up* only while it has failures on record on two different servers, or has some and they cover every online channel. Until then it keeps its place in the order of loading, as does its mirror, and may push out a later clip. While it's given up, it doesn't push out a standby or an upcoming clip unless it's the cued clip. Being a standby or next up isn't enough.
 - A clip with a failure on record and no copy loading or loaded is shown as failed if it's given up, and otherwise as retrying. That includes one that's before the place, or has no channel to go to for now.
 - A channel is *failing* once three of its loads have been reported failed since it last had one confirmed or was offline. A confirmed clip that it then loses counts as one. A failed play doesn't count, and nor does a report that's ignored.
