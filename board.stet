@@ -34,6 +34,8 @@ pub data ClipStatus {
   // It's the first clip from the show's place on that isn't a standby. It's the cued clip too,
   // unless the director has cued a standby.
   is_next_up: Bool,
+  // Where it starts when it's next played. A copy that's playing may have started elsewhere.
+  start_frame: Int,
 }
 
 pub data ChannelStatus {
@@ -90,6 +92,7 @@ pub fn clip_statuses(order: RunningOrder, channels: [Channel], margin: Int) -> L
       is_running_short: playheads.any(played => not clip.media.has_enough_ahead(played, margin)),
       is_standby: order.is_standby(clip.id),
       is_next_up: next_up == clip.id,
+      start_frame: order.start_frame(clip.id),
     }
   })
 }

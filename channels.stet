@@ -18,15 +18,15 @@ const failed_loads_for_failing = 3
 pub type Stage =
   // The server hasn't confirmed the load. It last said that this percentage was done.
   | loading(Int)
-  // The server has confirmed the load, and is holding the clip's first frame.
+  // The server has confirmed the load, and is holding its start frame.
   | loaded
   // The channel was told to play. The server last said that this many frames had been played.
   | playing(Int)
   // The copy is of no more use, and will be released once the channel is free.
   | spent
 
-// The latest load that a channel was told to make.
-pub data Load { clip: ClipId, ticket: Ticket, stage: Stage }
+// The latest load that a channel was told to make. It keeps the start frame that it was made with.
+pub data Load { clip: ClipId, ticket: Ticket, stage: Stage, start_frame: Int = 0 }
 
 pub data Channel {
   server: ServerId,
@@ -101,7 +101,7 @@ pub fn channel_ids(channels: [Channel]) -> List<ChannelId> {
   List.filled_by(channels.size, id => id)
 }
 
-// Returns the channels where a clip is preloaded, with the best one to play first. If its first
+// Returns the channels where a clip is preloaded, with the best one to play first. If its start
 // frame is already on air, that's the copy that has to move.
 pub fn copies_of(clip: ClipId, channels: [Channel]) -> List<ChannelId> {
   channel_ids(channels).filter(id => channels[id].preloaded_clip() == clip).sorted_by(id => {

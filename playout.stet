@@ -17,15 +17,32 @@ import ./running_order { Clip, ClipId, RunningOrder }
 const max_first_ticket = 1 << 53
 
 pub type Action =
-  // Replace whatever the channel holds or is loading with the clip, stopped at its first frame.
+  // Replace whatever the channel holds or is loading with the clip, stopped at the start frame.
   | load
   // Start the clip that the channel holds.
   | play
   // Empty the channel.
   | release
 
-// Something for the control program to tell a server. The ticket names the load that it's about.
-pub data Instruction { action: Action, channel: ChannelId, clip: ClipId, ticket: Ticket }
+// Something for the control program to tell a server. The ticket names the load that it's about,
+// and the start frame is that load's.
+pub data Instruction {
+  action: Action,
+  channel: ChannelId,
+  clip: ClipId,
+  ticket: Ticket,
+  start_frame: Int,
+}
+
+fn instruction_for(action: Action, channel: ChannelId, load: Load) -> Instruction {
+  Instruction {
+    action,
+    channel,
+    clip: load.clip,
+    ticket: load.ticket,
+    start_frame: load.start_frame,
+  }
+}
 
 // The play instructions for one clip. Put the main channel on air. Start the mirror with it, so
 // that it's there to cut to if the main one fails.
@@ -313,6 +330,22 @@ export fn Playout.set_standby(edit self, clip: ClipId, is_standby: Bool) fails R
   @order.set_standby(clip, is_standby)
 }
 
+// Sets the frame that a clip starts from, counting from 0. A change ends the clip's copies that are
+// loading or loaded, and it's loaded again in its turn, even if it has failed. If it's playing, it
+// plays on.
+export fn Playout.set_start_frame(edit self, clip: ClipId, frame: Int) fails Refusal {
+  is_change = frame != @order.start_frame(clip)
+  @order.set_start_frame(clip, frame)
+  if not is_change { return }
+
+  for edit channel in @channels {
+    if channel.preloaded_clip() == clip { channel.set_stage(:spent) }
+  }
+
+  // The old frame may have caused them.
+  @forget_failures(clip)
+}
+
 // Jumps to a clip, so that it and the ones after it are loaded first. A standby is just cued, and
 // the show keeps its place. If the clip has failed, it's tried again.
 export fn Playout.cue(edit self, clip: ClipId) fails Refusal {
@@ -455,7 +488,7 @@ fn Playout.start(edit self, channel: ChannelId) -> Instruction {
   @channels[channel].set_stage(:playing(0))
   @channels[channel].played_last = true
   @channels[channel].plays_removed_clip = false
-  Instruction { action: :play, channel, clip: load.clip, ticket: load.ticket }
+  instruction_for(:play, channel, load)
 }
 
 // Reports how much of a clip has been recorded, or that its recording is complete. The latest
@@ -714,13 +747,15 @@ export fn Playout.next_instruction(edit self) -> Instruction? {
 
   if planner.next_assignment(@order, @channels) is some(planner.Assignment { clip, channel }) {
     @last_ticket += 1
-    @channels[channel].load = Load { clip, ticket: @last_ticket, stage: :loading(0) }
-    return Instruction { action: :load, channel, clip, ticket: @last_ticket }
+    start_frame = @order.start_frame(clip)
+    load = Load { clip, ticket: @last_ticket, stage: :loading(0), start_frame }
+    @channels[channel].load = load
+    return instruction_for(:load, channel, load)
   }
 
   channel = try @channels.find_where(each => each.is_free() and each.load?.stage == :spent)
   load = try @channels[channel].load.take()
-  Instruction { action: :release, channel, clip: load.clip, ticket: load.ticket }
+  instruction_for(:release, channel, load)
 }
 
 // Returns the running order, with what the director needs to know about each clip.

@@ -906,3 +906,128 @@ test "take starts a standby's mirror too, even when the show has run out" {
   roll = playout.take()
   expect roll.mirror is not none and roll == played.play(1) and playout.is_same_as(played)
 }
+
+fn describe_frames(sent: [Instruction]) -> Text {
+  sent.map(each => "{describe([each])} at {each.start_frame}").join(", ")
+}
+
+test "a clip is loaded, played and released at its start frame, and keeps it" {
+  var playout = show_of(6)
+  playout.set_start_frame(2, 120)
+  expect describe_frames(playout.settle())
+    == "load 1 on 0 at 0, load 2 on 2 at 120, load 3 on 1 at 0, load 4 on 3 at 0"
+  roll = playout.play(2)
+  expect describe_frames([roll.main]) == "play 2 on 2 at 120"
+  expect playout.clip_statuses().map(status => status.start_frame) == [0, 120, 0, 0, 0, 0]
+
+  for clip in [5, 6] { playout.remove_clip(clip) }
+  playout.report_finished(roll.main.ticket)
+  expect describe_frames(playout.settle()) == "release 2 on 2 at 120"
+}
+
+test "a new start frame needs a new load, and the same one changes nothing" {
+  var playout = show_of(6)
+  _ = playout.settle()
+  playout.set_start_frame(2, 120)
+  expect playout.status(2).readiness == :waiting
+  expect playout.play(2) fails :not_ready
+  expect describe_frames(playout.settle()) == "load 2 on 2 at 120"
+
+  before = playout
+  for (clip, frame) in [(2, 120), (1, 0)] { playout.set_start_frame(clip, frame) }
+  expect playout.is_same_as(before)
+  expect playout.status(2).readiness is :ready(_) and playout.drain().is_empty()
+}
+
+test "answers to a clip's earlier loads are ignored, even once its start frame is put back" {
+  var playout = show_of(6)
+  _ = playout.drain()
+  for (start_frame, ticket) in [(30, 5), (0, 6)] {
+    playout.set_start_frame(1, start_frame)
+    expect playout.drain()
+      == [Instruction { action: :load, channel: 0, clip: 1, ticket, start_frame }]
+  }
+
+  for ticket in [1, 5] { playout.report_loaded(ticket) }
+  expect playout.status(1).readiness == :loading(0)
+  playout.report_loaded(6)
+  expect playout.status(1).readiness is :ready(_)
+}
+
+test "a late answer about the old start frame neither readies a clip nor counts against it" {
+  var playout = show_of(1)
+  ticket = playout.drain()[0].ticket
+  playout.set_start_frame(1, 30)
+  if each(true, false) { playout.report_loaded(ticket) } else { playout.report_failed(ticket) }
+  expect playout.status(1).readiness == :waiting
+}
+
+test "a mirror is loaded again at the new start frame too" {
+  var playout = show_of(6)
+  playout.set_important(1, true)
+  _ = playout.settle()
+  playout.set_start_frame(1, 40)
+  expect describe_frames(playout.settle()) == "load 1 on 0 at 40, load 1 on 2 at 40"
+  expect playout.play(1).mirror?.start_frame == 40
+}
+
+test "a clip that's playing plays on, and its new start frame is for its next load" {
+  var playout = show_of(6)
+  _ = playout.settle()
+  _ = playout.put_on_air(1)
+  playout.set_start_frame(1, 75)
+  expect playout.status(1).is_playing and playout.drain().is_empty()
+  playout.cue(1)
+  expect describe_frames(playout.settle()) == "load 1 on 3 at 75"
+  expect playout.status(4).readiness == :waiting
+}
+
+test "a copy at the old start frame is kept while it's on air, and is released at that frame" {
+  var playout = show_of(1)
+  playout.set_start_frame(1, 10)
+  _ = playout.settle()
+  playout.report_on_air([0])
+  playout.set_start_frame(1, 20)
+  expect playout.play(1) fails :not_ready
+  expect describe_frames(playout.settle()) == "load 1 on 1 at 20"
+  playout.report_on_air([])
+  expect describe_frames(playout.settle()) == "release 1 on 0 at 10"
+}
+
+test "take plays a standby from its start frame while the cued clip is loaded again" {
+  var playout = show_of(6)
+  playout.set_standby(6, true)
+  playout.set_start_frame(6, 25)
+  _ = playout.settle()
+  playout.set_start_frame(1, 10)
+  expect describe_frames(playout.drain()) == "load 1 on 0 at 10"
+  expect describe_frames([playout.take().main]) == "play 6 on 2 at 25"
+  expect playout.status(1).is_cued
+}
+
+test "a clip that failed at one start frame is tried again at another" {
+  var playout = show_of(6)
+  playout.set_start_frame(2, 9000)
+  loads = playout.work_through(load => load.start_frame == 9000)
+  expect loads.filter(load => load.clip == 2).map(load => load.channel) == [2, 3, 1]
+  expect playout.shown_as(:failed) == [2]
+  playout.set_start_frame(2, 9000)
+  expect playout.shown_as(:failed) == [2] and playout.drain().is_empty()
+
+  expect playout.status(5).readiness == :ready(board.Route { main: 1, mirror: none })
+  playout.set_start_frame(2, 90)
+  expect describe_frames(playout.settle()) == "load 2 on 1 at 90"
+  expect playout.status(2).readiness == :ready(board.Route { main: 1, mirror: none })
+}
+
+test "a start frame stays through refusals and moves, and goes when its clip is removed" {
+  var playout = show_of(6)
+  playout.set_start_frame(6, 10)
+  expect playout.set_start_frame(6, -1) fails :bad_frame_count
+  expect playout.set_start_frame(99, 0) fails :unknown_clip
+  playout.move_clip(6, 0)
+  expect describe_frames(playout.settle().first_items(1)) == "load 6 on 0 at 10"
+  playout.remove_clip(6)
+  playout.insert_clip(0, plain_clip(6))
+  expect describe_frames(playout.settle()) == "load 6 on 0 at 0"
+}

@@ -27,6 +27,8 @@ pub type RunningOrder {
   pub readonly standbys: Set<ClipId> = Set(),
   // The standby that the director has cued, ahead of the clip that's next up.
   pub readonly cued_standby: ClipId? = none,
+  // The start frames that have been set. Any other clip starts at 0.
+  pub readonly start_frames: Map<ClipId, Int> = Map(),
 } where place <= clips.size
   claim every a in 0..@clips.size {
     every b in 0..a { @clips[a].id != @clips[b].id }
@@ -44,6 +46,8 @@ pub fn RunningOrder.new() -> RunningOrder { RunningOrder {} }
 pub fn RunningOrder.is_standby(self, id: ClipId) -> Bool {
   not @standbys.is_empty() and @standbys.has(id)
 }
+
+pub fn RunningOrder.start_frame(self, id: ClipId) -> Int { @start_frames.get(id) else 0 }
 
 // The clips from the one that's next up to the end, including any standbys among them.
 pub fn RunningOrder.upcoming(self) -> [Clip] {
@@ -77,10 +81,12 @@ pub fn RunningOrder.insert(edit self, position: Int, clip: Clip) fails Refusal {
 pub fn RunningOrder.remove(edit self, id: ClipId) fails Refusal {
   @take_out(id)
   _ = @standbys.swap_remove(id)
+  _ = @start_frames.swap_remove(id)
   if @cued_standby == id { @cued_standby = none }
 }
 
-// A standby keeps its mark and any cue, so that a move can put it back.
+// The clip keeps its start frame, and a standby its mark and any cue, so that a move can put it
+// back.
 fn RunningOrder.take_out(edit self, id: ClipId) fails Refusal {
   position = @position_of(id)
   if position == @place { @is_pinned = false }
@@ -111,6 +117,13 @@ pub fn RunningOrder.set_media(edit self, id: ClipId, media: Media) fails Refusal
 pub fn RunningOrder.set_important(edit self, id: ClipId, is_important: Bool) fails Refusal {
   position = @position_of(id)
   @clips[position].is_important = is_important
+}
+
+pub fn RunningOrder.set_start_frame(edit self, id: ClipId, frame: Int) fails Refusal {
+  _ = @position_of(id)
+  if frame < 0 { fail :bad_frame_count }
+
+  if frame != @start_frame(id) { @start_frames[id] = frame }
 }
 
 pub fn RunningOrder.set_standby(edit self, id: ClipId, is_standby: Bool) fails Refusal {
