@@ -7,7 +7,7 @@ import ./running_order { Clip, ClipId, RunningOrder }
 // Where a clip would play. A mirror is only shown once its own load has been confirmed.
 pub data Route { main: ChannelId, mirror: ChannelId? }
 
-// Whether a clip can be played from its start right now.
+// Whether a clip can be played from its start frame right now.
 pub type Readiness =
   // No channel has been given to it.
   | waiting
@@ -16,7 +16,7 @@ pub type Readiness =
   | failed
   // Its load is this percentage done. Even at 100, it still has to be confirmed.
   | loading(Int)
-  // It's loaded, but too little of it has been recorded.
+  // It's loaded, but too little has been recorded past its start frame.
   | needs_frames
   | ready(Route)
   // It has failed and is on no channel, but isn't given up. It's tried on another in its turn.
@@ -46,8 +46,8 @@ pub data ChannelStatus {
   is_failing: Bool,
 }
 
-pub fn readiness(clip: Clip, channels: [Channel], margin: Int) -> Readiness {
-  claim rules.is_truthful(result, clip, channels, margin)
+pub fn readiness(clip: Clip, start_frame: Int, channels: [Channel], margin: Int) -> Readiness {
+  claim rules.is_truthful(result, clip, start_frame, channels, margin)
   claim rules.shows_failure(result, clip.id, channels)
 
   copies = copies_of(clip.id, channels)
@@ -58,7 +58,7 @@ pub fn readiness(clip: Clip, channels: [Channel], margin: Int) -> Readiness {
   }
 
   if channels[main].load?.stage is some(:loading(percent)) { return :loading(percent) }
-  if not clip.media.has_enough_ahead(0, margin) { return :needs_frames }
+  if not clip.media.has_enough_ahead(start_frame, margin) { return :needs_frames }
 
   mirror = copies.first_where(id => id != main and channels[id].is_loaded())
   :ready(Route { main, mirror })
@@ -69,30 +69,34 @@ pub fn clip_to_take(order: RunningOrder, channels: [Channel], margin: Int) -> Cl
   claim result == rules.clip_to_take(order, channels, margin)
 
   cued = order.cued()
-  if order.clips.any(clip => cued == clip.id and is_ready(clip, channels, margin)) { return cued }
+  if order.clips.any(clip => cued == clip.id and is_ready(clip, order, channels, margin)) {
+    return cued
+  }
+
   order.clips.first_where(
-    clip => order.is_standby(clip.id) and is_ready(clip, channels, margin)
+    clip => order.is_standby(clip.id) and is_ready(clip, order, channels, margin)
   )?.id
 }
 
-fn is_ready(clip: Clip, channels: [Channel], margin: Int) -> Bool {
-  readiness(clip, channels, margin) is :ready(_)
+fn is_ready(clip: Clip, order: RunningOrder, channels: [Channel], margin: Int) -> Bool {
+  readiness(clip, order.start_frame(clip.id), channels, margin) is :ready(_)
 }
 
 pub fn clip_statuses(order: RunningOrder, channels: [Channel], margin: Int) -> List<ClipStatus> {
   cued = order.cued()
   next_up = order.next_up()
   order.clips.map(clip => {
-    playheads = channels.filter_map(channel => frames_played(clip.id, channel))
+    start_frame = order.start_frame(clip.id)
+    playheads = channels.filter_map(channel => playhead(clip.id, channel))
     ClipStatus {
       clip: clip.id,
-      readiness: readiness(clip, channels, margin),
+      readiness: readiness(clip, start_frame, channels, margin),
       is_cued: cued == clip.id,
       is_playing: not playheads.is_empty(),
-      is_running_short: playheads.any(played => not clip.media.has_enough_ahead(played, margin)),
+      is_running_short: playheads.any(frame => not clip.media.has_enough_ahead(frame, margin)),
       is_standby: order.is_standby(clip.id),
       is_next_up: next_up == clip.id,
-      start_frame: order.start_frame(clip.id),
+      start_frame,
     }
   })
 }
@@ -106,9 +110,14 @@ pub fn channel_status(channel: Channel) -> ChannelStatus {
   }
 }
 
-fn frames_played(clip: ClipId, channel: Channel) -> Int? {
+// The frame that the channel has got to, if it's playing the clip.
+fn playhead(clip: ClipId, channel: Channel) -> i128? {
   if channel.plays_removed_clip { return none }
 
   load = try channel.load
-  if load.clip == clip and load.stage is :playing(played) { played } else { none }
+  if load.clip == clip and load.stage is :playing(played) {
+    i128(load.start_frame) + played
+  } else {
+    none
+  }
 }

@@ -20,7 +20,8 @@ pub type Stage =
   | loading(Int)
   // The server has confirmed the load, and is holding its start frame.
   | loaded
-  // The channel was told to play. The server last said that this many frames had been played.
+  // The channel was told to play. The server last said that this many frames had been played,
+  // counting from the start frame.
   | playing(Int)
   // The copy is of no more use, and will be released once the channel is free.
   | spent

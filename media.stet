@@ -12,10 +12,11 @@ pub fn Media.is_valid(self) -> Bool { not (self is :recording(frames) and frames
 // A server has nothing to load until there's a first frame.
 pub fn Media.can_load(self) -> Bool { self != :recording(0) }
 
-// Whether it's safe to play on after the first `played` frames.
-pub fn Media.has_enough_ahead(self, played: Int, margin: Int) -> Bool {
+// Whether it's safe to play on from this frame. A start frame plus the frames played since may not
+// fit in an Int.
+pub fn Media.has_enough_ahead(self, playhead: i128, margin: Int) -> Bool {
   match self {
-    :recording(frames) => i128(frames) - played >= margin
+    :recording(frames) => playhead <= i128(frames) - margin
     :complete => true
   }
 }

@@ -427,7 +427,8 @@ export fn Playout.play(edit self, clip: ClipId) -> Roll fails Refusal {
     chosen == clip or rules.chosen_clip(@order) == chosen
   }
 
-  :ready(route) = board.readiness(@order.get(clip), @channels, @margin) else fail :not_ready
+  shown = board.readiness(@order.get(clip), @order.start_frame(clip), @channels, @margin)
+  :ready(route) = shown else fail :not_ready
 
   @order.advance_past(clip)
   for edit channel in @channels {
@@ -509,7 +510,9 @@ export fn Playout.report_media(edit self, clip: ClipId, media: Media) fails Refu
 
   // A server that couldn't open a short or growing file may manage now.
   is_newly_complete = media == :complete and was != :complete
-  is_newly_playable = media.has_enough_ahead(0, @margin) and not was.has_enough_ahead(0, @margin)
+  start_frame = @order.start_frame(clip)
+  is_newly_playable =
+    media.has_enough_ahead(start_frame, @margin) and not was.has_enough_ahead(start_frame, @margin)
   if is_newly_complete or is_newly_playable { @forget_failures(clip) }
 }
 
@@ -557,8 +560,8 @@ export fn Playout.report_loaded(edit self, ticket: Ticket) {
   }
 }
 
-// Reports how many frames of its clip a channel has played. It's only needed while that clip is
-// still recording.
+// Reports how many frames of its clip a channel has played, not counting those before its start
+// frame. It's only needed while that clip is still recording.
 export fn Playout.report_played(edit self, ticket: Ticket, frames: Int) fails Refusal {
   // **Restart.**
   claim if ticket < @first_ticket { identical(self, old self) }
@@ -763,8 +766,9 @@ export fn Playout.clip_statuses(self) -> List<ClipStatus> {
   // **Ready.** **Recording.**
   claim result.size == @order.clips.size
   claim every position, clip in @order.clips {
+    start_frame = rules.start_frame(@order, clip.id)
     result[position].clip == clip.id
-      and rules.is_truthful(result[position].readiness, clip, @channels, @margin)
+      and rules.is_truthful(result[position].readiness, clip, start_frame, @channels, @margin)
   }
 
   // **Board.**

@@ -1031,3 +1031,63 @@ test "a start frame stays through refusals and moves, and goes when its clip is 
   playout.insert_clip(0, plain_clip(6))
   expect describe_frames(playout.settle()) == "load 6 on 0 at 0"
 }
+
+test "a recording needs the margin ahead of its start frame" {
+  var playout = show_of(1)
+  playout.set_start_frame(1, 100)
+  playout.report_media(1, :recording(each(1, 50, 100, 149)))
+  expect describe_frames(playout.settle()) == "load 1 on 0 at 100"
+  expect playout.status(1).readiness == :needs_frames
+  expect playout.play(1) fails :not_ready
+  expect playout.take() fails :nothing_ready
+
+  playout.report_media(1, each(Media.recording(150), :complete))
+  expect playout.take().main.start_frame == 100
+  expect not playout.status(1).is_running_short
+}
+
+test "take passes over a cued clip and a standby that are too short for their start frames" {
+  var playout = show_with_standbys([11, 12])
+  for clip in [1, 11, 12] { playout.report_media(clip, :recording(60)) }
+  for (clip, frame) in [(1, 11), (11, 11), (12, 10)] { playout.set_start_frame(clip, frame) }
+  _ = playout.settle()
+  expect describe_frames([playout.take().main]) == "play 12 on 1 at 10"
+}
+
+test "the warning about a recording counts from the frame that its playing copy started at" {
+  var playout = show_of(1)
+  playout.report_media(1, :recording(160))
+  playout.set_start_frame(1, 100)
+  ticket = playout.settle()[0].ticket
+  _ = playout.play(1)
+  playout.set_start_frame(1, each(0, 100, 9000))
+  playout.report_played(ticket, 10)
+  expect not playout.status(1).is_running_short
+  playout.report_played(ticket, 11)
+  expect playout.status(1).is_running_short
+}
+
+test "a recording that failed is tried again once it's the margin past its start frame" {
+  var playout = show_of(1, [1]), loaded_at = List<Int>()
+  playout.set_start_frame(1, 100)
+  for frames in [1, 50, 149, 150, 151] {
+    playout.report_media(1, :recording(frames))
+    if not playout.work_through(_ => true).is_empty() { loaded_at.push(frames) }
+  }
+
+  expect loaded_at == [1, 150]
+}
+
+test "the largest start frame is accepted, and overflows nothing" {
+  var playout = show_of(1)
+  playout.set_start_frame(1, Int.max_value())
+  ticket = playout.settle()[0].ticket
+  playout.report_media(1, :recording(Int.max_value()))
+  expect playout.status(1).readiness == :needs_frames
+
+  playout.report_media(1, :complete)
+  expect playout.play(1).main.start_frame == Int.max_value()
+  playout.report_played(ticket, Int.max_value())
+  playout.report_media(1, :recording(0))
+  expect playout.status(1).is_running_short
+}

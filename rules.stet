@@ -62,18 +62,31 @@ pub spec fn is_possible(media: Media) -> Bool {
   if media is :recording(frames) { frames >= 0 } else { true }
 }
 
-pub spec fn is_long_enough(clip: Clip, margin: Int) -> Bool {
-  if clip.media is :recording(frames) { frames >= margin } else { true }
+pub spec fn start_frame(order: RunningOrder, clip: Int) -> Int {
+  if order.start_frames.has(clip) { order.start_frames[clip] } else { 0 }
+}
+
+pub spec fn is_long_enough(clip: Clip, start: Int, margin: Int) -> Bool {
+  if clip.media is :recording(frames) { frames >= start + margin } else { true }
 }
 
 pub spec fn can_play(clip: Int, order: RunningOrder, channels: [Channel], margin: Int) -> Bool {
-  is_recorded = any entry in order.clips { entry.id == clip and is_long_enough(entry, margin) }
+  is_recorded = any entry in order.clips {
+    entry.id == clip and is_long_enough(entry, start_frame(order, clip), margin)
+  }
+
   is_recorded and any id in 0..channels.size { has_confirmed(channels, id, clip) }
 }
 
 // The route is safe to play, and only lacks a mirror if no second copy has been confirmed.
-pub spec fn is_right_route(clip: Clip, route: Route, channels: [Channel], margin: Int) -> Bool {
-  is_long_enough(clip, margin)
+pub spec fn is_right_route(
+  clip: Clip,
+  start: Int,
+  route: Route,
+  channels: [Channel],
+  margin: Int,
+) -> Bool {
+  is_long_enough(clip, start, margin)
     and has_confirmed(channels, route.main, clip.id)
     and if route.mirror is some(id) {
       id != route.main and has_confirmed(channels, id, clip.id)
@@ -83,9 +96,15 @@ pub spec fn is_right_route(clip: Clip, route: Route, channels: [Channel], margin
 }
 
 // The clip is shown as ready exactly when it's safe to play.
-pub spec fn is_truthful(shown: Readiness, clip: Clip, channels: [Channel], margin: Int) -> Bool {
-  if shown is :ready(route) { return is_right_route(clip, route, channels, margin) }
-  not is_long_enough(clip, margin)
+pub spec fn is_truthful(
+  shown: Readiness,
+  clip: Clip,
+  start: Int,
+  channels: [Channel],
+  margin: Int,
+) -> Bool {
+  if shown is :ready(route) { return is_right_route(clip, start, route, channels, margin) }
+  not is_long_enough(clip, start, margin)
     or every id in 0..channels.size { not has_confirmed(channels, id, clip.id) }
 }
 
@@ -123,9 +142,10 @@ pub spec fn plays(channel: Channel, clip: Int) -> Bool {
 
 pub spec fn runs_short(channel: Channel, clip: Clip, margin: Int) -> Bool {
   plays(channel, clip.id)
-    and channel.load?.stage is some(:playing(played))
+    and channel.load is some(load)
+    and load.stage is :playing(played)
     and clip.media is :recording(frames)
-    and frames < played + margin
+    and frames < load.start_frame + played + margin
 }
 
 pub spec fn shows_playback(
