@@ -52,6 +52,9 @@ type Truck {
   uses_standbys: Bool = false,
   standbys: Set<Int> = Set(),
   cued_standby: Int? = none,
+  // Whether the director sets start frames.
+  uses_start_frames: Bool = false,
+  start_frames: List<Int> = List.filled(clip_ids, 0),
 }
 
 fn Truck.new(servers: [Int]) -> Truck {
@@ -84,17 +87,30 @@ fn Deck.status(self) -> ChannelStatus {
     :idle | :ended => :spent
   }
 
-  load = @last_load.map(sent => Load { clip: sent.clip, ticket: sent.ticket, stage })
+  load = @last_load.map(sent => Load {
+    clip: sent.clip,
+    ticket: sent.ticket,
+    stage,
+    start_frame: sent.start_frame,
+  })
+
   ChannelStatus { is_online: @is_online, is_on_air: @is_on_air, load, is_failing: @is_failing() }
 }
 
-fn is_long_enough(clip: Clip) -> Bool { not (clip.media is :recording(frames) and frames < margin) }
+fn Truck.is_long_enough(self, clip: Clip) -> Bool {
+  not (clip.media is :recording(frames) and frames - @start_frames[clip.id] < margin)
+}
 
 fn Truck.send(edit self, instruction: Instruction) {
   if instruction.action == :load {
     expect @wanted().has(instruction.clip)
     @expect_fair_load(instruction)
     @expect_no_needless_wait(instruction)
+  }
+
+  if instruction.action == :play { expect @is_long_enough(@clips[instruction.clip]) }
+  if instruction.action != :release {
+    expect instruction.start_frame == @start_frames[instruction.clip]
   }
 
   edit deck = @decks[instruction.channel]
@@ -111,7 +127,6 @@ fn Truck.send(edit self, instruction: Instruction) {
     :play => {
       expect deck.last_load == Instruction { ..instruction, action: :load }
       expect deck.clip == instruction.clip and deck.activity == :confirmed
-      expect is_long_enough(@clips[instruction.clip])
       deck.activity = :playing
     }
     :release => {
@@ -238,7 +253,7 @@ fn Truck.wanted(self) -> List<Int> {
 }
 
 fn Truck.is_ready(self, clip: Int) -> Bool {
-  is_long_enough(@clips[clip])
+  @is_long_enough(@clips[clip])
     and @decks.any(deck => deck.clip == clip and deck.activity == :confirmed)
 }
 
@@ -296,6 +311,7 @@ fn Truck.edit_order(edit self, edit rng: random.Rng) {
       _ = @clips.swap_remove(id)
       @take_out(id)
       _ = @standbys.swap_remove(id)
+      @start_frames[id] = 0
       if @chosen == id { @chosen = none }
       if @cued_standby == id { @cued_standby = none }
       @forgive(id)
@@ -321,7 +337,7 @@ fn Truck.edit_order(edit self, edit rng: random.Rng) {
     else => {
       @playout.report_media(id, clip.media)
       @playout.set_important(id, clip.is_important)
-      if is_long_enough(clip) and not is_long_enough(@clips[id]) { @forgive(id) }
+      if @is_long_enough(clip) and not @is_long_enough(@clips[id]) { @forgive(id) }
       if clip.media == :complete and @clips[id].media != :complete { @forgive(id) }
       @clips[id] = clip
     }
@@ -344,6 +360,27 @@ fn Truck.mark(edit self, clip: Int, is_standby: Bool) {
   }
 
   if was_cued_by_director { @jump_to(clip) }
+}
+
+fn Truck.set_start_frame(edit self, clip: Int, frame: Int) {
+  if not @clips.has(clip) {
+    expect @playout.set_start_frame(clip, frame) fails :unknown_clip
+    return
+  }
+
+  if frame < 0 {
+    expect @playout.set_start_frame(clip, frame) fails :bad_frame_count
+    return
+  }
+
+  @playout.set_start_frame(clip, frame)
+  if frame == @start_frames[clip] { return }
+
+  @start_frames[clip] = frame
+  @forgive(clip)
+  for edit deck in @decks {
+    if deck.is_preloading(clip) { deck.replace(none) }
+  }
 }
 
 fn Truck.press_take(edit self) {
@@ -388,6 +425,11 @@ fn Truck.start(edit self, clip: Int, roll: Roll, shown: [ClipStatus]) {
 }
 
 fn Truck.step(edit self, edit rng: random.Rng) {
+  if @uses_start_frames and rng.below(8) == 0 {
+    @set_start_frame(rng.below(clip_ids), rng.below(margin + 2) - 1)
+    return
+  }
+
   match rng.below(if @uses_standbys { 17 } else { 15 }) {
     0..=2 => @edit_order(edit rng)
     3..=5 => @answer_any(edit rng)
@@ -445,6 +487,7 @@ fn Truck.expect_true_board(self) {
     expect status.is_cued == (@cued() == status.clip)
     expect status.is_next_up == (@next_up() == status.clip)
     expect status.is_standby == @standbys.has(status.clip)
+    expect status.start_frame == @start_frames[status.clip]
     activities = @decks.filter(deck => deck.clip == status.clip).map(deck => deck.activity)
     expect (status.readiness is :ready(_)) == @is_ready(status.clip)
     expect status.is_playing == activities.has(:playing)
@@ -455,9 +498,11 @@ fn Truck.expect_true_board(self) {
 
 fn Truck.is_running_short(self, clip: Int) -> Bool {
   :recording(frames) = @clips[clip].media else return false
-  @decks.any(
-    deck => deck.clip == clip and deck.activity == :playing and deck.frames_played + margin > frames
-  )
+  @decks.any(deck => {
+    load = deck.last_load else return false
+    frames_ahead = frames - load.start_frame - deck.frames_played
+    deck.clip == clip and deck.activity == :playing and frames_ahead < margin
+  })
 }
 
 fn Truck.expect_true_readiness(self, status: ClipStatus) {
@@ -548,6 +593,20 @@ test "a random show with standbys breaks no rule" (seed: u64) {
   }
 }
 
+test "a random show with start frames breaks no rule" (seed: u64) {
+  var rng = random.new(seed)
+  for servers in rigs {
+    var truck = Truck { ..Truck.new(servers), uses_standbys: true, uses_start_frames: true }
+    for _ in 0..300 {
+      truck.step(edit rng)
+      truck.expect_true_board()
+    }
+
+    for edit deck in truck.decks { deck.is_faulty = rng.below(2) == 0 }
+    for _ in 0..200 { truck.step_busily(edit rng) }
+  }
+}
+
 // Otherwise a change to the odds could leave those checks with nothing to look at.
 test "random shows reach progress, mirrors and recordings that are caught up with" {
   var rng = random.new(1), truck = Truck.new([1, 1, 2, 2])
@@ -558,7 +617,7 @@ test "random shows reach progress, mirrors and recordings that are caught up wit
     for status in truck.playout.clip_statuses() {
       if status.readiness is :loading(1..=100) { has_progress = true }
       if status.readiness is :ready(route) and route.mirror is not none { has_mirror = true }
-      if status.is_running_short and is_long_enough(truck.clips[status.clip]) {
+      if status.is_running_short and truck.is_long_enough(truck.clips[status.clip]) {
         has_caught_up = true
       }
     }
@@ -596,6 +655,27 @@ test "random shows reach standbys that are cued, given up, and ready as they pla
   }
 
   expect has_cued and has_failed and has_reloaded
+}
+
+test "random shows reach start frames that hold a recording back, or change as a clip plays" {
+  var rng = random.new(1), truck = Truck { ..Truck.new([1, 1, 2, 2]), uses_start_frames: true }
+  var has_held_back = false, has_changed = false
+  for _ in 0..5000 {
+    // A busy truck reports each play finished almost at once, which leaves no time for a change.
+    truck.step(edit rng)
+    truck.expect_true_board()
+    for status in truck.playout.clip_statuses() {
+      has_margin = truck.clips[status.clip].media is :recording(frames) and frames >= margin
+      if has_margin and status.readiness == :needs_frames { has_held_back = true }
+      for deck in truck.decks.filter(each => each.clip == status.clip) {
+        if deck.last_load?.start_frame != status.start_frame and deck.activity == :playing {
+          has_changed = true
+        }
+      }
+    }
+  }
+
+  expect has_held_back and has_changed
 }
 
 test "a show that's played in order has every clip ready, mirrored and on another channel" {
