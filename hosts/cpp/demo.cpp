@@ -16,6 +16,7 @@ const char* const names[] = {
     "opener", "lineups", "weather", "interview", "stats", "sponsor", "slate", "goal"};
 
 constexpr int frames_per_second = 25;
+constexpr int interview_countdown = 5 * frames_per_second;
 
 // This is above every ticket of an earlier run, so the servers' late answers to those are ignored.
 playout::Ticket first_ticket() {
@@ -44,6 +45,7 @@ class Truck {
       show_.insert_clip(clip, clip, playout::complete(), clip == sponsor);
     }
     show_.set_standby(slate, true);
+    show_.set_start_frame(interview, interview_countdown);
     show_.report_on_air({});
   }
 
@@ -147,7 +149,9 @@ class Truck {
     }
 
     std::cout << "  > " << verb << " " << names[instruction.clip] << " on channel "
-              << instruction.channel << "\n";
+              << instruction.channel;
+    if (instruction.start_frame > 0) std::cout << " at frame " << instruction.start_frame;
+    std::cout << "\n";
   }
 
   void print_board() const {

@@ -44,11 +44,11 @@
   [opener -] [goal -] [lineups -] [weather -] [interview -] [stats -] [sponsor PLAYING] [slate (standby) loading]
 8s
   The director jumps to interview.
-  > load interview on channel 3
+  > load interview on channel 3 at frame 125
   [opener -] [goal -] [lineups -] [weather -] [*interview loading] [stats -] [sponsor PLAYING] [slate (standby) -]
 9s
   The director asks for interview.
-  > play interview on channel 3
+  > play interview on channel 3 at frame 125
   Channel 3 is on air.
   > load stats on channel 2
   [opener -] [goal -] [lineups -] [weather -] [interview PLAYING] [*stats loading] [sponsor -] [slate (standby) -]

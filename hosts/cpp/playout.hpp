@@ -92,6 +92,10 @@ class Playout {
     check(playout_Playout_set_standby(&handle_, clip, is_standby));
   }
 
+  void set_start_frame(ClipId clip, std::int64_t frame) {
+    check(playout_Playout_set_start_frame(&handle_, clip, frame));
+  }
+
   // The director's controls.
 
   void cue(ClipId clip) { check(playout_Playout_cue(&handle_, clip)); }

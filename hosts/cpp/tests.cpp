@@ -122,6 +122,25 @@ void take_covers_a_late_recording_with_a_standby() {
   EXPECT(board[1].is_standby && !board[1].is_next_up && board[1].is_cued);
 }
 
+void a_start_frame_reaches_the_servers_and_the_board() {
+  Playout show({1, 1, 2, 2}, 50);
+  show.insert_clip(0, 7, playout::complete(), true);
+  show.report_on_air({});
+  settle(show);
+  show.set_start_frame(7, INT64_MAX);
+  EXPECT(refusal_of([&] { show.set_start_frame(7, -1); }) == playout_Refusal_bad_frame_count);
+  EXPECT(refusal_of([&] { show.set_start_frame(8, 0); }) == playout_Refusal_unknown_clip);
+  EXPECT(!show.play(7));
+
+  settle(show);
+  auto roll = show.play(7);
+  EXPECT(roll && roll->main.start_frame == INT64_MAX);
+  EXPECT(roll->mirror && roll->mirror->start_frame == INT64_MAX);
+  show.set_start_frame(7, 120);
+  EXPECT(show.clip_statuses().at(0).start_frame == 120);
+  EXPECT(show.channel_statuses().at(0).load.value.start_frame == INT64_MAX);
+}
+
 void an_answer_from_before_a_restart_is_ignored() {
   const playout::Ticket highest = playout::Ticket{1} << 53;
   Playout earlier({1, 1, 2, 2}, 50);
@@ -227,6 +246,26 @@ void a_very_long_show_that_is_half_standbys_is_taken_in_order() {
   }
 }
 
+void every_clip_of_a_very_long_show_starts_from_its_latest_frame() {
+  const int count = 2000;
+  Playout show({1, 1, 2, 2}, 50);
+  for (int id = 0; id < count; ++id) {
+    show.insert_clip(id, id, playout::complete());
+    show.set_start_frame(id, id);
+  }
+  show.report_on_air({});
+
+  for (int id = 0; id < count; ++id) {
+    settle(show);
+    if (id % 2 == 1) show.set_start_frame(id, 2 * id);
+    settle(show);
+    auto roll = show.take();
+    EXPECT(roll && roll->main.clip == id && roll->main.start_frame == (id % 2 == 1 ? 2 * id : id));
+    show.report_on_air({roll->main.channel});
+    show.report_finished(roll->main.ticket);
+  }
+}
+
 }  // namespace
 
 int main() {
@@ -235,10 +274,12 @@ int main() {
   a_mirror_plays_on_when_the_main_channel_dies();
   a_recording_needs_its_margin();
   take_covers_a_late_recording_with_a_standby();
+  a_start_frame_reaches_the_servers_and_the_board();
   an_answer_from_before_a_restart_is_ignored();
   a_bad_clip_is_retried_and_then_given_up();
   a_jump_in_a_long_show_avoids_a_dead_channel();
   bad_numbers_throw_and_do_not_abort();
   every_jump_in_a_very_long_show_can_be_played();
   a_very_long_show_that_is_half_standbys_is_taken_in_order();
+  every_clip_of_a_very_long_show_starts_from_its_latest_frame();
 }
