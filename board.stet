@@ -79,6 +79,10 @@ pub fn clip_to_take(order: RunningOrder, channels: [Channel], margin: Int) -> Cl
 }
 
 fn is_ready(clip: Clip, order: RunningOrder, channels: [Channel], margin: Int) -> Bool {
+  claim result
+    == (rules.is_long_enough(clip, rules.start_frame(order, clip.id), margin)
+      and any id in 0..channels.size { rules.has_confirmed(channels, id, clip.id) })
+
   readiness(clip, order.start_frame(clip.id), channels, margin) is :ready(_)
 }
 

@@ -77,6 +77,14 @@ pub type Playout {
   }
   // **Marks.** So an id that comes back isn't a standby.
   claim every clip in @order.standbys { rules.lists(@order, clip) }
+  // **Start frame.** No copy is left waiting at a frame that its clip no longer starts from.
+  claim every channel in @channels {
+    if channel.load is some(load) and rules.preloads(channel, load.clip) {
+      load.start_frame == rules.start_frame(@order, load.clip)
+    }
+  }
+  // **Start frame.** So a new clip, or an id that comes back, starts at 0.
+  claim every clip, frame in @order.start_frames { rules.lists(@order, clip) and frame >= 0 }
   // **Refusals.**
   claim every pub method {
     if fails { identical(self, old self) }
@@ -92,11 +100,12 @@ pub type Playout {
   claim every pub method except [report_on_air] {
     every id in 0..@channels.size { @channels[id].is_on_air == (old @channels)[id].is_on_air }
   }
-  // **Ready.** A channel keeps the clip and ticket of its latest instruction.
+  // **Ready.** A channel keeps the clip, ticket and start frame of its latest instruction.
   claim every pub method except [next_instruction] {
     @last_ticket == old @last_ticket and every id in 0..@channels.size {
       @channels[id].load?.clip == (old @channels)[id].load?.clip
         and @channels[id].load?.ticket == (old @channels)[id].load?.ticket
+        and @channels[id].load?.start_frame == (old @channels)[id].load?.start_frame
     }
   }
   // **Ready.** Only a confirmation confirms a load.
@@ -116,6 +125,7 @@ pub type Playout {
   // **Reports.** Only these calls change a load, and each one claims exactly how.
   claim every pub method except [
     remove_clip,
+    set_start_frame,
     play,
     take,
     report_progress,
@@ -166,6 +176,10 @@ pub type Playout {
   // **Marks.** Only these calls change the marks, and each one claims exactly how.
   claim every pub method except [set_standby, remove_clip] {
     identical(@order.standbys, (old @order).standbys)
+  }
+  // **Start frame.** Only these calls change the start frames, and each one claims exactly how.
+  claim every pub method except [set_start_frame, remove_clip] {
+    identical(@order.start_frames, (old @order).start_frames)
   }
   // **Board.** Only removing a clip hides its playback from the running order, and it stays hidden.
   claim every pub method except [remove_clip] {
@@ -242,6 +256,9 @@ export fn Playout.insert_clip(edit self, position: Int, clip: Clip) fails Refusa
     every channel in @channels { not rules.preloads(channel, clip.id) }
   }
 
+  // **Start frame.**
+  claim if succeeds { rules.start_frame(@order, clip.id) == 0 }
+
   @order.insert(position, clip)
 }
 
@@ -266,6 +283,9 @@ export fn Playout.remove_clip(edit self, clip: ClipId) fails Refusal {
 
   // **Marks.**
   claim not @order.standbys.has(clip) and rules.keeps_other_marks(clip, old @order, @order)
+
+  // **Start frame.**
+  claim rules.keeps_other_start_frames(clip, old @order, @order)
 
   // **Ready.** It ends this clip's loads, and no others.
   claim if succeeds {
@@ -334,6 +354,26 @@ export fn Playout.set_standby(edit self, clip: ClipId, is_standby: Bool) fails R
 // loading or loaded, and it's loaded again in its turn, even if it has failed. If it's playing, it
 // plays on.
 export fn Playout.set_start_frame(edit self, clip: ClipId, frame: Int) fails Refusal {
+  // **Start frame.**
+  claim succeeds == (rules.lists(old @order, clip) and frame >= 0)
+  claim if succeeds { rules.start_frame(@order, clip) == frame }
+  claim rules.keeps_other_start_frames(clip, old @order, @order)
+  claim if rules.start_frame(old @order, clip) == frame { identical(self, old self) }
+
+  // **Start frame.** A change ends this clip's loads and forgets its failures, and no others.
+  claim if succeeds and rules.start_frame(old @order, clip) != frame {
+    every id, was in old @channels {
+      @channels[id].load
+          == (if rules.preloads(was, clip) { rules.load_at(was, :spent) } else { was.load })
+        and every other: ClipId {
+          @channels[id].failed_clips.has(other) == (other != clip and was.failed_clips.has(other))
+        }
+    }
+  }
+
+  // **Place.**
+  claim rules.keeps_place(old @order, @order) and @order.cued_standby == (old @order).cued_standby
+
   is_change = frame != @order.start_frame(clip)
   @order.set_start_frame(clip, frame)
   if not is_change { return }
@@ -382,6 +422,22 @@ export fn Playout.play(edit self, clip: ClipId) -> Roll fails Refusal {
   claim if succeeds and result.mirror is some(mirror) {
     starts_confirmed_load(mirror, clip, old @channels, @channels)
       and @channels[mirror.channel].server != @channels[result.main.channel].server
+  }
+
+  // **Start frame.**
+  claim if succeeds {
+    frame = rules.start_frame(old @order, clip)
+    result.main.start_frame == frame
+      and if result.mirror is some(mirror) { mirror.start_frame == frame }
+  }
+
+  // **Recording.** Whichever frame the server starts from, the margin has been recorded past it.
+  claim if succeeds {
+    every entry in (old @order).clips {
+      if entry.id == clip and entry.media is :recording(frames) {
+        0 <= result.main.start_frame <= frames - @margin
+      }
+    }
   }
 
   // **Mirror.** No confirmed copy is left standing.
@@ -477,6 +533,7 @@ spec fn starts_confirmed_load(
     and rules.has_confirmed(before, sent.channel, clip)
     and before[sent.channel].is_online
     and before[sent.channel].load?.ticket == sent.ticket
+    and before[sent.channel].load?.start_frame == sent.start_frame
     and after.size == before.size
     and after[sent.channel].load == rules.load_at(before[sent.channel], :playing(0))
     and rules.plays(after[sent.channel], clip)
@@ -691,8 +748,17 @@ export fn Playout.next_instruction(edit self) -> Instruction? {
   claim if result is some(sent) and sent.action is :load {
     sent.ticket == old @last_ticket + 1
       and sent.ticket == @last_ticket
-      and @channels[sent.channel].load
-        == Load { clip: sent.clip, ticket: sent.ticket, stage: :loading(0) }
+      and @channels[sent.channel].load == Load {
+        clip: sent.clip,
+        ticket: sent.ticket,
+        stage: :loading(0),
+        start_frame: sent.start_frame,
+      }
+  }
+
+  // **Start frame.**
+  claim if result is some(sent) and sent.action is :load {
+    sent.start_frame == rules.start_frame(@order, sent.clip)
   }
 
   // **Instructions.**
@@ -701,9 +767,12 @@ export fn Playout.next_instruction(edit self) -> Instruction? {
   }
 
   claim if result is some(sent) and sent.action is :release {
-    (old @channels)[sent.channel].load
-        == Load { clip: sent.clip, ticket: sent.ticket, stage: :spent }
-      and @channels[sent.channel].load is none
+    (old @channels)[sent.channel].load == Load {
+      clip: sent.clip,
+      ticket: sent.ticket,
+      stage: :spent,
+      start_frame: sent.start_frame,
+    } and @channels[sent.channel].load is none
   }
 
   claim if result is none {
@@ -776,6 +845,7 @@ export fn Playout.clip_statuses(self) -> List<ClipStatus> {
     result[position].is_cued == (rules.cued_clip(@order)?.id == clip.id)
       and result[position].is_next_up == (rules.next_up(@order)?.id == clip.id)
       and result[position].is_standby == @order.standbys.has(clip.id)
+      and result[position].start_frame == rules.start_frame(@order, clip.id)
       and rules.shows_failure(result[position].readiness, clip.id, @channels)
       and rules.shows_playback(result[position], clip, @channels, @margin)
   }

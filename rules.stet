@@ -197,7 +197,7 @@ pub spec fn has_no_third_copy(channels: [Channel]) -> Bool {
   }
 }
 
-// The channel's load, with the same clip and ticket, at another stage.
+// The channel's load, with the same clip, ticket and start frame, at another stage.
 pub spec fn load_at(channel: Channel, stage: Stage) -> Load? {
   load = try channel.load
   Load { ..load, stage }
@@ -234,6 +234,13 @@ pub spec fn chosen_clip(order: RunningOrder) -> Int? {
 pub spec fn keeps_other_marks(clip: Int, before: RunningOrder, after: RunningOrder) -> Bool {
   every other: Int {
     other == clip or after.standbys.has(other) == before.standbys.has(other)
+  }
+}
+
+// Every clip has the same start frame, apart perhaps from this one.
+pub spec fn keeps_other_start_frames(clip: Int, before: RunningOrder, after: RunningOrder) -> Bool {
+  every other: Int {
+    other == clip or start_frame(after, other) == start_frame(before, other)
   }
 }
 
