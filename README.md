@@ -41,11 +41,11 @@ int main() {
 stet release playout.stet --lib c -o out
 c++ -std=c++17 -Iout -Ihosts/cpp show.cpp out/libplayout.a -o out/show && out/show
 ```
-Build hosts/cpp/demo.cpp in the same way to watch a short show with a late replay that a standby covers, two jumps and a server failure. The class is in hosts/cpp/playout.hpp, and out/playout.h describes each call.
+Build hosts/cpp/demo.cpp in the same way to watch a short show with a late replay that a standby covers, two jumps, a countdown that's skipped and a server failure. The class is in hosts/cpp/playout.hpp, and out/playout.h describes each call.
 
 | When | Call |
 |-|-|
-| The running order is edited | `insert_clip`, `move_clip`, `remove_clip`, `set_important`, `set_standby` |
+| The running order is edited | `insert_clip`, `move_clip`, `remove_clip`, `set_important`, `set_standby`, `set_start_frame` |
 | The director jumps to a clip, or starts one | `cue`, `play`, `take` |
 | The vision mixer cuts | `report_on_air`, with every channel that's on air |
 | A server answers | `report_progress`, `report_loaded`, `report_played`, `report_finished` or `report_failed`, with the instruction's ticket |
@@ -55,6 +55,7 @@ Build hosts/cpp/demo.cpp in the same way to watch a short show with a late repla
 
 Your program has to:
 - Report what's on air before it asks for instructions, and send them at once, in order. A load replaces whatever the channel holds or is loading.
+- Have the server stop each load at the instruction's `start_frame`.
 - Report each played ticket as finished or failed, the mirror's too. Its channel is kept until then.
 - Time its loads, and report one that takes too long as failed.
 - Report a channel offline and back once it's mended. Its failures aren't forgotten with time or plays, so until then it can sit idle, and be shown as failing.
@@ -78,12 +79,29 @@ Cueing or playing a standby doesn't lose the show's *place*. The clip that's *ne
 
 Clips get channels in this order: the cued clip, the one next up, the standbys in running order, and then the rest from the place on. So **each standby costs a channel that would hold a later clip**, and an important one costs two. With four channels and one on air, one standby leaves room for the cued clip and the one after it, and two leave room for just the cued clip. A standby that's played is loaded again at once, on another channel if it's still playing.
 
+## Start frames
+A clip starts at frame 0 until you say otherwise. To skip a countdown or some dead air:
+```cpp
+show.set_start_frame(101, 125);
+
+while (auto sent = show.next_instruction()) {
+  std::cout << "clip " << sent->clip << " at frame " << sent->start_frame << "\n";
+}
+```
+A load's `start_frame` is the clip's, and a play or a release has that of the load that it's about. A clip's status has its `start_frame` too. It stays through moves and plays, and goes when the clip is removed.
+
+Changing it ends the clip's copies that are loading or loaded, so **the clip isn't ready until it's loaded again**. Its failures are forgotten. A clip that's playing plays on, and the new frame is for its next load. Setting the frame that a clip already has changes nothing.
+
+An unknown id is refused, and so is a negative frame, as `bad_frame_count`. If a server can't start at a frame, report that load as failed.
+
+A recording needs the margin **past its start frame**, so with a margin of 50, one that starts at 125 is ready at 175 frames. It's loaded as soon as it has any frame, and if that fails, it's tried again at 175. `report_media` still counts all of a clip's frames, while `report_played` counts only those that the channel has played since it started.
+
 ## What's proved
 These hold for any sequence of calls, given what the library has been told. They assume that the standard library works as it says. They stop at the library's calls, so they don't show that your reports are true or prompt, that instructions are sent in order, or that the servers obey them.
 - **On air.** No load or release is issued for a channel that was last reported on air, or before the first such report.
-- **Ready.** A clip is shown as ready, and can be played, only on a channel whose latest load was of that clip and has been confirmed. A load is over once it's replaced or reported failed, its channel goes offline, or its clip is played or removed. No later confirmation brings it back, so a clip that has been played, or an id that's used again, needs a new load.
+- **Ready.** A clip is shown as ready, and can be played, only on a channel whose latest load was of that clip and has been confirmed. A load is over once it's replaced or reported failed, its channel goes offline, or its clip is played, removed or given another start frame. No later confirmation brings it back, so a clip that has been played, or an id that's used again, needs a new load.
 - **Restart.** Tickets count up from the first. A report about a lower one changes nothing.
-- **Recording.** A confirmed clip is ready, and can be started, exactly when it's complete or has at least the margin of frames. That's judged by what `insert_clip` or the latest `report_media` said of it, which no other call changes.
+- **Recording.** A confirmed clip is ready, and can be started, exactly when it's complete or has at least the margin of frames from its start frame on. That's judged by what `insert_clip` or the latest `report_media` said of it, which no other call changes.
 - **Edits.** Each edit of the running order does what was asked, and leaves the other clips as they were, in the same order.
 - **Consecutive.** A channel that was told to play gets no other clip until that play is reported finished or failed.
 - **Mirror.** Two preloaded copies of a clip are never on the same server, and nor are the main and mirror channels of a play. There's never a third preloaded copy. Once a ready clip's mirror is confirmed, it's shown, and it's started along with the main copy.
@@ -92,9 +110,10 @@ These hold for any sequence of calls, given what the library has been told. They
 - **Marks.** `set_standby` changes that clip's mark alone, and repeating it changes nothing. The only other call that changes a mark is removing its clip, so an id that's used again isn't a standby.
 - **Place.** Playing or cueing a standby never changes the show's place, or which clip is next up. Marking or unmarking a clip leaves the place too, except that unmarking the cued standby moves the place to it.
 - **Take.** Take plays something exactly when the cued clip or a standby is ready. That's the cued clip if it's ready, and otherwise the first ready standby. It answers and acts exactly as `play` of that clip would.
+- **Start frame.** A clip is only ever started, mirror and all, from a load that was made at the start frame that it has at that moment. Each load gives the clip's start frame, and each play or release gives that of its load. A new clip starts at 0, and only `set_start_frame` changes that, for that clip alone. A change ends that clip's copies that are loading or loaded and forgets its failures, and leaves every other load, play and failure as it was. Setting the same frame again changes nothing.
 - **Instructions.** An offline channel is sent no load, play or release. A load is of a clip in the running order, on a channel that has no failure of it on record. A release names the clip and ticket that the channel held, and is only for a load that's over. Once there are no more instructions, each such load has been released or replaced, unless its channel is on air, playing or offline.
 - **Reports.** A report about a ticket takes effect on that load alone, and is ignored if the load is at the wrong stage for it. A confirmed copy stays confirmed until its load is over.
-- **Board.** The director is shown which clip is cued, which is next up, which are standbys, which are playing and each channel's state. A playing clip is shown as running short exactly when its recording is less than the margin ahead of the frames reported played on any of its channels. It isn't stopped. A clip that's removed as it plays is only shown among the channels, with no such warning.
+- **Board.** The director is shown which clip is cued, which is next up, which are standbys, which are playing, each clip's start frame and each channel's state. A playing clip is shown as running short exactly when its recording is less than the margin ahead of any of its channels, counting the frames reported played from where that copy started. It isn't stopped. A clip that's removed as it plays is only shown among the channels, with no such warning.
 - **Failed.** A clip that has no copy loading or loaded is shown as failed exactly when it's given up: it has failures on record on two servers, or has some and they cover every online channel. With any other failure on record, it's shown as retrying. A clip that has a copy is shown as neither, and playing it clears its record.
 - **Failing.** A channel is shown as failing exactly when three or more of its loads have been reported failed since it last had one confirmed or was offline. A failed play doesn't count, and nor does a report that's ignored. The cued clip, or its mirror, is only loaded on a failing channel if every channel that could take it is failing. If that clip has frames, and a copy that's confirmed or on a channel that isn't failing, no instruction leaves it without such a copy.
 - **Refusals.** A refused call changes nothing. A call is refused exactly when an id or a number is bad, the clip to play isn't ready, or there's nothing to take.
@@ -104,11 +123,12 @@ These hold for any sequence of calls, given what the library has been told. They
 - Where the place goes after a play or once the cued clip is removed, and where edits then leave it. Also that a standby's cue ends when it's played, or when a clip that isn't a standby is.
 - That with no news in between, no channel is sent two instructions.
 - That the instructions come to an end, and which channels are chosen: that standbys, later clips and mirrors get one in their turn, and that the next clip avoids the channel of one that has just finished.
+- That a show with no start frames behaves as it did before they were added.
 - Which of two confirmed copies is the main one, and that it's the one that was shown.
 - Retries after a failure: that a clip keeps its turn until it's given up, that a growing recording is tried again, and that a failure isn't forgotten early.
 - Any other reason that's shown for a clip that isn't ready, with its percentage, and the reason that's given for a refusal.
 - The C++ class and the demo.
 
-The tests include random shows on a model of the truck, whose servers fail, repeat themselves and answer out of order. The model keeps its own running order, place, standbys, progress and failures, and the clip and channel statuses are checked against it after every step.
+The tests include random shows on a model of the truck, whose servers fail, repeat themselves and answer out of order. The model keeps its own running order, place, standbys, start frames, progress and failures, and the clip and channel statuses are checked against it after every step.
 
 Two things are checked at run time, and would abort the program, as running out of memory would: that a `Media` has a valid `kind`, and that no ticket or count of failed loads passes 2^56.
