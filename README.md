@@ -98,29 +98,43 @@ A recording needs the margin **past its start frame**, so with a margin of 50, o
 
 ## What's proved
 These hold for any sequence of calls, given what the library has been told. They assume that the standard library works as it says. They stop at the library's calls, so they don't show that your reports are true or prompt, that instructions are sent in order, or that the servers obey them.
+
+Only the cued clip is proved to get a channel. That a standby, a mirror or a later clip gets one is only tested.
+
+A clip has a *copy* on each channel where it's loading or loaded, and waiting to be played. A failure is *on record* from when it's reported until it's forgotten, at the times that NOTES.md lists.
 - **On air.** No load or release is issued for a channel that was last reported on air, or before the first such report.
 - **Ready.** A clip is shown as ready, and can be played, only on a channel whose latest load was of that clip and has been confirmed. A load is over once it's replaced or reported failed, its channel goes offline, or its clip is played, removed or given another start frame. No later confirmation brings it back, so a clip that has been played, or an id that's used again, needs a new load.
 - **Restart.** Tickets count up from the first. A report about a lower one changes nothing.
 - **Recording.** A confirmed clip is ready, and can be started, exactly when it's complete or has at least the margin of frames from its start frame on. That's judged by what `insert_clip` or the latest `report_media` said of it, which no other call changes.
 - **Edits.** Each edit of the running order does what was asked, and leaves the other clips as they were, in the same order.
-- **Consecutive.** A channel that was told to play gets no other clip until that play is reported finished or failed.
-- **Mirror.** Two preloaded copies of a clip are never on the same server, and nor are the main and mirror channels of a play. There's never a third preloaded copy. Once a ready clip's mirror is confirmed, it's shown, and it's started along with the main copy.
-- **Jump.** The clip that the director jumps to stays cued until it's removed, or they cue another clip, play it or play one that isn't a standby. If the cued clip is on no channel, the very next instruction loads it, unless it has no frames, or every channel is on air, playing, offline or has failed to load it. While it has frames, no load or release takes its last copy, and once it's ready, none stops it being ready. A channel only counts as playing once it's told to play, and as offline or failed once that's reported of it. One that's reported back counts as online, with no failures against it.
-- **Standby.** A standby that has frames loses its last copy to a load only for the cued clip, the one next up, an earlier standby, or a mirror of one of those. No release takes it.
+- **Consecutive.** A channel that was told to play gets no other clip until that play is reported finished or failed. After that, keeping the next clip off it is only tested.
+- **Mirror.** A clip has two copies at most, and they're never on the same server. Nor are the main and mirror channels of a play. Once a ready clip's mirror is confirmed, it's shown, and it's started along with the main copy.
+- **Jump.**
+  - The clip that the director jumps to stays cued until it's played or removed, another is cued, or a clip that isn't a standby is played.
+  - If the cued clip has no copy, the very next instruction loads it. The exceptions are that it has no frames, or that every channel is on air, playing, offline or has a failure of it on record.
+  - While it has frames, no instruction takes its last copy. Once it's ready, no instruction stops it being ready.
+  - A channel only counts as playing once it's told to play, and as offline or failed once that's reported. One that's reported offline and then back has no failures against it.
+- **Standby.** A standby that has frames loses its last copy to a load only for the cued clip, the one next up, an earlier standby, or a mirror of one of those. No release takes it. It isn't proved that a ready standby stays ready, since a copy that's still loading counts here.
 - **Marks.** `set_standby` changes that clip's mark alone, and repeating it changes nothing. The only other call that changes a mark is removing its clip, so an id that's used again isn't a standby.
 - **Place.** Playing or cueing a standby never changes the show's place, or which clip is next up. Marking or unmarking a clip leaves the place too, except that unmarking the cued standby moves the place to it.
 - **Take.** Take plays something exactly when the cued clip or a standby is ready. That's the cued clip if it's ready, and otherwise the first ready standby. It answers and acts exactly as `play` of that clip would.
-- **Start frame.** A clip is only ever started, mirror and all, from a load that was made at the start frame that it has at that moment. Each load gives the clip's start frame, and each play or release gives that of its load. A new clip starts at 0, and only `set_start_frame` changes that, for that clip alone. A change ends that clip's copies that are loading or loaded and forgets its failures, and leaves every other load, play and failure as it was. Setting the same frame again changes nothing.
+- **Start frame.**
+  - A clip and its mirror are only ever started from the start frame that the clip has at that moment. Each load gives the clip's start frame, and each play or release gives that of its load.
+  - A new clip starts at 0, and only `set_start_frame` changes that, for that clip alone.
+  - A change ends that clip's copies and forgets its failures. It leaves every other load, play and failure as it was. Setting the same frame again changes nothing.
 - **Instructions.** An offline channel is sent no load, play or release. A load is of a clip in the running order, on a channel that has no failure of it on record. A release names the clip and ticket that the channel held, and is only for a load that's over. Once there are no more instructions, each such load has been released or replaced, unless its channel is on air, playing or offline.
-- **Reports.** A report about a ticket takes effect on that load alone, and is ignored if the load is at the wrong stage for it. A confirmed copy stays confirmed until its load is over.
-- **Board.** The director is shown which clip is cued, which is next up, which are standbys, which are playing, each clip's start frame and each channel's state. A playing clip is shown as running short exactly when its recording is less than the margin ahead of any of its channels, counting the frames reported played from where that copy started. It isn't stopped. A clip that's removed as it plays is only shown among the channels, with no such warning.
-- **Failed.** A clip that has no copy loading or loaded is shown as failed exactly when it's given up: it has failures on record on two servers, or has some and they cover every online channel. With any other failure on record, it's shown as retrying. A clip that has a copy is shown as neither, and playing it clears its record.
-- **Failing.** A channel is shown as failing exactly when three or more of its loads have been reported failed since it last had one confirmed or was offline. A failed play doesn't count, and nor does a report that's ignored. The cued clip, or its mirror, is only loaded on a failing channel if every channel that could take it is failing. If that clip has frames, and a copy that's confirmed or on a channel that isn't failing, no instruction leaves it without such a copy.
+- **Reports.** A report about a ticket changes no other load. It leaves its own load alone too if it comes at the wrong stage, such as a finish before the play. A confirmed copy stays confirmed until its load is over.
+- **Board.** The director is shown which clip is cued, which is next up, which are standbys, which are playing, each clip's start frame and each channel's state. A playing clip is shown as running short exactly when its recording is less than the margin ahead of any of its channels, counting the frames reported played from where that play started. It isn't stopped. A clip that's removed as it plays is only shown among the channels, with no such warning.
+- **Failed.** A clip with no copy is shown as failed exactly when it's *given up*: its failures on record are on two servers, or it has some and they cover every online channel. With any other failure on record, it's shown as retrying. A clip that has a copy is shown as neither. Playing a clip clears its record, but it can be shown as failed while it plays, if it's loaded again and those loads fail.
+- **Failing.**
+  - A channel is shown as failing exactly when three or more of its loads have been reported failed since it last had one confirmed or was offline. A failed play doesn't count, and nor does a report that's ignored.
+  - The cued clip, or its mirror, is only loaded on a failing channel if every channel that could take it is failing.
+  - While the cued clip has frames, no instruction takes its last good copy. A good copy is one that's confirmed, or is on a channel that isn't failing.
 - **Refusals.** A refused call changes nothing. A call is refused exactly when an id or a number is bad, the clip to play isn't ready, or there's nothing to take.
 - No index is out of range, no sum overflows apart from the counts of tickets and failed loads, and `play` and `take` never panic.
 
 ## What's only tested
-- Where the place goes after a play or once the cued clip is removed, and where edits then leave it. Also that a standby's cue ends when it's played, or when a clip that isn't a standby is.
+- Which clip is cued when the director hasn't jumped to one: where the place goes after a play or once the cued clip is removed, where edits then leave it, and that reports don't move it. Also that a standby's cue ends when it's played, or when a clip that isn't a standby is.
 - That with no news in between, no channel is sent two instructions.
 - That the instructions come to an end, and which channels are chosen: that standbys, later clips and mirrors get one in their turn, and that the next clip avoids the channel of one that has just finished.
 - That a show with no start frames behaves as it did before they were added.
