@@ -39,3 +39,26 @@ Each of these was seen. The written rules allow them, but they could hurt a show
 - **Swapping two clips that have been played can cue one again.** Play 1 and 2 of three, and move 1 to position 1. Clip 1 is then cued, in place of 3.
 - **An important clip can go without a mirror while a channel is idle.** Settle clips 1 to 3, remove 2, and add an important clip 4. It's ready on server 2 alone, and that server's other channel is empty.
 - **A recording that's removed as it plays gets no running-short warning,** even if it's inserted again. The owner has already accepted this one.
+
+## 2027-01-08, second review, of 73a4ec2
+No new bug. The code hasn't changed since the review above, so its two bugs are still open.
+
+This one looked where that one didn't:
+- **States that random shows seldom reach.** The planner was handed 50 million made-up states, on two to eight channels and one to four servers, with many failures on record. It never sent a channel two loads, left one idle that a needed clip could use, or kept the clip that's next up waiting behind a later one.
+- **Every healthy show of eight clips,** each important or not and a standby or not, with three timings of the finish report. Each take played the right clip, with its mirror if it was important, and not on the channel of the one before.
+- **Changing one thing that shouldn't matter,** in 5,000 random shows: extreme ids, server numbers and first ticket, each edit and report sent twice, refused calls in between, and two more channels that stay offline. No answer changed.
+- **Rule 15.** 20,000 random shows with no start frames gave the same answers as a build of f10f80b, from before the ticket.
+- **The C++ side:** a Playout on each of four threads, one passed from thread to thread, a 64 KB stack, and linking statically, into a shared object and with `-O3 -flto`. Valgrind found no bad access or leak. Memory didn't grow over a million clips that were inserted and removed, with one channel dead.
+
+The rig and *settle* are as above.
+
+**For whoever fixes bug 1:** it needs no start frame. With only channel 3 free, send the load of a recording of 20 frames, report it complete, and then report that load failed. It stays retrying, and channel 3 stays empty.
+
+### For the owner to decide
+Each of these was seen from C++, on the release build. The written rules allow them, but they could hurt a show. The worst is first.
+- **A short storage outage can fail the whole show, and it stays failed.** With clips 1 to 12 and standby 12, fail every load until there are no more, which takes 48. Once the storage is back, cueing 1 loads it and take plays it. But clip 2 is then cued and failed, as is the standby, and take plays nothing with three channels empty. Reporting each channel offline and back mends it, as README.md says. But channel 0 is no longer shown as failing, so nothing tells the operator that it needs that too.
+- **A clip whose play fails is passed over, with no sign on the board.** Settle, take clip 1, and report its ticket failed. It's shown as waiting, and the next take plays 2. A channel that confirms its loads but fails every play lost clips 1, 5, 8 and 11 of 12 in this way, and kept being used.
+- **A mirror that can't be played yet can cost the standby.** Clip 1 is playing with its mirror, and a standby is ready. Insert an important replay of 10 frames next. It takes both other channels, so take plays nothing until the replay has 50. That's the order that the standby ticket asked for, but it's also the moment that a standby is for.
+- **A ready standby can be pushed out while a channel is empty.** With server 2 offline, play clip 1 on channel 0, and report it finished and off air. Standby 2 is ready on channel 1. Insert a clip next: it takes channel 1, to avoid the one that played last, and the standby starts again on 0. Take plays nothing until a load is confirmed.
+- **A standby that's played can go back to a channel that's known to be failing.** With clips 1 to 12, standby 12 and channel 3 failing every load, settle and play 12. It's sent to channel 3, so there's no standby until that load has timed out and another is confirmed.
+- **Moving the playing clip and putting it back cues it again.** Play 1 of three, move it to position 2 and back to 0, and settle. The running order is as it was, but take plays 1 again, in place of 2. This is close to the swap in the review above.
