@@ -1091,3 +1091,44 @@ test "the largest start frame is accepted, and overflows nothing" {
   playout.report_media(1, :recording(0))
   expect playout.status(1).is_running_short
 }
+
+test "after a storage outage, cueing one failed clip brings the whole show back" {
+  var playout = show_with_standbys([12])
+  expect playout.work_through(_ => true).size == 48
+  playout.cue(1)
+  expect playout.shown_as(:waiting).size == 12
+  expect playout.failing_channels() == [0, 1, 2, 3]
+
+  _ = playout.settle()
+  expect playout.describe_ready() == "1 on 0, 2 on 1, 3 on 3, 12 on 2"
+  expect playout.failing_channels() == []
+  for clip in [1, 2] { expect playout.take().main.clip == clip }
+}
+
+test "cueing a ready clip leaves the failed ones, and cueing one of those forgets them all" {
+  var playout = show_of(6)
+  _ = playout.work_through(load => load.clip is 2 | 3)
+  expect playout.shown_as(:failed) == [2, 3]
+  playout.cue(4)
+  expect playout.shown_as(:failed) == [2, 3] and playout.drain().is_empty()
+
+  playout.cue(2)
+  expect playout.shown_as(:waiting) == [2, 3]
+  for clip in [1, 4, 5, 6] { expect playout.status(clip).readiness is :ready(_) }
+}
+
+test "cueing a clip that's retrying forgets only its own failures" {
+  var playout = show_with_channel_3_dead()
+  playout.cue(8)
+  expect playout.shown_as(:retrying) == [4, 5, 6, 7, 9, 10, 11, 12]
+}
+
+test "cueing a clip that's given up but is loading again forgets only its own failures" {
+  var playout = show_of(2, [1, 2, 3])
+  playout.report_on_air([2])
+  _ = playout.work_through(_ => true)
+  playout.report_on_air([])
+  expect describe(playout.drain()) == "load 1 on 2"
+  playout.cue(1)
+  expect playout.shown_as(:failed) == [2]
+}
