@@ -391,9 +391,22 @@ export fn Playout.set_start_frame(edit self, clip: ClipId, frame: Int) fails Ref
 export fn Playout.cue(edit self, clip: ClipId) fails Refusal {
   // **Jump.**
   claim succeeds == rules.lists(old @order, clip)
+  claim if succeeds { rules.chosen_clip(@order) == clip }
+
+  // **Trying again.** It forgets this clip's failures, and the others' only if this one has failed.
   claim if succeeds {
-    rules.chosen_clip(@order) == clip
-      and every channel in @channels { not channel.failed_clips.has(clip) }
+    every id, was in old @channels {
+      every other: ClipId {
+        is_forgotten = other == clip or rules.is_failed(clip, old @channels)
+        @channels[id].failed_clips.has(other) == (was.failed_clips.has(other) and not is_forgotten)
+      }
+    }
+  }
+
+  // **Trying again.** One cue is all that the director needs to clear the board.
+  claim if (old self).clip_statuses()
+      .any(shown => shown.clip == clip and shown.readiness is :failed) {
+    @clip_statuses().all(shown => shown.readiness is not :failed | :retrying)
   }
 
   // **Place.**

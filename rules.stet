@@ -127,11 +127,16 @@ pub spec fn has_failure(clip: Int, channels: [Channel]) -> Bool {
   any channel in channels { channel.failed_clips.has(clip) }
 }
 
+// The clip is given up, and is on no channel.
+pub spec fn is_failed(clip: Int, channels: [Channel]) -> Bool {
+  is_given_up(clip, channels) and every channel in channels { not preloads(channel, clip) }
+}
+
 // A clip that has a failure on record and no copy is shown as failed if it's given up, and as
 // retrying if it isn't. No other clip is shown as either.
 pub spec fn shows_failure(shown: Readiness, clip: Int, channels: [Channel]) -> Bool {
   has_no_copy = every channel in channels { not preloads(channel, clip) }
-  (shown is :failed) == (has_no_copy and is_given_up(clip, channels))
+  (shown is :failed) == is_failed(clip, channels)
     and (shown is :retrying)
       == (has_no_copy and has_failure(clip, channels) and not is_given_up(clip, channels))
 }

@@ -332,6 +332,10 @@ fn Truck.edit_order(edit self, edit rng: random.Rng) {
     2 => {
       @playout.cue(id)
       @jump_to(id)
+      if @is_given_up(id) and not @decks.any(deck => deck.is_preloading(id)) {
+        for other in 0..clip_ids { @forgive(other) }
+      }
+
       @forgive(id)
     }
     else => {
