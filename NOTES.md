@@ -19,6 +19,7 @@
 13. **No waste.** With no news in between, no channel is sent two instructions.
 14. **Start frame.** A clip is only ever started from the start frame that it has at that moment.
 15. **No start frames.** A show in which no start frame is set behaves exactly as if there were no such call.
+16. **Trying again.** Straight after the director cues a clip that's shown as failed, no clip is shown as failed or retrying.
 
 ## Other rules
 - Clips get channels in this order: the cued clip, the one next up, the standbys in running order, and the rest from the place on. Each mirror comes straight after its own clip. With fewer than three channels online, every clip comes before any mirror.
@@ -43,7 +44,7 @@
 - Failed loads at a bad start frame count toward a channel's failing like any others, and changing the frame doesn't take them back.
 - A recording that stalls after its clip has started plays on, and the director is warned. Frames played count from where that copy started, whatever the clip's start frame is by then.
 - A recording isn't loaded until it has a frame, which needn't be its start frame. It keeps its load if its frames then fall, even to none, so a new take has to be removed and inserted again.
-- A clip isn't tried again on a channel where it failed until the director cues or plays it, its start frame changes, its recording gets the margin past its start frame or is completed, or that channel has been offline.
+- A clip isn't tried again on a channel where it failed until the director cues or plays it, or cues any clip that's shown as failed, or until its start frame changes, its recording gets the margin past its start frame or is completed, or that channel has been offline.
 - A clip is *given up* only while it has failures on record on two different servers, or has some and they cover every online channel. Until then it keeps its place in the order of loading, as does its mirror, and may push out a later clip. While it's given up, it doesn't push out a standby or an upcoming clip unless it's the cued clip. Being a standby or next up isn't enough.
 - A clip with a failure on record and no copy loading or loaded is shown as failed if it's given up, and otherwise as retrying. That includes one that's before the place, or has no channel to go to for now.
 - A channel is *failing* once three of its loads have been reported failed since it last had one confirmed or was offline. A confirmed clip that it then loses counts as one. A failed play doesn't count, and nor does a report that's ignored.

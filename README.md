@@ -96,6 +96,9 @@ An unknown id is refused, and so is a negative frame, as `bad_frame_count`. If a
 
 A recording needs the margin **past its start frame**, so with a margin of 50, one that starts at 125 is ready at 175 frames. It's loaded as soon as it has any frame, and if that fails, it's tried again at 175. `report_media` still counts all of a clip's frames, while `report_played` counts only those that the channel has played since it started.
 
+## Failures
+A clip whose load fails is tried on another channel. Once it has failed on two servers, or on every online channel, it's shown as *failed*. A short storage outage can do that to the whole show, and **the library can't tell when an outage is over**. The way to try again is to cue any clip that's shown as failed, which forgets every clip's failures. Cueing any other clip forgets just its own. Neither changes which channels are failing.
+
 ## What's proved
 These hold for any sequence of calls, given what the library has been told. They assume that the standard library works as it says. They stop at the library's calls, so they don't show that your reports are true or prompt, that instructions are sent in order, or that the servers obey them.
 
@@ -126,6 +129,7 @@ A clip has a *copy* on each channel where it's loading or loaded, and waiting to
 - **Reports.** A report about a ticket changes no other load. It leaves its own load alone too if it comes at the wrong stage, such as a finish before the play. A confirmed copy stays confirmed until its load is over.
 - **Board.** The director is shown which clip is cued, which is next up, which are standbys, which are playing, each clip's start frame and each channel's state. A playing clip is shown as running short exactly when its recording is less than the margin ahead of any of its channels, counting the frames reported played from where that play started. It isn't stopped. A clip that's removed as it plays is only shown among the channels, with no such warning.
 - **Failed.** A clip with no copy is shown as failed exactly when it's *given up*: its failures on record are on two servers, or it has some and they cover every online channel. With any other failure on record, it's shown as retrying. A clip that has a copy is shown as neither. Playing a clip clears its record, but it can be shown as failed while it plays, if it's loaded again and those loads fail.
+- **Trying again.** Straight after the director cues a clip that's shown as failed, no clip is shown as failed or retrying. Cueing any other clip forgets its own failures, and no others. No cue changes which channels are failing.
 - **Failing.**
   - A channel is shown as failing exactly when three or more of its loads have been reported failed since it last had one confirmed or was offline. A failed play doesn't count, and nor does a report that's ignored.
   - The cued clip, or its mirror, is only loaded on a failing channel if every channel that could take it is failing.

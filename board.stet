@@ -12,7 +12,7 @@ pub type Readiness =
   // No channel has been given to it.
   | waiting
   // It's given up, having failed on two servers or on every online channel, and is on no channel.
-  // Cue it to try them all again.
+  // Cue it to try every clip on every channel again.
   | failed
   // Its load is this percentage done. Even at 100, it still has to be confirmed.
   | loading(Int)

@@ -387,7 +387,8 @@ export fn Playout.set_start_frame(edit self, clip: ClipId, frame: Int) fails Ref
 }
 
 // Jumps to a clip, so that it and the ones after it are loaded first. A standby is just cued, and
-// the show keeps its place. If the clip has failed, it's tried again.
+// the show keeps its place. The clip's failures are forgotten, and if it's shown as failed, so are
+// every other clip's. That's the way to try again after an outage.
 export fn Playout.cue(edit self, clip: ClipId) fails Refusal {
   // **Jump.**
   claim succeeds == rules.lists(old @order, clip)
@@ -414,8 +415,17 @@ export fn Playout.cue(edit self, clip: ClipId) fails Refusal {
     rules.keeps_place(old @order, @order) and rules.next_up(@order) == rules.next_up(old @order)
   }
 
+  shown = @readiness(clip)
   @order.jump_to(clip)
-  @forget_failures(clip)
+  if shown is :failed {
+    for edit channel in @channels { channel.failed_clips.clear() }
+  } else {
+    @forget_failures(clip)
+  }
+}
+
+fn Playout.readiness(self, clip: ClipId) -> board.Readiness fails Refusal {
+  board.readiness(@order.get(clip), @order.start_frame(clip), @channels, @margin)
 }
 
 fn Playout.forget_failures(edit self, clip: ClipId) {
@@ -496,8 +506,7 @@ export fn Playout.play(edit self, clip: ClipId) -> Roll fails Refusal {
     chosen == clip or rules.chosen_clip(@order) == chosen
   }
 
-  shown = board.readiness(@order.get(clip), @order.start_frame(clip), @channels, @margin)
-  :ready(route) = shown else fail :not_ready
+  :ready(route) = @readiness(clip) else fail :not_ready
 
   @order.advance_past(clip)
   for edit channel in @channels {
