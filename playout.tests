@@ -1132,3 +1132,39 @@ test "cueing a clip that's given up but is loading again forgets only its own fa
   playout.cue(1)
   expect playout.shown_as(:failed) == [2]
 }
+
+test "a cued recording keeps its load however far its frames fall" {
+  (start_frame, at_first, fallen, at_last) = each((0, 100, 0, 100), (125, 200, 100, 175))
+  var playout = show_of(5)
+  playout.report_media(1, :recording(at_first))
+  playout.set_start_frame(1, start_frame)
+  playout.cue(1)
+  _ = playout.settle()
+  playout.report_media(1, :recording(fallen))
+  expect playout.drain().is_empty() and playout.status(1).readiness == :needs_frames
+  playout.report_media(1, :recording(at_last))
+  expect describe([playout.take().main]) == "play 1 on 0"
+}
+
+test "a recording's mirror keeps its turn through a fall, and so does a standby or a later clip" {
+  var playout = show_of(9)
+  clip = each(1, 2)
+  playout.set_important(clip, true)
+  playout.set_standby(clip, each(false, true))
+  _ = if each(false, true) { playout.settle() } else { playout.drain() }
+  playout.report_media(clip, :recording(0))
+  expect playout.drain().is_empty()
+}
+
+test "a recording whose frames have fallen still gives way in its turn, and gets no new load" {
+  var playout = show_of(3)
+  playout.set_important(3, true)
+  expect describe(playout.settle()) == "load 1 on 0, load 2 on 2, load 3 on 1, load 3 on 3"
+  playout.report_media(3, :recording(0))
+  playout.insert_clip(1, plain_clip(9))
+  expect describe(playout.settle()) == "load 9 on 3"
+  playout.remove_clip(9)
+  expect describe(playout.settle()) == "release 9 on 3"
+  playout.report_media(3, :recording(1))
+  expect describe(playout.settle()) == "load 3 on 3"
+}
