@@ -68,6 +68,10 @@ pub fn next_assignment(order: RunningOrder, channels: [Channel]) -> Assignment? 
     }
   }
 
+  claim if result is some(chosen) {
+    rules.is_in_turn(chosen.clip, chosen.channel, order, channels)
+  }
+
   needs = ranked_needs(order, channels)
   cued_id = order.cued()
   held = List.filled_by(channels.size, id => rank_held(needs, cued_id, channels, id))

@@ -829,6 +829,11 @@ export fn Playout.next_instruction(edit self) -> Instruction? {
     rules.holds_cued_clip_soundly(@order, @channels)
   }
 
+  // **Turn.**
+  claim if result is some(sent) and sent.action is :load {
+    rules.is_in_turn(sent.clip, sent.channel, @order, old @channels)
+  }
+
   // **Standby.**
   claim every clip in @order.clips {
     if rules.holds_standby(clip, @order, old @channels)

@@ -253,6 +253,34 @@ pub spec fn keeps_place(before: RunningOrder, after: RunningOrder) -> Bool {
   after.place == before.place and after.is_pinned == before.is_pinned
 }
 
+// A clip's turn for a channel, which is lower the more urgent it is. Its frames play no part.
+pub spec fn turn(clip: Int, order: RunningOrder) -> Int {
+  position = order.clips.find_where(entry => entry.id == clip) else return last_turn(order)
+  if cued_clip(order)?.id == clip { return 0 }
+  if next_up(order)?.id == clip { return 1 }
+  if order.standbys.has(clip) { return 2 + position }
+  if position >= order.place { 2 + order.clips.size + position } else { last_turn(order) }
+}
+
+// The turn that's shared by the clips that the show has passed.
+pub spec fn last_turn(order: RunningOrder) -> Int { 2 + 2 * order.clips.size }
+
+pub spec fn has_room_for_mirrors(channels: [Channel]) -> Bool {
+  channels.count(channel => channel.is_online) >= 3
+}
+
+// A load of the clip on channel `target` replaces no copy but a less urgent clip's, or a spare. A
+// second copy is spare if its clip isn't important, or there's no room for mirrors.
+pub spec fn is_in_turn(clip: Int, target: Int, order: RunningOrder, channels: [Channel]) -> Bool {
+  0 <= target < channels.size and every held in order.clips {
+    if preloads(channels[target], held.id) {
+      is_second = any id in 0..channels.size { id != target and preloads(channels[id], held.id) }
+      turn(clip, order) < turn(held.id, order)
+        or (is_second and not (held.is_important and has_room_for_mirrors(channels)))
+    }
+  }
+}
+
 // The clip is cued, or next up, or a standby that's before this one in the running order.
 pub spec fn outranks_standby(clip: Int, standby: Int, order: RunningOrder) -> Bool {
   is_earlier = any b in 0..order.clips.size {
@@ -264,11 +292,9 @@ pub spec fn outranks_standby(clip: Int, standby: Int, order: RunningOrder) -> Bo
     or (order.standbys.has(clip) and is_earlier)
 }
 
-// The clip is a standby that has something to load, and is loading or loaded.
+// The clip is a standby that's loading or loaded.
 pub spec fn holds_standby(clip: Clip, order: RunningOrder, channels: [Channel]) -> Bool {
-  order.standbys.has(clip.id)
-    and clip.media is not :recording(0)
-    and any channel in channels { preloads(channel, clip.id) }
+  order.standbys.has(clip.id) and any channel in channels { preloads(channel, clip.id) }
 }
 
 // The cued clip if it can be played, and otherwise the first standby that can.
@@ -282,10 +308,10 @@ pub spec fn clip_to_take(order: RunningOrder, channels: [Channel], margin: Int) 
   )?.id
 }
 
-// The cued clip has something to load, and is loading or loaded.
+// The cued clip is loading or loaded.
 pub spec fn holds_cued_clip(order: RunningOrder, channels: [Channel]) -> Bool {
   clip = cued_clip(order) else return false
-  clip.media is not :recording(0) and any channel in channels { preloads(channel, clip.id) }
+  any channel in channels { preloads(channel, clip.id) }
 }
 
 // The clip is confirmed here, or is loading on a channel that isn't failing.
@@ -295,7 +321,7 @@ pub spec fn has_sound_copy(channel: Channel, clip: Int) -> Bool {
 
 pub spec fn holds_cued_clip_soundly(order: RunningOrder, channels: [Channel]) -> Bool {
   clip = cued_clip(order) else return false
-  clip.media is not :recording(0) and any channel in channels { has_sound_copy(channel, clip.id) }
+  any channel in channels { has_sound_copy(channel, clip.id) }
 }
 
 // The cued clip has something to load, and is on no channel, though one could take it.

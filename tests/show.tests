@@ -142,14 +142,14 @@ fn Truck.send(edit self, instruction: Instruction) {
   @pending.push(Pending { instruction, generation: deck.generation })
 }
 
-// A clip only takes the last copy of a wanted one if it comes first, and is cued or not given
-// up.
+// A clip only takes a copy that's wanted if it comes first, and is cued or not given up. That goes
+// for a mirror too, while three channels are online.
 fn Truck.expect_fair_load(self, load: Instruction) {
   wanted = @wanted()
   for position, other in wanted {
-    if @clips[other].media == :recording(0) { continue }
     if not @decks[load.channel].is_preloading(other) { continue }
-    if @decks.count(deck => deck.is_preloading(other)) > 1 { continue }
+    wants_mirror = @clips[other].is_important and @decks.count(deck => deck.is_online) >= 3
+    if @decks.count(deck => deck.is_preloading(other)) > 1 and not wants_mirror { continue }
 
     expect wanted[..position].has(load.clip)
     expect @cued() == load.clip or not @is_given_up(load.clip)
@@ -536,8 +536,8 @@ fn Truck.expect_good_plan(self) {
   var spare = @decks.filter(deck => deck.is_available())
   for id in wanted {
     clip = @clips[id]
-    if clip.media == :recording(0) { continue }
     spare.retain(deck => not deck.is_preloading(clip.id))
+    if clip.media == :recording(0) { continue }
 
     // Until it's cued, a clip that's given up only takes a channel that no wanted clip is on.
     var usable = spare.filter(deck => not deck.failures.has(clip.id))
