@@ -13,13 +13,14 @@
 7. **Restart.** An answer to a ticket below a Playout's first never changes what it shows or does.
 8. **Failed.** A clip is shown as failed only when it's given up.
 9. **Failing.** The cued clip is never sent to a failing channel while another could take it.
-10. **Standby.** A standby that has frames loses its last copy to a load only for the cued clip, the one next up, an earlier standby, or a mirror of one of those.
+10. **Standby.** A standby loses its last copy to a load only for the cued clip, the one next up, an earlier standby, or a mirror of one of those.
 11. **Place.** Playing or cueing a standby never changes which clip is next up.
 12. **Take.** Take plays something exactly when the cued clip or a standby is ready.
 13. **No waste.** With no news in between, no channel is sent two instructions.
 14. **Start frame.** A clip is only ever started from the start frame that it has at that moment.
 15. **No start frames.** A show in which no start frame is set behaves exactly as if there were no such call.
 16. **Trying again.** Straight after the director cues a clip that's shown as failed, no clip is shown as failed or retrying.
+17. **Turn.** A fall in a recording's frames never gives its channel to a less urgent clip.
 
 ## Other rules
 - Clips get channels in this order: the cued clip, the one next up, the standbys in running order, and the rest from the place on. Each mirror comes straight after its own clip. With fewer than three channels online, every clip comes before any mirror.
@@ -43,7 +44,7 @@
 - Changing a clip's start frame ends its copies that are loading or loaded, even one whose still frame is on air, and forgets its failures. A copy that's playing plays on. Setting the frame that it already has changes nothing.
 - Failed loads at a bad start frame count toward a channel's failing like any others, and changing the frame doesn't take them back.
 - A recording that stalls after its clip has started plays on, and the director is warned. Frames played count from where that copy started, whatever the clip's start frame is by then.
-- A recording isn't loaded until it has a frame, which needn't be its start frame. It keeps its load if its frames then fall, even to none, so a new take has to be removed and inserted again.
+- A recording isn't loaded until it has a frame, which needn't be its start frame. However far its frames then fall, the copies that it has keep their turn, the mirror too, so a new take has to be removed and inserted again. They still give way to a more urgent clip, and aren't replaced until it can be loaded again.
 - A clip isn't tried again on a channel where it failed until the director cues or plays it, or cues any clip that's shown as failed, or until its start frame changes, its recording gets the margin past its start frame or is completed, or that channel has been offline.
 - A clip is *given up* only while it has failures on record on two different servers, or has some and they cover every online channel. Until then it keeps its place in the order of loading, as does its mirror, and may push out a later clip. While it's given up, it doesn't push out a standby or an upcoming clip unless it's the cued clip. Being a standby or next up isn't enough.
 - A clip with a failure on record and no copy loading or loaded is shown as failed if it's given up, and otherwise as retrying. That includes one that's before the place, or has no channel to go to for now.

@@ -115,9 +115,10 @@ A clip has a *copy* on each channel where it's loading or loaded, and waiting to
 - **Jump.**
   - The clip that the director jumps to stays cued until it's played or removed, another is cued, or a clip that isn't a standby is played.
   - If the cued clip has no copy, the very next instruction loads it. The exceptions are that it has no frames, or that every channel is on air, playing, offline or has a failure of it on record.
-  - While it has frames, no instruction takes its last copy. Once it's ready, no instruction stops it being ready.
+  - No instruction takes its last copy. Once it's ready, no instruction stops it being ready.
   - A channel only counts as playing once it's told to play, and as offline or failed once that's reported. One that's reported offline and then back has no failures against it.
-- **Standby.** A standby that has frames loses its last copy to a load only for the cued clip, the one next up, an earlier standby, or a mirror of one of those. No release takes it. It isn't proved that a ready standby stays ready, since a copy that's still loading counts here.
+- **Turn.** A load only replaces a copy of a less urgent clip, in the order that's given under Standbys. Frames play no part in that order, so a fall in a recording's frames never gives its channel to a less urgent clip. The one exception is a second copy, which any clip may take if it's of a clip that isn't important, or if fewer than three channels are online.
+- **Standby.** A standby loses its last copy to a load only for the cued clip, the one next up, an earlier standby, or a mirror of one of those. No release takes it. It isn't proved that a ready standby stays ready, since a copy that's still loading counts here.
 - **Marks.** `set_standby` changes that clip's mark alone, and repeating it changes nothing. The only other call that changes a mark is removing its clip, so an id that's used again isn't a standby.
 - **Place.** Playing or cueing a standby never changes the show's place, or which clip is next up. Marking or unmarking a clip leaves the place too, except that unmarking the cued standby moves the place to it.
 - **Take.** Take plays something exactly when the cued clip or a standby is ready. That's the cued clip if it's ready, and otherwise the first ready standby. It answers and acts exactly as `play` of that clip would.
@@ -133,7 +134,7 @@ A clip has a *copy* on each channel where it's loading or loaded, and waiting to
 - **Failing.**
   - A channel is shown as failing exactly when three or more of its loads have been reported failed since it last had one confirmed or was offline. A failed play doesn't count, and nor does a report that's ignored.
   - The cued clip, or its mirror, is only loaded on a failing channel if every channel that could take it is failing.
-  - While the cued clip has frames, no instruction takes its last good copy. A good copy is one that's confirmed, or is on a channel that isn't failing.
+  - No instruction takes the cued clip's last good copy. A good copy is one that's confirmed, or is on a channel that isn't failing.
 - **Refusals.** A refused call changes nothing. A call is refused exactly when an id or a number is bad, the clip to play isn't ready, or there's nothing to take.
 - No index is out of range, no sum overflows apart from the counts of tickets and failed loads, and `play` and `take` never panic.
 

@@ -161,95 +161,131 @@ fn puts_mirrors_last(channels: [Channel]) -> Bool {
   channels.count(channel => channel.is_online) < channels_for_mirroring
 }
 
-// Returns the show's needs, with the most urgent first: those of the cued clip, the one next up,
-// the standbys, and then the rest from the place on.
+// Returns the show's needs, with the most urgent first.
 fn ranked_needs(order: RunningOrder, channels: [Channel]) -> List<Need> {
   claim every need in result { rules.lists(order, need.clip) }
-  claim if rules.cued_clip(order) is some(cued) and cued.media.can_load() {
+  claim if rules.cued_clip(order) is some(cued) and needs_copy(cued, channels) {
     result.first() == Need { clip: cued.id, is_mirror: false }
   }
 
   claim if rules.cued_clip(order) is some(cued) {
     every rank, need in result {
       if need.clip == cued.id {
-        cued.media.can_load()
-          and (rank <= 1 or channels.count(channel => channel.is_online) < channels_for_mirroring)
+        needs_copy(cued, channels) and (rank <= 1 or not rules.has_room_for_mirrors(channels))
       }
     }
   }
 
-  claim has_standbys(result, order.clips, order)
-  claim puts_standbys_in_turn(result, order)
+  claim covers_turns(result, rules.last_turn(order), order, channels)
+  claim are_in_turn(result, order, rules.has_room_for_mirrors(channels))
 
-  var needs = List<Need>()
-  if order.cued_standby is some(id)
-      and order.clips.first_where(each => each.id == id) is some(clip) {
-    add_needs(edit needs, clip)
-  }
-
-  upcoming = order.upcoming()
-  if upcoming.first() is some(next_up) { add_needs(edit needs, next_up) }
-
-  if not order.standbys.is_empty() {
-    for at, clip in order.clips {
-      // Every need so far outranks the standbys that are still to be added.
-      invariant every need in needs {
-        rules.cued_clip(order)?.id == need.clip
-          or rules.next_up(order)?.id == need.clip
-          or (order.standbys.has(need.clip)
-            and any before in 0..at { order.clips[before].id == need.clip })
-      }
-
-      if order.is_standby(clip.id) and order.cued_standby != clip.id { add_needs(edit needs, clip) }
-    }
-  }
-
-  for at, clip in upcoming {
-    invariant puts_cued_clip_first(needs, order)
-    invariant puts_standbys_in_turn(needs, order)
-
-    if at > 0 and not order.is_standby(clip.id) { add_needs(edit needs, clip) }
-  }
-
+  var needs = needs_by_clip(order, channels)
   if puts_mirrors_last(channels) { needs.sort_by(need => need.is_mirror) }
   needs
 }
 
-spec fn puts_cued_clip_first(needs: [Need], order: RunningOrder) -> Bool {
-  cued = rules.cued_clip(order) else return true
-  every rank, need in needs {
-    if need.clip == cued.id { cued.media.can_load() and rank <= 1 }
-  }
-}
+// Returns the needs of the cued clip, the one next up, the standbys, and then the rest from the
+// place on.
+fn needs_by_clip(order: RunningOrder, channels: [Channel]) -> List<Need> {
+  claim every need in result { rules.lists(order, need.clip) }
+  claim puts_cued_clip_first(result, order, channels)
+  claim covers_turns(result, rules.last_turn(order), order, channels)
+  claim are_in_turn(result, order, true)
 
-spec fn has_standbys(needs: [Need], clips: [Clip], order: RunningOrder) -> Bool {
-  every clip in clips {
-    if order.standbys.has(clip.id) and clip.media.can_load() {
-      needs.has(Need { clip: clip.id, is_mirror: false })
+  proof turns_follow_positions(order)
+
+  var needs = List<Need>()
+  if order.cued_standby is some(id)
+      and order.clips.first_where(each => each.id == id) is some(clip) {
+    add_needs(edit needs, clip, channels)
+  }
+
+  upcoming = order.upcoming()
+  if upcoming.first() is some(next_up) { add_needs(edit needs, next_up, channels) }
+
+  if not order.standbys.is_empty() {
+    for at, clip in order.clips {
+      invariant puts_cued_clip_first(needs, order, channels)
+      invariant covers_turns(needs, 2 + at, order, channels)
+      invariant are_in_turn(needs, order, true)
+
+      if order.is_standby(clip.id) and order.cued_standby != clip.id {
+        add_needs(edit needs, clip, channels)
+      }
     }
   }
+
+  for at, clip in upcoming {
+    invariant puts_cued_clip_first(needs, order, channels)
+    invariant covers_turns(needs, rules.last_turn(order) - upcoming.size + at, order, channels)
+    invariant are_in_turn(needs, order, true)
+
+    if at > 0 and not order.is_standby(clip.id) { add_needs(edit needs, clip, channels) }
+  }
+
+  needs
 }
 
-spec fn puts_standbys_in_turn(needs: [Need], order: RunningOrder) -> Bool {
+proof fn turns_follow_positions(order: RunningOrder) {
+  claim every position, clip in order.clips {
+    order.clips.find_where(entry => entry.id == clip.id) == position
+  }
+}
+
+spec fn needs_copy(clip: Clip, channels: [Channel]) -> Bool {
+  clip.media.can_load() or any channel in channels { rules.preloads(channel, clip.id) }
+}
+
+spec fn puts_cued_clip_first(needs: [Need], order: RunningOrder, channels: [Channel]) -> Bool {
+  cued = rules.cued_clip(order) else return true
+  (if needs_copy(cued, channels) { needs.first() == Need { clip: cued.id, is_mirror: false } })
+    and every rank, need in needs {
+      if need.clip == cued.id { needs_copy(cued, channels) and rank <= 1 }
+    }
+}
+
+// The needs are those of the clips whose turns are before `end`, and take in all of their copies.
+spec fn covers_turns(needs: [Need], end: Int, order: RunningOrder, channels: [Channel]) -> Bool {
+  (every need in needs { rules.turn(need.clip, order) < end }) and every clip in order.clips {
+    if rules.turn(clip.id, order) < end { covers_copies(needs, clip, channels) }
+  }
+}
+
+spec fn covers_copies(needs: [Need], clip: Clip, channels: [Channel]) -> Bool {
+  has_copy = any channel in channels { rules.preloads(channel, clip.id) }
+  has_mirror = clip.is_important and not rules.has_one_copy_at_most(clip.id, channels)
+  (if has_copy { needs.has(Need { clip: clip.id, is_mirror: false }) })
+    and if has_mirror { needs.has(Need { clip: clip.id, is_mirror: true }) }
+}
+
+spec fn are_in_turn(needs: [Need], order: RunningOrder, includes_mirrors: Bool) -> Bool {
   every rank, need in needs {
-    if order.standbys.has(need.clip) and not need.is_mirror {
+    if includes_mirrors or not need.is_mirror {
       every earlier in 0..rank {
-        rules.outranks_standby(needs[earlier].clip, need.clip, order)
+        rules.turn(needs[earlier].clip, order) <= rules.turn(need.clip, order)
       }
     }
   }
 }
 
-fn add_needs(edit needs: List<Need>, clip: Clip) {
-  if not clip.media.can_load() { return }
-  needs.push(Need { clip: clip.id, is_mirror: false })
-  if clip.is_important { needs.push(Need { clip: clip.id, is_mirror: true }) }
+// A clip that can't be loaded needs just the copies that it has, so they keep their turn and no
+// other is due.
+fn add_needs(edit needs: List<Need>, clip: Clip, channels: [Channel]) {
+  claim covers_copies(needs, clip, channels)
+  claim (needs.size > (old needs).size) == needs_copy(clip, channels)
+
+  copies = if clip.media.can_load() { 2 } else { count_copies(clip.id, channels) }
+  if copies >= 1 { needs.push(Need { clip: clip.id, is_mirror: false }) }
+  if copies >= 2 and clip.is_important { needs.push(Need { clip: clip.id, is_mirror: true }) }
 }
 
 // Whether this is the next copy that its clip lacks.
 fn is_due(need: Need, channels: [Channel]) -> Bool {
-  copies = channels.count(channel => channel.preloaded_clip() == need.clip)
-  copies == if need.is_mirror { 1 } else { 0 }
+  count_copies(need.clip, channels) == if need.is_mirror { 1 } else { 0 }
+}
+
+fn count_copies(clip: ClipId, channels: [Channel]) -> Int {
+  channels.count(channel => channel.preloaded_clip() == clip)
 }
 
 // The rank of the need that a channel meets. A clip that the director skipped comes after every

@@ -1168,3 +1168,22 @@ test "a recording whose frames have fallen still gives way in its turn, and gets
   playout.report_media(3, :recording(1))
   expect describe(playout.settle()) == "load 3 on 3"
 }
+
+test "with two channels, a recording whose frames have fallen causes no wasted load" {
+  var playout = show_of(3, [1, 2])
+  playout.set_important(1, true)
+  fallen = each(2, 3)
+  playout.report_media(fallen, :recording(0))
+  for edit channel in playout.channels {
+    channel.failed_clips = each<List<ClipId>>([], [2], [3], [2, 3])
+  }
+
+  edit holder = playout.channels[each(0, 1)]
+  holder.load = Load { clip: fallen, ticket: 0, stage: :loaded }
+  holder.forget_failure(fallen)
+  playout.channels[each(0, 1)].played_last = each(false, true)
+  playout.channels[each(0, 1)].failed_loads = each(0, 3)
+  sent = playout.drain()
+  expect Set.of(sent.map(instruction => instruction.channel)).size == sent.size
+  expect sent.all(instruction => instruction.clip != fallen)
+}
