@@ -1187,3 +1187,33 @@ test "with two channels, a recording whose frames have fallen causes no wasted l
   expect Set.of(sent.map(instruction => instruction.channel)).size == sent.size
   expect sent.all(instruction => instruction.clip != fallen)
 }
+
+test "a replay isn't loaded until its start frame is recorded, and leaves the standby alone" {
+  var playout = show_of(6)
+  playout.set_standby(6, true)
+  _ = playout.settle()
+  _ = playout.put_on_air(1)
+  playout.insert_clip(1, Clip { ..plain_clip(7), media: :recording(10) })
+  playout.set_start_frame(7, 125)
+  playout.cue(7)
+  for frames in [10, 125] {
+    playout.report_media(7, :recording(frames))
+    expect playout.drain().is_empty() and playout.status(7).readiness == :waiting
+    expect playout.describe_ready() == "2 on 1, 3 on 3, 6 on 2"
+  }
+
+  playout.report_media(7, :recording(126))
+  expect describe(playout.settle()) == "load 7 on 3"
+  expect playout.status(7).readiness == :needs_frames
+  expect describe([playout.take().main]) == "play 6 on 2"
+}
+
+test "a standby waits for its start frame too, unless it's completed without it" {
+  var playout = show_of(1)
+  playout.set_standby(1, true)
+  playout.set_start_frame(1, 125)
+  playout.report_media(1, :recording(125))
+  expect playout.drain().is_empty()
+  playout.report_media(1, each(Media.recording(126), :complete))
+  expect describe_frames(playout.drain()) == "load 1 on 0 at 125"
+}
