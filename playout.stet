@@ -783,6 +783,13 @@ export fn Playout.next_instruction(edit self) -> Instruction? {
     sent.start_frame == rules.start_frame(@order, sent.clip)
   }
 
+  // **Recorded.** No server is asked for a frame that isn't there yet.
+  claim if result is some(sent) and sent.action is :load {
+    any clip in @order.clips {
+      clip.id == sent.clip and rules.has_frame(clip, sent.start_frame)
+    }
+  }
+
   // **Instructions.**
   claim if result is some(sent) and sent.action is :load {
     not (old @channels)[sent.channel].failed_clips.has(sent.clip)

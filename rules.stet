@@ -66,6 +66,11 @@ pub spec fn start_frame(order: RunningOrder, clip: Int) -> Int {
   if order.start_frames.has(clip) { order.start_frames[clip] } else { 0 }
 }
 
+// The clip is complete, or this frame of it has been recorded. Frames count from 0.
+pub spec fn has_frame(clip: Clip, frame: Int) -> Bool {
+  if clip.media is :recording(frames) { frames >= frame + 1 } else { true }
+}
+
 pub spec fn is_long_enough(clip: Clip, start: Int, margin: Int) -> Bool {
   if clip.media is :recording(frames) { frames >= start + margin } else { true }
 }
@@ -324,10 +329,10 @@ pub spec fn holds_cued_clip_soundly(order: RunningOrder, channels: [Channel]) ->
   any channel in channels { has_sound_copy(channel, clip.id) }
 }
 
-// The cued clip has something to load, and is on no channel, though one could take it.
+// The cued clip has its start frame, and is on no channel, though one could take it.
 pub spec fn starves_cued_clip(order: RunningOrder, channels: [Channel]) -> Bool {
   clip = cued_clip(order) else return false
-  clip.media is not :recording(0)
+  has_frame(clip, start_frame(order, clip.id))
     and (every channel in channels { not preloads(channel, clip.id) })
     and any channel in channels {
       channel.is_online and not is_live(channel) and not channel.failed_clips.has(clip.id)

@@ -101,9 +101,14 @@ fn Truck.is_long_enough(self, clip: Clip) -> Bool {
   not (clip.media is :recording(frames) and frames - @start_frames[clip.id] < margin)
 }
 
+fn Truck.has_start_frame(self, clip: Clip) -> Bool {
+  not (clip.media is :recording(frames) and @start_frames[clip.id] >= frames)
+}
+
 fn Truck.send(edit self, instruction: Instruction) {
   if instruction.action == :load {
     expect @wanted().has(instruction.clip)
+    expect @has_start_frame(@clips[instruction.clip])
     @expect_fair_load(instruction)
     @expect_no_needless_wait(instruction)
   }
@@ -119,7 +124,6 @@ fn Truck.send(edit self, instruction: Instruction) {
     :load => {
       expect deck.is_available()
       expect not deck.failures.has(instruction.clip)
-      expect @clips[instruction.clip].media != :recording(0)
       deck.replace(instruction.clip)
       deck.last_load = instruction
       @loads.push(Pending { instruction, generation: deck.generation })
@@ -537,7 +541,7 @@ fn Truck.expect_good_plan(self) {
   for id in wanted {
     clip = @clips[id]
     spare.retain(deck => not deck.is_preloading(clip.id))
-    if clip.media == :recording(0) { continue }
+    if not @has_start_frame(clip) { continue }
 
     // Until it's cued, a clip that's given up only takes a channel that no wanted clip is on.
     var usable = spare.filter(deck => not deck.failures.has(clip.id))
