@@ -1,7 +1,7 @@
 # Notes
 
 ## Open questions
-- **Should a recording's load wait until its start frame has been recorded?** Here it doesn't: it's loaded once it has any frame, since a frame that a server can't start at is "a failed load like any other". So it can be shown as failed, and count against the channels that it tried, until it's the margin past its start frame and is tried again. The alternative is to show it as waiting and give it no channel until then, even if it's cued, which would be a new exception to rule 6.
+None.
 
 ## Rules that must always hold
 1. **On air.** A channel that is on air is never loaded with another clip, or released.
@@ -9,7 +9,7 @@
 3. **Recording.** A clip that is still recording starts only when enough frames are safely ahead of its start frame.
 4. **Consecutive.** The next clip never takes the channel of a clip that is still playing.
 5. **Mirror.** A clip's mirror is never on the same server as its main copy, and a confirmed one is shown and played with it.
-6. **Jump.** Wherever the director jumps, that clip gets a channel if any is free to take it.
+6. **Jump.** Wherever the director jumps, that clip gets a channel if any is free to take it, once its start frame has been recorded.
 7. **Restart.** An answer to a ticket below a Playout's first never changes what it shows or does.
 8. **Failed.** A clip is shown as failed only when it's given up.
 9. **Failing.** The cued clip is never sent to a failing channel while another could take it.
@@ -21,6 +21,7 @@
 15. **No start frames.** A show in which no start frame is set behaves exactly as if there were no such call.
 16. **Trying again.** Straight after the director cues a clip that's shown as failed, no clip is shown as failed or retrying.
 17. **Turn.** A fall in a recording's frames never gives its channel to a less urgent clip.
+18. **Recorded.** No load is sent for a recording whose start frame hasn't been recorded.
 
 ## Other rules
 - Clips get channels in this order: the cued clip, the one next up, the standbys in running order, and the rest from the place on. Each mirror comes straight after its own clip. With fewer than three channels online, every clip comes before any mirror.
@@ -44,7 +45,8 @@
 - Changing a clip's start frame ends its copies that are loading or loaded, even one whose still frame is on air, and forgets its failures. A copy that's playing plays on. Setting the frame that it already has changes nothing.
 - Failed loads at a bad start frame count toward a channel's failing like any others, and changing the frame doesn't take them back.
 - A recording that stalls after its clip has started plays on, and the director is warned. Frames played count from where that copy started, whatever the clip's start frame is by then.
-- A recording isn't loaded until it has a frame, which needn't be its start frame. However far its frames then fall, the copies that it has keep their turn, the mirror too, so a new take has to be removed and inserted again. They still give way to a more urgent clip, and aren't replaced until it can be loaded again.
+- A recording isn't loaded until it has its start frame, even if it's cued or a standby, and no channel is saved for it. A complete clip is loaded at any start frame.
+- However far a recording's frames fall, the copies that it has keep their turn, the mirror too, so a new take has to be removed and inserted again. They still give way to a more urgent clip, and aren't replaced until its start frame is there again.
 - A clip isn't tried again on a channel where it failed until the director cues or plays it, or cues any clip that's shown as failed, or until its start frame changes, its recording gets the margin past its start frame or is completed, or that channel has been offline.
 - A clip is *given up* only while it has failures on record on two different servers, or has some and they cover every online channel. Until then it keeps its place in the order of loading, as does its mirror, and may push out a later clip. While it's given up, it doesn't push out a standby or an upcoming clip unless it's the cued clip. Being a standby or next up isn't enough.
 - A clip with a failure on record and no copy loading or loaded is shown as failed if it's given up, and otherwise as retrying. That includes one that's before the place, or has no channel to go to for now.

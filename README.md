@@ -62,7 +62,7 @@ Your program has to:
 - Use a Playout from one thread at a time.
 - Give each Playout a first ticket, from 1 to 2^53, that's above every ticket from before a restart. The time in microseconds since 1970 will do, so long as the clock isn't set back between runs. If it may be, save a number that's above every ticket you've sent, and start from that. Without a first ticket they count from 1, and a late answer to an earlier Playout can show the wrong clip as ready.
 
-A bad id or number throws `playout::Refused`, and changes nothing. NOTES.md has the finer rules and the open questions.
+A bad id or number throws `playout::Refused`, and changes nothing. NOTES.md has the finer rules.
 
 ## Standbys
 A *standby* is a filler or a slate that's kept loaded, to cut to when something goes wrong. Any clip in the running order can be one:
@@ -94,7 +94,7 @@ Changing it ends the clip's copies that are loading or loaded, so **the clip isn
 
 An unknown id is refused, and so is a negative frame, as `bad_frame_count`. If a server can't start at a frame, report that load as failed.
 
-A recording needs the margin **past its start frame**, so with a margin of 50, one that starts at 125 is ready at 175 frames. It's loaded as soon as it has any frame, and if that fails, it's tried again at 175. `report_media` still counts all of a clip's frames, while `report_played` counts only those that the channel has played since it started.
+A recording needs the margin **past its start frame**, so with a margin of 50, one that starts at 125 is ready at 175 frames. It's loaded once its start frame has been recorded, at 126 frames, and not before, even if it's cued or a standby. If that load fails, it's tried again at 175. `report_media` still counts all of a clip's frames, while `report_played` counts only those that the channel has played since it started.
 
 ## Failures
 A clip whose load fails is tried on another channel. Once it has failed on two servers, or on every online channel, it's shown as *failed*. A short storage outage can do that to the whole show, and **the library can't tell when an outage is over**. The way to try again is to cue any clip that's shown as failed, which forgets every clip's failures. Cueing any other clip forgets just its own. Neither changes which channels are failing.
@@ -109,12 +109,13 @@ A clip has a *copy* on each channel where it's loading or loaded, and waiting to
 - **Ready.** A clip is shown as ready, and can be played, only on a channel whose latest load was of that clip and has been confirmed. A load is over once it's replaced or reported failed, its channel goes offline, or its clip is played, removed or given another start frame. No later confirmation brings it back, so a clip that has been played, or an id that's used again, needs a new load.
 - **Restart.** Tickets count up from the first. A report about a lower one changes nothing.
 - **Recording.** A confirmed clip is ready, and can be started, exactly when it's complete or has at least the margin of frames from its start frame on. That's judged by what `insert_clip` or the latest `report_media` said of it, which no other call changes.
+- **Recorded.** No load is sent for a recording whose start frame hasn't been recorded.
 - **Edits.** Each edit of the running order does what was asked, and leaves the other clips as they were, in the same order.
 - **Consecutive.** A channel that was told to play gets no other clip until that play is reported finished or failed. After that, keeping the next clip off it is only tested.
 - **Mirror.** A clip has two copies at most, and they're never on the same server. Nor are the main and mirror channels of a play. Once a ready clip's mirror is confirmed, it's shown, and it's started along with the main copy.
 - **Jump.**
   - The clip that the director jumps to stays cued until it's played or removed, another is cued, or a clip that isn't a standby is played.
-  - If the cued clip has no copy, the very next instruction loads it. The exceptions are that it has no frames, or that every channel is on air, playing, offline or has a failure of it on record.
+  - If the cued clip has no copy, the very next instruction loads it. The exceptions are that its start frame hasn't been recorded, or that every channel is on air, playing, offline or has a failure of it on record.
   - No instruction takes its last copy. Once it's ready, no instruction stops it being ready.
   - A channel only counts as playing once it's told to play, and as offline or failed once that's reported. One that's reported offline and then back has no failures against it.
 - **Turn.** A load only replaces a copy of a less urgent clip, in the order that's given under Standbys. Frames play no part in that order, so a fall in a recording's frames never gives its channel to a less urgent clip. The one exception is a second copy, which any clip may take if it's of a clip that isn't important, or if fewer than three channels are online.

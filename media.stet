@@ -9,9 +9,6 @@ pub type Media =
 
 pub fn Media.is_valid(self) -> Bool { not (self is :recording(frames) and frames < 0) }
 
-// A server has nothing to load until there's a first frame.
-pub fn Media.can_load(self) -> Bool { self != :recording(0) }
-
 // Whether it's safe to play on from this frame. A start frame plus the frames played since may not
 // fit in an Int.
 pub fn Media.has_enough_ahead(self, playhead: i128, margin: Int) -> Bool {

@@ -20,7 +20,7 @@ const channels_for_mirroring = 3
 pub fn next_assignment(order: RunningOrder, channels: [Channel]) -> Assignment? {
   claim if result is some(chosen) {
     0 <= chosen.channel < channels.size
-      and rules.lists(order, chosen.clip)
+      and rules.has_start_frame(order, chosen.clip)
       and rules.has_one_copy_at_most(chosen.clip, channels)
       and can_take(channels[chosen.channel], chosen.clip, channels)
   }
@@ -163,15 +163,16 @@ fn puts_mirrors_last(channels: [Channel]) -> Bool {
 
 // Returns the show's needs, with the most urgent first.
 fn ranked_needs(order: RunningOrder, channels: [Channel]) -> List<Need> {
-  claim every need in result { rules.lists(order, need.clip) }
-  claim if rules.cued_clip(order) is some(cued) and needs_copy(cued, channels) {
+  claim every need in result { is_met_or_loadable(need, order, channels) }
+  claim if rules.cued_clip(order) is some(cued) and needs_copy(cued, order, channels) {
     result.first() == Need { clip: cued.id, is_mirror: false }
   }
 
   claim if rules.cued_clip(order) is some(cued) {
     every rank, need in result {
       if need.clip == cued.id {
-        needs_copy(cued, channels) and (rank <= 1 or not rules.has_room_for_mirrors(channels))
+        needs_copy(cued, order, channels)
+          and (rank <= 1 or not rules.has_room_for_mirrors(channels))
       }
     }
   }
@@ -187,7 +188,7 @@ fn ranked_needs(order: RunningOrder, channels: [Channel]) -> List<Need> {
 // Returns the needs of the cued clip, the one next up, the standbys, and then the rest from the
 // place on.
 fn needs_by_clip(order: RunningOrder, channels: [Channel]) -> List<Need> {
-  claim every need in result { rules.lists(order, need.clip) }
+  claim every need in result { is_met_or_loadable(need, order, channels) }
   claim puts_cued_clip_first(result, order, channels)
   claim covers_turns(result, rules.last_turn(order), order, channels)
   claim are_in_turn(result, order, true)
@@ -197,30 +198,32 @@ fn needs_by_clip(order: RunningOrder, channels: [Channel]) -> List<Need> {
   var needs = List<Need>()
   if order.cued_standby is some(id)
       and order.clips.first_where(each => each.id == id) is some(clip) {
-    add_needs(edit needs, clip, channels)
+    add_needs(edit needs, clip, order, channels)
   }
 
   upcoming = order.upcoming()
-  if upcoming.first() is some(next_up) { add_needs(edit needs, next_up, channels) }
+  if upcoming.first() is some(next_up) { add_needs(edit needs, next_up, order, channels) }
 
   if not order.standbys.is_empty() {
     for at, clip in order.clips {
+      invariant every need in needs { is_met_or_loadable(need, order, channels) }
       invariant puts_cued_clip_first(needs, order, channels)
       invariant covers_turns(needs, 2 + at, order, channels)
       invariant are_in_turn(needs, order, true)
 
       if order.is_standby(clip.id) and order.cued_standby != clip.id {
-        add_needs(edit needs, clip, channels)
+        add_needs(edit needs, clip, order, channels)
       }
     }
   }
 
   for at, clip in upcoming {
+    invariant every need in needs { is_met_or_loadable(need, order, channels) }
     invariant puts_cued_clip_first(needs, order, channels)
     invariant covers_turns(needs, rules.last_turn(order) - upcoming.size + at, order, channels)
     invariant are_in_turn(needs, order, true)
 
-    if at > 0 and not order.is_standby(clip.id) { add_needs(edit needs, clip, channels) }
+    if at > 0 and not order.is_standby(clip.id) { add_needs(edit needs, clip, order, channels) }
   }
 
   needs
@@ -232,15 +235,22 @@ proof fn turns_follow_positions(order: RunningOrder) {
   }
 }
 
-spec fn needs_copy(clip: Clip, channels: [Channel]) -> Bool {
-  clip.media.can_load() or any channel in channels { rules.preloads(channel, clip.id) }
+spec fn is_met_or_loadable(need: Need, order: RunningOrder, channels: [Channel]) -> Bool {
+  copies = channels.count(channel => channel.preloaded_clip() == need.clip)
+  copies >= (if need.is_mirror { 2 } else { 1 }) or rules.has_start_frame(order, need.clip)
+}
+
+spec fn needs_copy(clip: Clip, order: RunningOrder, channels: [Channel]) -> Bool {
+  order.can_load(clip) or any channel in channels { rules.preloads(channel, clip.id) }
 }
 
 spec fn puts_cued_clip_first(needs: [Need], order: RunningOrder, channels: [Channel]) -> Bool {
   cued = rules.cued_clip(order) else return true
-  (if needs_copy(cued, channels) { needs.first() == Need { clip: cued.id, is_mirror: false } })
+  (if needs_copy(cued, order, channels) {
+    needs.first() == Need { clip: cued.id, is_mirror: false }
+  })
     and every rank, need in needs {
-      if need.clip == cued.id { needs_copy(cued, channels) and rank <= 1 }
+      if need.clip == cued.id { needs_copy(cued, order, channels) and rank <= 1 }
     }
 }
 
@@ -270,11 +280,11 @@ spec fn are_in_turn(needs: [Need], order: RunningOrder, includes_mirrors: Bool) 
 
 // A clip that can't be loaded needs just the copies that it has, so they keep their turn and no
 // other is due.
-fn add_needs(edit needs: List<Need>, clip: Clip, channels: [Channel]) {
+fn add_needs(edit needs: List<Need>, clip: Clip, order: RunningOrder, channels: [Channel]) {
   claim covers_copies(needs, clip, channels)
-  claim (needs.size > (old needs).size) == needs_copy(clip, channels)
+  claim (needs.size > (old needs).size) == needs_copy(clip, order, channels)
 
-  copies = if clip.media.can_load() { 2 } else { count_copies(clip.id, channels) }
+  copies = if order.can_load(clip) { 2 } else { count_copies(clip.id, channels) }
   if copies >= 1 { needs.push(Need { clip: clip.id, is_mirror: false }) }
   if copies >= 2 and clip.is_important { needs.push(Need { clip: clip.id, is_mirror: true }) }
 }

@@ -1035,8 +1035,9 @@ test "a start frame stays through refusals and moves, and goes when its clip is 
 test "a recording needs the margin ahead of its start frame" {
   var playout = show_of(1)
   playout.set_start_frame(1, 100)
-  playout.report_media(1, :recording(each(1, 50, 100, 149)))
+  playout.report_media(1, :recording(101))
   expect describe_frames(playout.settle()) == "load 1 on 0 at 100"
+  playout.report_media(1, :recording(each(1, 50, 100, 101, 149)))
   expect playout.status(1).readiness == :needs_frames
   expect playout.play(1) fails :not_ready
   expect playout.take() fails :nothing_ready
@@ -1070,12 +1071,12 @@ test "the warning about a recording counts from the frame that its playing copy 
 test "a recording that failed is tried again once it's the margin past its start frame" {
   var playout = show_of(1, [1]), loaded_at = List<Int>()
   playout.set_start_frame(1, 100)
-  for frames in [1, 50, 149, 150, 151] {
+  for frames in [1, 50, 100, 101, 149, 150, 151] {
     playout.report_media(1, :recording(frames))
     if not playout.work_through(_ => true).is_empty() { loaded_at.push(frames) }
   }
 
-  expect loaded_at == [1, 150]
+  expect loaded_at == [101, 150]
 }
 
 test "the largest start frame is accepted, and overflows nothing" {

@@ -71,6 +71,12 @@ pub spec fn has_frame(clip: Clip, frame: Int) -> Bool {
   if clip.media is :recording(frames) { frames >= frame + 1 } else { true }
 }
 
+pub spec fn has_start_frame(order: RunningOrder, clip: Int) -> Bool {
+  any entry in order.clips {
+    entry.id == clip and has_frame(entry, start_frame(order, clip))
+  }
+}
+
 pub spec fn is_long_enough(clip: Clip, start: Int, margin: Int) -> Bool {
   if clip.media is :recording(frames) { frames >= start + margin } else { true }
 }

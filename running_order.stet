@@ -49,6 +49,11 @@ pub fn RunningOrder.is_standby(self, id: ClipId) -> Bool {
 
 pub fn RunningOrder.start_frame(self, id: ClipId) -> Int { @start_frames.get(id) else 0 }
 
+// A server has nothing to load until the clip's start frame has been recorded.
+pub fn RunningOrder.can_load(self, clip: Clip) -> Bool {
+  if clip.media is :recording(frames) { frames > @start_frame(clip.id) } else { true }
+}
+
 // The clips from the one that's next up to the end, including any standbys among them.
 pub fn RunningOrder.upcoming(self) -> [Clip] {
   claim result.first() == rules.next_up(self)
