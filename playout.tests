@@ -1218,3 +1218,69 @@ test "a standby waits for its start frame too, unless it's completed without it"
   playout.report_media(1, each(Media.recording(126), :complete))
   expect describe_frames(playout.drain()) == "load 1 on 0 at 125"
 }
+
+test "a recording is tried again if its loads fail just after it gets the margin" {
+  var playout = show_of(1)
+  playout.set_important(1, true)
+  _ = playout.settle()
+  _ = playout.put_on_air(1)
+  playout.insert_clip(1, Clip { id: 2, media: :recording(130), is_important: true })
+  playout.set_start_frame(2, 125)
+  expect playout.drain().map(load => (load.ticket, load.channel)) == [(3, 1), (4, 3)]
+  playout.report_media(2, :recording(175))
+  for ticket in [3, 4] { playout.report_failed(ticket) }
+  expect playout.status(2).readiness == :waiting
+
+  _ = playout.settle()
+  roll = playout.take()
+  expect roll.mirror is some(mirror) and describe([roll.main, mirror]) == "play 2 on 1, play 2 on 3"
+}
+
+// Clip 1 has 20 frames, and ticket 1 is loading it on channel 3, which is the only one that's free.
+fn show_loading_a_recording() -> Playout {
+  var playout = show_of(1)
+  playout.report_media(1, :recording(20))
+  playout.report_on_air([0, 1, 2])
+  expect playout.drain().map(load => (load.ticket, load.channel)) == [(1, 3)]
+  playout
+}
+
+test "a recording is tried once more if its load fails just after it's completed" {
+  var playout = show_loading_a_recording()
+  playout.report_media(1, :complete)
+  playout.report_failed(1)
+  expect playout.drain().map(load => (load.ticket, load.channel)) == [(2, 3)]
+  playout.report_failed(2)
+  expect playout.status(1).readiness == :retrying
+  expect describe(playout.drain()) == "release 1 on 3"
+}
+
+test "a failure that's kept off a recording's record still counts against the channel" {
+  var playout = show_loading_a_recording()
+  playout.report_media(1, :recording(50))
+  playout.report_failed(1)
+  expect describe(playout.drain()) == "load 1 on 3"
+  playout.report_media(1, :complete)
+  playout.report_failed(2)
+  expect describe(playout.drain()) == "load 1 on 3" and playout.failing_channels() == []
+  playout.report_failed(3)
+  expect playout.failing_channels() == [3]
+}
+
+test "a load's failure goes on record if it was confirmed, or the recording only grew" {
+  var playout = show_loading_a_recording()
+  match each(0..3) {
+    0 => playout.report_media(1, :recording(49))
+    1 => {
+      playout.report_loaded(1)
+      playout.report_media(1, :complete)
+    }
+    else => {
+      playout.report_media(1, :complete)
+      playout.report_loaded(1)
+    }
+  }
+
+  playout.report_failed(1)
+  expect playout.status(1).readiness == :retrying
+}
