@@ -707,6 +707,35 @@ export fn Playout.report_failed(edit self, ticket: Ticket) {
   channel.set_stage(:spent)
 }
 
+// **Crossed reports.** An unconfirmed load's failure leaves the same record, and counts the same
+// against its channel, whether it's reported just before news of a recording or just after.
+pub proof fn failure_may_cross_news(playout: Playout, ticket: Ticket, clip: ClipId, media: Media) {
+  require every channel in playout.channels {
+    if channel.load?.ticket == ticket { rules.is_unconfirmed(channel) }
+  }
+
+  spec early = after_news(after_failure(playout, ticket), clip, media).channels
+  spec late = after_failure(after_news(playout, clip, media), ticket).channels
+  claim early.size == late.size and every id, channel in early {
+    channel.load == late[id].load
+      and channel.failed_loads == late[id].failed_loads
+      and every other: ClipId {
+        channel.failed_clips.has(other) == late[id].failed_clips.has(other)
+      }
+  }
+}
+
+fn after_failure(take playout: Playout, ticket: Ticket) -> Playout {
+  playout.report_failed(ticket)
+  playout
+}
+
+// A report that's refused changes nothing.
+fn after_news(take playout: Playout, clip: ClipId, media: Media) -> Playout {
+  playout.report_media(clip, media) catch _ {}
+  playout
+}
+
 // Reports that contact with a channel was lost or regained. When a server goes down, report each of
 // its channels. They all start online.
 export fn Playout.report_online(edit self, channel: ChannelId, is_online: Bool) fails Refusal {

@@ -26,6 +26,8 @@ type Deck {
   last_load: Instruction? = none,
   percent: Int = 0,
   frames_played: Int = 0,
+  // Its clip has got the margin, or been completed, since the load was sent.
+  has_outgrown_load: Bool = false,
   // The clips that mustn't be tried here for now.
   failures: Set<Int> = Set(),
   failed_loads: Int = 0,
@@ -69,6 +71,7 @@ fn Deck.replace(edit self, clip: Int?) {
   @generation += 1
   @percent = 0
   @frames_played = 0
+  @has_outgrown_load = false
 }
 
 fn Deck.is_preloading(self, clip: Int) -> Bool {
@@ -178,7 +181,10 @@ fn Truck.answer(edit self, pending: Pending, has_worked: Bool) {
   if not has_worked {
     @playout.report_failed(instruction.ticket)
     if is_current and deck.is_preloading(instruction.clip) {
-      deck.failures.add(instruction.clip)
+      if deck.activity == :confirmed or not deck.has_outgrown_load {
+        deck.failures.add(instruction.clip)
+      }
+
       deck.failed_loads += 1
     }
 
@@ -345,8 +351,14 @@ fn Truck.edit_order(edit self, edit rng: random.Rng) {
     else => {
       @playout.report_media(id, clip.media)
       @playout.set_important(id, clip.is_important)
-      if @is_long_enough(clip) and not @is_long_enough(@clips[id]) { @forgive(id) }
-      if clip.media == :complete and @clips[id].media != :complete { @forgive(id) }
+      gets_margin = @is_long_enough(clip) and not @is_long_enough(@clips[id])
+      if gets_margin or (clip.media == :complete and @clips[id].media != :complete) {
+        @forgive(id)
+        for edit deck in @decks {
+          if deck.is_preloading(id) { deck.has_outgrown_load = true }
+        }
+      }
+
       @clips[id] = clip
     }
   }
