@@ -48,6 +48,7 @@ None.
 - A recording isn't loaded until it has its start frame, even if it's cued or a standby, and no channel is saved for it. A complete clip is loaded at any start frame.
 - However far a recording's frames fall, the copies that it has keep their turn, the mirror too, so a new take has to be removed and inserted again. They still give way to a more urgent clip, and aren't replaced until its start frame is there again.
 - A clip isn't tried again on a channel where it failed until the director cues or plays it, or cues any clip that's shown as failed, or until its start frame changes, its recording gets the margin past its start frame or is completed, or that channel has been offline.
+- If a recording gets the margin past its start frame, or is completed, while a load of it is unconfirmed, and that load then fails unconfirmed, the failure doesn't go on the clip's record, even if its frames have fallen again. It still counts toward the channel's failing.
 - A clip is *given up* only while it has failures on record on two different servers, or has some and they cover every online channel. Until then it keeps its place in the order of loading, as does its mirror, and may push out a later clip. While it's given up, it doesn't push out a standby or an upcoming clip unless it's the cued clip. Being a standby or next up isn't enough.
 - A clip with a failure on record and no copy loading or loaded is shown as failed if it's given up, and otherwise as retrying. That includes one that's before the place, or has no channel to go to for now.
 - A channel is *failing* once three of its loads have been reported failed since it last had one confirmed or was offline. A confirmed clip that it then loses counts as one. A failed play doesn't count, and nor does a report that's ignored.

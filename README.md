@@ -94,7 +94,7 @@ Changing it ends the clip's copies that are loading or loaded, so **the clip isn
 
 An unknown id is refused, and so is a negative frame, as `bad_frame_count`. If a server can't start at a frame, report that load as failed.
 
-A recording needs the margin **past its start frame**, so with a margin of 50, one that starts at 125 is ready at 175 frames. It's loaded once its start frame has been recorded, at 126 frames, and not before, even if it's cued or a standby. If that load fails, it's tried again at 175. `report_media` still counts all of a clip's frames, while `report_played` counts only those that the channel has played since it started.
+A recording needs the margin **past its start frame**, so with a margin of 50, one that starts at 125 is ready at 175 frames. It's loaded once its start frame has been recorded, at 126 frames, and not before, even if it's cued or a standby. If that load fails, it's tried again at 175, even if the failure is only reported after that. `report_media` still counts all of a clip's frames, while `report_played` counts only those that the channel has played since it started.
 
 ## Failures
 A clip whose load fails is tried on another channel. Once it has failed on two servers, or on every online channel, it's shown as *failed*. A short storage outage can do that to the whole show, and **the library can't tell when an outage is over**. The way to try again is to cue any clip that's shown as failed, which forgets every clip's failures. Cueing any other clip forgets just its own. Neither changes which channels are failing.
@@ -104,7 +104,7 @@ These hold for any sequence of calls, given what the library has been told. They
 
 Only the cued clip is proved to get a channel. That a standby, a mirror or a later clip gets one is only tested.
 
-A clip has a *copy* on each channel where it's loading or loaded, and waiting to be played. A failure is *on record* from when it's reported until it's forgotten, at the times that NOTES.md lists.
+A clip has a *copy* on each channel where it's loading or loaded, and waiting to be played. A load's failure is *on record*, except as Crossed reports says, from when it's reported until it's forgotten, at the times that NOTES.md lists.
 - **On air.** No load or release is issued for a channel that was last reported on air, or before the first such report.
 - **Ready.** A clip is shown as ready, and can be played, only on a channel whose latest load was of that clip and has been confirmed. A load is over once it's replaced or reported failed, its channel goes offline, or its clip is played, removed or given another start frame. No later confirmation brings it back, so a clip that has been played, or an id that's used again, needs a new load.
 - **Restart.** Tickets count up from the first. A report about a lower one changes nothing.
@@ -131,6 +131,7 @@ A clip has a *copy* on each channel where it's loading or loaded, and waiting to
 - **Reports.** A report about a ticket changes no other load. It leaves its own load alone too if it comes at the wrong stage, such as a finish before the play. A confirmed copy stays confirmed until its load is over.
 - **Board.** The director is shown which clip is cued, which is next up, which are standbys, which are playing, each clip's start frame and each channel's state. A playing clip is shown as running short exactly when its recording is less than the margin ahead of any of its channels, counting the frames reported played from where that play started. It isn't stopped. A clip that's removed as it plays is only shown among the channels, with no such warning.
 - **Failed.** A clip with no copy is shown as failed exactly when it's *given up*: its failures on record are on two servers, or it has some and they cover every online channel. With any other failure on record, it's shown as retrying. A clip that has a copy is shown as neither. Playing a clip clears its record, but it can be shown as failed while it plays, if it's loaded again and those loads fail.
+- **Crossed reports.** A recording's failures are forgotten when it gets the margin past its start frame, or is completed. If a load of it is unconfirmed then, and goes on to fail unconfirmed, that failure doesn't go on record either, so it doesn't matter which is reported first. It still counts toward the channel's failing. Any other failed load goes on record.
 - **Trying again.** Straight after the director cues a clip that's shown as failed, no clip is shown as failed or retrying. Cueing any other clip forgets its own failures, and no others. No cue changes which channels are failing.
 - **Failing.**
   - A channel is shown as failing exactly when three or more of its loads have been reported failed since it last had one confirmed or was offline. A failed play doesn't count, and nor does a report that's ignored.

@@ -36,6 +36,9 @@ pub data Channel {
   is_on_air: Bool = true,
   is_online: Bool = true,
   load: Load? = none,
+  // Whether the load's recording has got its margin, or been completed, since the load was sent. If
+  // it then fails unconfirmed, that may only be because it was sent too soon.
+  is_load_early: Bool = false,
   // The clips that have failed here, which aren't tried here again until something changes.
   failed_clips: List<ClipId> = [],
   // How many loads have failed here since one was confirmed, or the channel was offline.

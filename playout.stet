@@ -156,6 +156,11 @@ pub type Playout {
   claim every pub method except [report_failed] {
     every id, was in old @channels { rules.has_no_new_failures(was, @channels[id]) }
   }
+  // **Crossed reports.** Only these calls say that a load was early, and each one claims exactly
+  // how.
+  claim every pub method except [report_media, next_instruction] {
+    every id, was in old @channels { @channels[id].is_load_early == was.is_load_early }
+  }
   // **Failing.** Only these calls change the count, and each one claims exactly how.
   claim every pub method except [report_loaded, report_failed, report_online] {
     every id, was in old @channels { @channels[id].failed_loads == was.failed_loads }
@@ -584,6 +589,19 @@ export fn Playout.report_media(edit self, clip: ClipId, media: Media) fails Refu
     }
   }
 
+  // **Crossed reports.**
+  claim if succeeds {
+    is_relieved = rules.brings_frames(clip, media, old @order, @margin)
+    every id, before in old @channels {
+      @channels[id].is_load_early
+          == (before.is_load_early or (is_relieved and rules.preloads(before, clip)))
+        and every other: ClipId {
+          @channels[id].failed_clips.has(other)
+            == (before.failed_clips.has(other) and not (is_relieved and other == clip))
+        }
+    }
+  }
+
   was = @order.get(clip).media
   @order.set_media(clip, media)
 
@@ -592,7 +610,12 @@ export fn Playout.report_media(edit self, clip: ClipId, media: Media) fails Refu
   start_frame = @order.start_frame(clip)
   is_newly_playable =
     media.has_enough_ahead(start_frame, @margin) and not was.has_enough_ahead(start_frame, @margin)
-  if is_newly_complete or is_newly_playable { @forget_failures(clip) }
+  if not (is_newly_complete or is_newly_playable) { return }
+
+  for edit channel in @channels {
+    channel.forget_failure(clip)
+    if channel.preloaded_clip() == clip { channel.is_load_early = true }
+  }
 }
 
 // Reports how far a load has got. Like the other reports about a load, it's ignored if the ticket
@@ -685,9 +708,11 @@ export fn Playout.report_failed(edit self, ticket: Ticket) {
   }
 
   // **Jump.** It bars just the clip that this load was of, and just from that channel.
+  // **Crossed reports.** An early load that's still unconfirmed bars nothing.
   claim every id, was in old @channels {
+    is_excused = was.is_load_early and rules.is_unconfirmed(was)
     every clip: ClipId {
-      has_just_failed = was.load?.ticket == ticket and rules.preloads(was, clip)
+      has_just_failed = was.load?.ticket == ticket and rules.preloads(was, clip) and not is_excused
       @channels[id].failed_clips.has(clip) == (was.failed_clips.has(clip) or has_just_failed)
     }
   }
@@ -700,7 +725,7 @@ export fn Playout.report_failed(edit self, ticket: Ticket) {
 
   edit channel = @channels.first_where(each => each.load?.ticket == ticket) else return
   if channel.preloaded_clip() is some(clip) {
-    channel.failed_clips.push(clip)
+    if channel.is_loaded() or not channel.is_load_early { channel.failed_clips.push(clip) }
     channel.failed_loads += 1
   }
 
@@ -709,31 +734,24 @@ export fn Playout.report_failed(edit self, ticket: Ticket) {
 
 // **Crossed reports.** An unconfirmed load's failure leaves the same record, and counts the same
 // against its channel, whether it's reported just before news of a recording or just after.
-pub proof fn failure_may_cross_news(playout: Playout, ticket: Ticket, clip: ClipId, media: Media) {
-  require every channel in playout.channels {
+pub fn failure_may_cross_news(
+  playout: Playout,
+  ticket: Ticket,
+  clip: ClipId,
+  media: Media,
+) -> ProofOnly<Bool> fails Refusal {
+  spec is_unconfirmed = every channel in playout.channels {
     if channel.load?.ticket == ticket { rules.is_unconfirmed(channel) }
   }
 
-  spec early = after_news(after_failure(playout, ticket), clip, media).channels
-  spec late = after_failure(after_news(playout, clip, media), ticket).channels
-  claim early.size == late.size and every id, channel in early {
-    channel.load == late[id].load
-      and channel.failed_loads == late[id].failed_loads
-      and every other: ClipId {
-        channel.failed_clips.has(other) == late[id].failed_clips.has(other)
-      }
-  }
-}
+  claim if succeeds and is_unconfirmed { result }
 
-fn after_failure(take playout: Playout, ticket: Ticket) -> Playout {
-  playout.report_failed(ticket)
-  playout
-}
-
-// A report that's refused changes nothing.
-fn after_news(take playout: Playout, clip: ClipId, media: Media) -> Playout {
-  playout.report_media(clip, media) catch _ {}
-  playout
+  var before = copy playout, after = copy playout
+  before.report_failed(ticket)
+  before.report_media(clip, media)
+  after.report_media(clip, media)
+  after.report_failed(ticket)
+  proof_only(rules.have_same_failures(before.channels, after.channels))
 }
 
 // Reports that contact with a channel was lost or regained. When a server goes down, report each of
@@ -819,6 +837,12 @@ export fn Playout.next_instruction(edit self) -> Instruction? {
     }
   }
 
+  // **Crossed reports.** A new load doesn't inherit the last one's excuse.
+  claim every id, was in old @channels {
+    is_loaded_anew = result is some(sent) and sent.action is :load and sent.channel == id
+    @channels[id].is_load_early == (was.is_load_early and not is_loaded_anew)
+  }
+
   // **Instructions.**
   claim if result is some(sent) and sent.action is :load {
     not (old @channels)[sent.channel].failed_clips.has(sent.clip)
@@ -885,6 +909,7 @@ export fn Playout.next_instruction(edit self) -> Instruction? {
     start_frame = @order.start_frame(clip)
     load = Load { clip, ticket: @last_ticket, stage: :loading(0), start_frame }
     @channels[channel].load = load
+    @channels[channel].is_load_early = false
     return instruction_for(:load, channel, load)
   }
 

@@ -81,6 +81,17 @@ pub spec fn is_long_enough(clip: Clip, start: Int, margin: Int) -> Bool {
   if clip.media is :recording(frames) { frames >= start + margin } else { true }
 }
 
+// The report completes the clip, or gives it the margin past its start frame, which it lacked.
+pub spec fn brings_frames(clip: Int, media: Media, order: RunningOrder, margin: Int) -> Bool {
+  start = start_frame(order, clip)
+  any entry in order.clips {
+    entry.id == clip and entry.media is :recording(had) and match media {
+      :recording(frames) => had < start + margin <= frames
+      :complete => true
+    }
+  }
+}
+
 pub spec fn can_play(clip: Int, order: RunningOrder, channels: [Channel], margin: Int) -> Bool {
   is_recorded = any entry in order.clips {
     entry.id == clip and is_long_enough(entry, start_frame(order, clip), margin)
@@ -228,6 +239,13 @@ pub spec fn is_over(ticket: Int, channels: [Channel], last_ticket: Int) -> Bool 
 
 pub spec fn has_no_new_failures(before: Channel, after: Channel) -> Bool {
   every clip in after.failed_clips { before.failed_clips.has(clip) }
+}
+
+pub spec fn have_same_failures(a: [Channel], b: [Channel]) -> Bool {
+  a.size == b.size and every id in 0..a.size {
+    a[id].failed_loads == b[id].failed_loads
+      and every clip: Int { a[id].failed_clips.has(clip) == b[id].failed_clips.has(clip) }
+  }
 }
 
 // The first clip from the show's place on that isn't a standby.
