@@ -1284,3 +1284,54 @@ test "a load's failure goes on record if it was confirmed, or the recording only
   playout.report_failed(1)
   expect playout.status(1).readiness == :retrying
 }
+
+test "a channel is failing from a failed play until a later one finishes" {
+  var playout = show_of(6)
+  _ = playout.settle()
+  failed = playout.take().main
+  expect describe([failed]) == "play 1 on 0"
+  playout.report_failed(failed.ticket)
+  playout.report_finished(failed.ticket)
+  expect playout.failing_channels() == [0]
+  expect playout.status(1).readiness == :waiting and playout.status(2).is_cued
+
+  expect describe(playout.settle()) == "load 5 on 0"
+  expect playout.status(5).readiness is :ready(_) and playout.failing_channels() == [0]
+  later = playout.play(5).main
+  expect playout.failing_channels() == [0]
+  playout.report_finished(later.ticket)
+  expect playout.failing_channels() == []
+}
+
+test "a failed play doesn't count while its channel is offline, or once it has finished" {
+  var playout = show_of(6)
+  _ = playout.settle()
+  ticket = playout.take().main.ticket
+  if each(true, false) { playout.report_online(0, false) } else { playout.report_finished(ticket) }
+  playout.report_failed(ticket)
+  expect playout.failing_channels() == []
+  playout.report_online(0, true)
+  expect playout.failing_channels() == []
+}
+
+test "a mirror's failed play counts too, until its channel is reported offline" {
+  var playout = show_of(1)
+  playout.set_important(1, true)
+  _ = playout.settle()
+  roll = playout.take()
+  playout.report_failed(roll.mirror?.ticket else panic("1 is mirrored"))
+  playout.report_finished(roll.main.ticket)
+  playout.report_online(2, true)
+  expect playout.failing_channels() == [2]
+  playout.report_online(2, false)
+  expect playout.failing_channels() == []
+}
+
+test "a jump avoids a channel whose play has failed" {
+  var playout = show_of(12)
+  _ = playout.settle()
+  playout.report_failed(playout.take().main.ticket)
+  _ = playout.put_on_air(2)
+  playout.cue(8)
+  expect describe(playout.drain()) == "load 8 on 1, load 9 on 0, load 10 on 3"
+}
