@@ -717,7 +717,15 @@ export fn Playout.report_failed(edit self, ticket: Ticket) {
     }
   }
 
-  // **Failing.** A play doesn't count, and nor does a load that was already over.
+  // **Failing.** A channel that's online never loses a play and still looks healthy.
+  claim every id, was in old @channels {
+    if was.load?.ticket == ticket and rules.is_rolling(was) and was.is_online {
+      @channel_statuses()[id].is_failing
+    }
+  }
+
+  // **Failing.** A play isn't counted among the failed loads, and nor is a load that was already
+  // over.
   claim every id, was in old @channels {
     counts = was.load?.ticket == ticket and (rules.is_unconfirmed(was) or rules.is_confirmed(was))
     @channels[id].failed_loads == if counts { was.failed_loads + 1 } else { was.failed_loads }

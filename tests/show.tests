@@ -31,6 +31,7 @@ type Deck {
   // The clips that mustn't be tried here for now.
   failures: Set<Int> = Set(),
   failed_loads: Int = 0,
+  has_lost_play: Bool = false,
   is_on_air: Bool = false,
   is_online: Bool = true,
 }
@@ -80,7 +81,7 @@ fn Deck.is_preloading(self, clip: Int) -> Bool {
 
 fn Deck.is_available(self) -> Bool { @is_online and not @is_on_air and @activity != :playing }
 
-fn Deck.is_failing(self) -> Bool { @failed_loads >= 3 }
+fn Deck.is_failing(self) -> Bool { @failed_loads >= 3 or @has_lost_play }
 
 fn Deck.status(self) -> ChannelStatus {
   stage: Stage = match @activity {
@@ -188,6 +189,7 @@ fn Truck.answer(edit self, pending: Pending, has_worked: Bool) {
       deck.failed_loads += 1
     }
 
+    if is_current and deck.activity == :playing and deck.is_online { deck.has_lost_play = true }
     if is_current { deck.replace(none) }
   } else if instruction.action == :load {
     @playout.report_loaded(instruction.ticket)
@@ -197,7 +199,10 @@ fn Truck.answer(edit self, pending: Pending, has_worked: Bool) {
     }
   } else {
     @playout.report_finished(instruction.ticket)
-    if is_current and deck.activity == :playing { deck.activity = :ended }
+    if is_current and deck.activity == :playing {
+      deck.activity = :ended
+      deck.has_lost_play = false
+    }
   }
 }
 
@@ -473,6 +478,7 @@ fn Truck.step(edit self, edit rng: random.Rng) {
       if not deck.is_online {
         deck.failures = Set()
         deck.failed_loads = 0
+        deck.has_lost_play = false
       }
 
       if not deck.is_online and deck.activity != :playing { deck.replace(none) }
