@@ -51,7 +51,8 @@ None.
 - If a recording gets the margin past its start frame, or is completed, while a load of it is unconfirmed, and that load then fails unconfirmed, the failure doesn't go on the clip's record, even if its frames have fallen again. It still counts toward the channel's failing.
 - A clip is *given up* only while it has failures on record on two different servers, or has some and they cover every online channel. Until then it keeps its place in the order of loading, as does its mirror, and may push out a later clip. While it's given up, it doesn't push out a standby or an upcoming clip unless it's the cued clip. Being a standby or next up isn't enough.
 - A clip with a failure on record and no copy loading or loaded is shown as failed if it's given up, and otherwise as retrying. That includes one that's before the place, or has no channel to go to for now.
-- A channel is *failing* once three of its loads have been reported failed since it last had one confirmed or was offline. A confirmed clip that it then loses counts as one. A failed play doesn't count, and nor does a report that's ignored.
-- A copy that's already on a failing channel isn't moved when its clip is cued. Other clips are tried there as on any channel, which is how it recovers.
+- A channel is *failing* once three of its loads have been reported failed since it last had one confirmed or was offline. A confirmed clip that it then loses counts as one. A failed play isn't one of the three, and nor is a report that's ignored.
+- A channel is also failing as soon as a play on it is reported failed, a mirror's too, until a later play on it is reported finished or it's reported offline. A confirmed load doesn't end that. The report doesn't count if the channel is offline, or if it's ignored. The clip gets no failure on record, and the place doesn't go back.
+- A copy that's already on a failing channel isn't moved when its clip is cued. Other clips are tried there as on any channel, which is how it recovers. A confirmed copy there is ready, and can be the main one.
 - If the cued clip has to lose one of two copies that are both loading, and only one is on a failing channel, it loses that one.
 - A channel that goes offline loses its preloaded clip, and is sent nothing until it's back. If it was playing, it counts as playing until that's reported finished or failed.

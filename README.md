@@ -58,7 +58,7 @@ Your program has to:
 - Have the server stop each load at the instruction's `start_frame`.
 - Report each played ticket as finished or failed, the mirror's too. Its channel is kept until then.
 - Time its loads, and report one that takes too long as failed.
-- Report a channel offline and back once it's mended. Its failures aren't forgotten with time or plays, so until then it can sit idle, and be shown as failing.
+- Report a channel offline and back once it's mended. Its failures aren't forgotten with time, so until then it can sit idle, and be shown as failing.
 - Use a Playout from one thread at a time.
 - Give each Playout a first ticket, from 1 to 2^53, that's above every ticket from before a restart. The time in microseconds since 1970 will do, so long as the clock isn't set back between runs. If it may be, save a number that's above every ticket you've sent, and start from that. Without a first ticket they count from 1, and a late answer to an earlier Playout can show the wrong clip as ready.
 
@@ -99,6 +99,8 @@ A recording needs the margin **past its start frame**, so with a margin of 50, o
 ## Failures
 A clip whose load fails is tried on another channel. Once it has failed on two servers, or on every online channel, it's shown as *failed*. A short storage outage can do that to the whole show, and **the library can't tell when an outage is over**. The way to try again is to cue any clip that's shown as failed, which forgets every clip's failures. Cueing any other clip forgets just its own. Neither changes which channels are failing.
 
+A channel is shown as *failing* after three failed loads in a row, until one is confirmed. It's also failing as soon as a play on it is reported failed, until a later play on it is reported finished. Reporting it offline clears both. The cued clip isn't sent there while another channel could take it, but **a failing channel is still used until it's reported offline**: later clips are loaded on it, and played from it in their turn. A clip whose play fails isn't cued again.
+
 ## What's proved
 These hold for any sequence of calls, given what the library has been told. They assume that the standard library works as it says. They stop at the library's calls, so they don't show that your reports are true or prompt, that instructions are sent in order, or that the servers obey them.
 
@@ -134,7 +136,7 @@ A clip has a *copy* on each channel where it's loading or loaded, and waiting to
 - **Crossed reports.** A recording's failures are forgotten when it gets the margin past its start frame, or is completed. If a load of it is unconfirmed then, and goes on to fail unconfirmed, that failure doesn't go on record either, so it doesn't matter which is reported first. It still counts toward the channel's failing. Any other failed load goes on record.
 - **Trying again.** Straight after the director cues a clip that's shown as failed, no clip is shown as failed or retrying. Cueing any other clip forgets its own failures, and no others. No cue changes which channels are failing.
 - **Failing.**
-  - A channel is shown as failing exactly when three or more of its loads have been reported failed since it last had one confirmed or was offline. A failed play doesn't count, and nor does a report that's ignored.
+  - A channel is shown as failing exactly when three or more of its loads have been reported failed since it last had one confirmed or was offline, or a play on it has been reported failed since one last finished or it was offline. A report that's ignored doesn't count, and nor does a failed play that's reported while the channel is offline. A failed play puts no failure on the clip's record.
   - The cued clip, or its mirror, is only loaded on a failing channel if every channel that could take it is failing.
   - No instruction takes the cued clip's last good copy. A good copy is one that's confirmed, or is on a channel that isn't failing.
 - **Refusals.** A refused call changes nothing. A call is refused exactly when an id or a number is bad, the clip to play isn't ready, or there's nothing to take.

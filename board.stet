@@ -42,7 +42,8 @@ pub data ChannelStatus {
   is_online: Bool,
   is_on_air: Bool,
   load: Load?,
-  // Three of its loads have failed since it last had one confirmed, or was offline.
+  // Three of its loads have failed since it last had one confirmed, or a play has failed since one
+  // last finished. Going offline clears both.
   is_failing: Bool,
 }
 

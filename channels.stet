@@ -43,6 +43,8 @@ pub data Channel {
   failed_clips: List<ClipId> = [],
   // How many loads have failed here since one was confirmed, or the channel was offline.
   failed_loads: Size = 0,
+  // Whether a play has failed here since one finished, or the channel was offline.
+  has_failed_play: Bool = false,
   // Whether the latest clip to be played was played here.
   played_last: Bool = false,
   // Whether the clip that was last started here was removed as it played. Its id may now be another
@@ -56,7 +58,9 @@ pub fn Channel.is_loaded(self) -> Bool { @load?.stage is some(:loaded) }
 
 pub fn Channel.is_playing(self) -> Bool { @load?.stage is some(:playing(_)) }
 
-pub fn Channel.is_failing(self) -> Bool { @failed_loads >= failed_loads_for_failing }
+pub fn Channel.is_failing(self) -> Bool {
+  @has_failed_play or @failed_loads >= failed_loads_for_failing
+}
 
 // Whether the channel may be loaded or released. One that's playing is kept even while it's off
 // air, since the report that it's on air may be on its way, and the director may cut away and back.

@@ -165,6 +165,10 @@ pub type Playout {
   claim every pub method except [report_loaded, report_failed, report_online] {
     every id, was in old @channels { @channels[id].failed_loads == was.failed_loads }
   }
+  // **Failing.** Only these calls say whether a play has failed, and each one claims exactly how.
+  claim every pub method except [report_finished, report_failed, report_online] {
+    every id, was in old @channels { @channels[id].has_failed_play == was.has_failed_play }
+  }
   // **Jump.** A channel only counts as playing once it's told to play.
   claim every pub method except [play, take] {
     every id, was in old @channels {
@@ -241,6 +245,7 @@ spec fn is_fresh(playout: Playout, servers: [ServerId], margin: Int, first_ticke
         and channel.load is none
         and channel.failed_clips.is_empty()
         and channel.failed_loads == 0
+        and not channel.has_failed_play
     }
 }
 
@@ -693,11 +698,21 @@ export fn Playout.report_finished(edit self, ticket: Ticket) {
     @channels[id].load == if applies { rules.load_at(was, :spent) } else { was.load }
   }
 
+  // **Failing.**
+  claim every id, was in old @channels {
+    applies = was.load?.ticket == ticket and rules.is_rolling(was)
+    @channels[id].has_failed_play == (was.has_failed_play and not applies)
+  }
+
   edit channel = @channels.first_where(each => each.load?.ticket == ticket) else return
-  if channel.is_playing() { channel.set_stage(:spent) }
+  if channel.is_playing() {
+    channel.set_stage(:spent)
+    channel.has_failed_play = false
+  }
 }
 
-// Reports that a load failed or took too long, or that the channel has since lost its clip.
+// Reports that a load failed or took too long, that the channel has since lost its clip, or that a
+// play failed.
 export fn Playout.report_failed(edit self, ticket: Ticket) {
   // **Restart.**
   claim if ticket < @first_ticket { identical(self, old self) }
@@ -724,6 +739,12 @@ export fn Playout.report_failed(edit self, ticket: Ticket) {
     }
   }
 
+  // **Failing.** No other report counts as a failed play.
+  claim every id, was in old @channels {
+    counts = was.load?.ticket == ticket and rules.is_rolling(was) and was.is_online
+    @channels[id].has_failed_play == (was.has_failed_play or counts)
+  }
+
   // **Failing.** A play isn't counted among the failed loads, and nor is a load that was already
   // over.
   claim every id, was in old @channels {
@@ -737,6 +758,7 @@ export fn Playout.report_failed(edit self, ticket: Ticket) {
     channel.failed_loads += 1
   }
 
+  if channel.is_playing() and channel.is_online { channel.has_failed_play = true }
   channel.set_stage(:spent)
 }
 
@@ -784,6 +806,7 @@ export fn Playout.report_online(edit self, channel: ChannelId, is_online: Bool) 
     not @channels[channel].is_online
       and @channels[channel].failed_clips.is_empty()
       and @channels[channel].failed_loads == 0
+      and not @channels[channel].has_failed_play
   }
 
   edit reported = @channels.get(channel) else fail :unknown_channel
@@ -795,6 +818,7 @@ export fn Playout.report_online(edit self, channel: ChannelId, is_online: Bool) 
   if not reported.is_playing() { reported.set_stage(:spent) }
   reported.failed_clips.clear()
   reported.failed_loads = 0
+  reported.has_failed_play = false
 }
 
 // Reports all of the channels that are on air now. There may be none, or several during a mix.

@@ -576,10 +576,11 @@ test "a channel is failing from its third failed load" {
   }
 }
 
-test "a failed play, a repeated report and a replaced load don't count against a channel" {
+test "a finished play, a repeated report and a replaced load don't count against a channel" {
   var playout = show_of(9, [1])
   played = playout.settle()[0].ticket
   _ = playout.play(1)
+  playout.report_finished(played)
   playout.report_failed(played)
   replaced = playout.drain()[0].ticket
   playout.cue(3)

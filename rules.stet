@@ -29,7 +29,9 @@ pub spec fn has_confirmed(channels: [Channel], id: Int, clip: Int) -> Bool {
   0 <= id < channels.size and preloads(channels[id], clip) and is_confirmed(channels[id])
 }
 
-pub spec fn is_failing(channel: Channel) -> Bool { channel.failed_loads >= 3 }
+pub spec fn is_failing(channel: Channel) -> Bool {
+  channel.failed_loads >= 3 or channel.has_failed_play
+}
 
 pub spec fn awaits_release(channel: Channel) -> Bool {
   channel.is_online and not channel.is_on_air and channel.load?.stage is some(:spent)
