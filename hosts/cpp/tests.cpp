@@ -187,6 +187,32 @@ void a_jump_in_a_long_show_avoids_a_dead_channel() {
   EXPECT(drain(show).at(0).channel == 2);
 }
 
+void one_cue_brings_a_long_show_back_after_an_outage() {
+  const int count = 300;
+  Playout show({1, 1, 2, 2}, 50);
+  for (int id = 0; id < count; ++id) show.insert_clip(id, id, playout::complete());
+  show.report_on_air({});
+  while (auto sent = show.next_instruction()) show.report_failed(sent->ticket);
+  EXPECT(show.clip_statuses().back().readiness.kind == playout_Readiness_failed);
+
+  show.cue(0);
+  for (int id = 0; id < count; ++id) {
+    settle(show);
+    auto roll = show.take();
+    EXPECT(roll && roll->main.clip == id);
+    show.report_finished(roll->main.ticket);
+  }
+}
+
+void a_failed_play_reaches_the_board() {
+  Playout show({1, 1, 2, 2}, 50);
+  show.insert_clip(0, 7, playout::complete());
+  show.report_on_air({});
+  settle(show);
+  show.report_failed(show.take().value().main.ticket);
+  EXPECT(show.channel_statuses().at(0).is_failing);
+}
+
 void bad_numbers_throw_and_do_not_abort() {
   EXPECT(refusal_of([] { Playout({}, 50); }) == playout_Refusal_no_channels);
   EXPECT(refusal_of([] { Playout({1}, INT64_MIN); }) == playout_Refusal_bad_margin);
@@ -266,6 +292,28 @@ void every_clip_of_a_very_long_show_starts_from_its_latest_frame() {
   }
 }
 
+void each_recording_of_a_very_long_show_is_loaded_when_its_start_frame_comes() {
+  const int count = 2000;
+  Playout show({1, 1, 2, 2}, 50);
+  for (int id = 0; id < count; ++id) {
+    show.insert_clip(id, id, playout::recording(125));
+    show.set_start_frame(id, 125);
+  }
+  show.report_on_air({});
+
+  for (int id = 0; id < count; ++id) {
+    for (const Instruction& sent : drain(show)) EXPECT(sent.action == playout_Action_release);
+    for (int frames : {126, 0}) {
+      show.report_media(id, playout::recording(frames));
+      settle(show);
+    }
+    show.report_media(id, playout::recording(175));
+    auto roll = show.take();
+    EXPECT(roll && roll->main.clip == id);
+    show.report_finished(roll->main.ticket);
+  }
+}
+
 }  // namespace
 
 int main() {
@@ -278,8 +326,11 @@ int main() {
   an_answer_from_before_a_restart_is_ignored();
   a_bad_clip_is_retried_and_then_given_up();
   a_jump_in_a_long_show_avoids_a_dead_channel();
+  one_cue_brings_a_long_show_back_after_an_outage();
+  a_failed_play_reaches_the_board();
   bad_numbers_throw_and_do_not_abort();
   every_jump_in_a_very_long_show_can_be_played();
   a_very_long_show_that_is_half_standbys_is_taken_in_order();
   every_clip_of_a_very_long_show_starts_from_its_latest_frame();
+  each_recording_of_a_very_long_show_is_loaded_when_its_start_frame_comes();
 }
