@@ -193,8 +193,6 @@ fn needs_by_clip(order: RunningOrder, channels: [Channel]) -> List<Need> {
   claim covers_turns(result, rules.last_turn(order), order, channels)
   claim are_in_turn(result, order, true)
 
-  proof turns_follow_positions(order)
-
   var needs = List<Need>()
   if order.cued_standby is some(id)
       and order.clips.first_where(each => each.id == id) is some(clip) {
@@ -227,12 +225,6 @@ fn needs_by_clip(order: RunningOrder, channels: [Channel]) -> List<Need> {
   }
 
   needs
-}
-
-proof fn turns_follow_positions(order: RunningOrder) {
-  claim every position, clip in order.clips {
-    order.clips.find_where(entry => entry.id == clip.id) == position
-  }
 }
 
 spec fn is_met_or_loadable(need: Need, order: RunningOrder, channels: [Channel]) -> Bool {
