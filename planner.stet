@@ -276,9 +276,13 @@ fn add_needs(edit needs: List<Need>, clip: Clip, order: RunningOrder, channels: 
   claim covers_copies(needs, clip, channels)
   claim (needs.size > (old needs).size) == needs_copy(clip, order, channels)
 
-  copies = if order.can_load(clip) { 2 } else { count_copies(clip.id, channels) }
-  if copies >= 1 { needs.push(Need { clip: clip.id, is_mirror: false }) }
-  if copies >= 2 and clip.is_important { needs.push(Need { clip: clip.id, is_mirror: true }) }
+  can_load = order.can_load(clip)
+  if not can_load and not channels.any(channel => channel.preloaded_clip() == clip.id) { return }
+
+  needs.push(Need { clip: clip.id, is_mirror: false })
+  if clip.is_important and (can_load or count_copies(clip.id, channels) >= 2) {
+    needs.push(Need { clip: clip.id, is_mirror: true })
+  }
 }
 
 // Whether this is the next copy that its clip lacks.
