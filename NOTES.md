@@ -46,7 +46,7 @@ None.
 - Failed loads at a bad start frame count toward a channel's failing like any others, and changing the frame doesn't take them back.
 - A recording that stalls after its clip has started plays on, and the director is warned. Frames played count from where that copy started, whatever the clip's start frame is by then.
 - A recording isn't loaded until it has its start frame, even if it's cued or a standby, and no channel is saved for it. A complete clip is loaded at any start frame.
-- However far a recording's frames fall, the copies that it has keep their turn, the mirror too, so a new take has to be removed and inserted again. They still give way to a more urgent clip, and aren't replaced until its start frame is there again.
+- However far a recording's frames fall, the copies that it has keep their turn, the mirror too, so a new take has to be removed and inserted again. They still give way to a more urgent clip, and it gets no new load until its start frame is there again.
 - A clip isn't tried again on a channel where it failed until the director cues or plays it, or cues any clip that's shown as failed, or until its start frame changes, its recording gets the margin past its start frame or is completed, or that channel has been offline.
 - If a recording gets the margin past its start frame, or is completed, while a load of it is unconfirmed, and that load then fails unconfirmed, the failure doesn't go on the clip's record, even if its frames have fallen again. It still counts toward the channel's failing.
 - A clip is *given up* only while it has failures on record on two different servers, or has some and they cover every online channel. Until then it keeps its place in the order of loading, as does its mirror, and may push out a later clip. While it's given up, it doesn't push out a standby or an upcoming clip unless it's the cued clip. Being a standby or next up isn't enough.

@@ -120,7 +120,7 @@ A clip has a *copy* on each channel where it's loading or loaded, and waiting to
   - If the cued clip has no copy, the very next instruction loads it. The exceptions are that its start frame hasn't been recorded, or that every channel is on air, playing, offline or has a failure of it on record.
   - No instruction takes its last copy. Once it's ready, no instruction stops it being ready.
   - A channel only counts as playing once it's told to play, and as offline or failed once that's reported. One that's reported offline and then back has no failures against it.
-- **Turn.** A load only replaces a copy of a less urgent clip, in the order that's given under Standbys. Frames play no part in that order, so a fall in a recording's frames never gives its channel to a less urgent clip. The one exception is a second copy, which any clip may take if it's of a clip that isn't important, or if fewer than three channels are online.
+- **Turn.** A load only replaces a copy of a less urgent clip, or a spare copy. Urgency is the order that's given under Standbys, with the clips that the show has passed last. A second copy is spare if its clip isn't important, or if fewer than three channels are online. Frames play no part in any of that, so a fall in a recording's frames never gives its channel to a less urgent clip.
 - **Standby.** A standby loses its last copy to a load only for the cued clip, the one next up, an earlier standby, or a mirror of one of those. No release takes it. It isn't proved that a ready standby stays ready, since a copy that's still loading counts here.
 - **Marks.** `set_standby` changes that clip's mark alone, and repeating it changes nothing. The only other call that changes a mark is removing its clip, so an id that's used again isn't a standby.
 - **Place.** Playing or cueing a standby never changes the show's place, or which clip is next up. Marking or unmarking a clip leaves the place too, except that unmarking the cued standby moves the place to it.
@@ -148,7 +148,7 @@ A clip has a *copy* on each channel where it's loading or loaded, and waiting to
 - That the instructions come to an end, and which channels are chosen: that standbys, later clips and mirrors get one in their turn, and that the next clip avoids the channel of one that has just finished.
 - That a show with no start frames behaves as it did before they were added.
 - Which of two confirmed copies is the main one, and that it's the one that was shown.
-- Retries after a failure: that a clip keeps its turn until it's given up, that a growing recording is tried again, and that a failure isn't forgotten early.
+- Retries after a failure: that a clip keeps its turn until it's given up, that a clip other than the cued one is tried again once its failures are forgotten, and that a failure isn't forgotten early.
 - Any other reason that's shown for a clip that isn't ready, with its percentage, and the reason that's given for a refusal.
 - The C++ class and the demo.
 

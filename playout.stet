@@ -596,13 +596,13 @@ export fn Playout.report_media(edit self, clip: ClipId, media: Media) fails Refu
 
   // **Crossed reports.**
   claim if succeeds {
-    is_relieved = rules.brings_frames(clip, media, old @order, @margin)
+    brings_frames = rules.brings_frames(clip, media, old @order, @margin)
     every id, before in old @channels {
       @channels[id].is_load_early
-          == (before.is_load_early or (is_relieved and rules.preloads(before, clip)))
+          == (before.is_load_early or (brings_frames and rules.preloads(before, clip)))
         and every other: ClipId {
           @channels[id].failed_clips.has(other)
-            == (before.failed_clips.has(other) and not (is_relieved and other == clip))
+            == (before.failed_clips.has(other) and not (brings_frames and other == clip))
         }
     }
   }
@@ -871,8 +871,8 @@ export fn Playout.next_instruction(edit self) -> Instruction? {
 
   // **Crossed reports.** A new load doesn't inherit the last one's excuse.
   claim every id, was in old @channels {
-    is_loaded_anew = result is some(sent) and sent.action is :load and sent.channel == id
-    @channels[id].is_load_early == (was.is_load_early and not is_loaded_anew)
+    is_new_load = result is some(sent) and sent.action is :load and sent.channel == id
+    @channels[id].is_load_early == (was.is_load_early and not is_new_load)
   }
 
   // **Instructions.**
