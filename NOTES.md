@@ -4,24 +4,19 @@
 None.
 
 ## Rules that must always hold
-1. **On air.** A channel that is on air is never loaded with another clip, or released.
+1. **On air.** A channel that's on air, or still playing, is never loaded with another clip or released.
 2. **Ready.** A clip is shown as ready only after its latest load is confirmed, and only a ready clip is played.
-3. **Recording.** A clip that is still recording starts only when enough frames are safely ahead of its start frame.
-4. **Consecutive.** The next clip never takes the channel of a clip that is still playing.
-5. **Mirror.** A clip's mirror is never on the same server as its main copy, and a confirmed one is shown and played with it.
-6. **Jump.** Wherever the director jumps, that clip gets a channel if any is free to take it, once its start frame has been recorded.
-7. **Restart.** An answer to a ticket below a Playout's first never changes what it shows or does.
-8. **Failed.** A clip is shown as failed only when it's given up.
-9. **Failing.** The cued clip is never sent to a failing channel while another could take it.
-10. **Standby.** A standby loses its last copy to a load only for the cued clip, the one next up, an earlier standby, or a mirror of one of those.
-11. **Place.** Playing or cueing a standby never changes which clip is next up.
-12. **Take.** Take plays something exactly when the cued clip or a standby is ready.
+3. **Restart.** An answer to a ticket below a Playout's first never changes what it shows or does.
+4. **Recording.** A clip that's still recording is loaded only once its start frame has been recorded, and starts only when enough frames are safely ahead of that.
+5. **Start frame.** A clip is only ever started from the start frame that it has at that moment.
+6. **Mirror.** A clip's mirror is never on the same server as its main copy, and one that's loaded is shown and played with it.
+7. **Jump.** Wherever the director jumps, that clip gets a channel if any is free to take it, once its start frame has been recorded.
+8. **Turn.** A load only replaces a less urgent clip or a spare copy, however far a recording's frames fall. So a standby loses its last copy only for the cued clip, the one next up, an earlier standby, or a mirror of one of those.
+9. **Place.** Playing or cueing a standby never changes which clip is next up.
+10. **Take.** Take plays something exactly when the cued clip or a standby is ready.
+11. **Failed.** A clip is shown as failed only when it's given up. Straight after the director cues such a clip, none is shown as failed or retrying.
+12. **Failing.** The cued clip is never sent to a failing channel while another could take it.
 13. **No waste.** With no news in between, no channel is sent two instructions.
-14. **Start frame.** A clip is only ever started from the start frame that it has at that moment.
-15. **No start frames.** A show in which no start frame is set behaves exactly as if there were no such call.
-16. **Trying again.** Straight after the director cues a clip that's shown as failed, no clip is shown as failed or retrying.
-17. **Turn.** A fall in a recording's frames never gives its channel to a less urgent clip.
-18. **Recorded.** No load is sent for a recording whose start frame hasn't been recorded.
 
 ## Other rules
 - Clips get channels in this order: the cued clip, the one next up, the standbys in running order, and the rest from the place on. Each mirror comes straight after its own clip. With fewer than three channels online, every clip comes before any mirror.

@@ -146,7 +146,6 @@ A clip has a *copy* on each channel where it's loading or loaded, and waiting to
 - Which clip is cued when the director hasn't jumped to one: where the place goes after a play or once the cued clip is removed, where edits then leave it, and that reports don't move it. Also that a standby's cue ends when it's played, or when a clip that isn't a standby is.
 - That with no news in between, no channel is sent two instructions.
 - That the instructions come to an end, and which channels are chosen: that standbys, later clips and mirrors get one in their turn, and that the next clip avoids the channel of one that has just finished.
-- That a show with no start frames behaves as it did before they were added.
 - Which of two confirmed copies is the main one, and that it's the one that was shown.
 - Retries after a failure: that a clip keeps its turn until it's given up, that a clip other than the cued one is tried again once its failures are forgotten, and that a failure isn't forgotten early.
 - Any other reason that's shown for a clip that isn't ready, with its percentage, and the reason that's given for a refusal.
