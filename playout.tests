@@ -1336,3 +1336,94 @@ test "a jump avoids a channel whose play has failed" {
   playout.cue(8)
   expect describe(playout.drain()) == "load 8 on 1, load 9 on 0, load 10 on 3"
 }
+
+// Takes all the instructions and confirms each load in order, until there are none.
+fn Playout.confirm_until_idle(edit self) { _ = @work_through(_ => false) }
+
+test "a late report of frames played clears the warning" {
+  var playout = show_of(1)
+  playout.report_media(1, :recording(100))
+  playout.confirm_until_idle()
+  ticket = playout.take().main.ticket
+  playout.report_played(ticket, 80)
+  expect playout.status(1).is_running_short
+  playout.report_played(ticket, 10)
+  expect not playout.status(1).is_running_short
+}
+
+test "after a restart, only the channels that are reported on air are left alone" {
+  var playout = show_of(6)
+  (on_air, expected) = each<(List<ChannelId>, Str)>(
+    ([0, 2], "load 1 on 1, load 2 on 3"),
+    ([0], "load 1 on 1, load 2 on 2, load 3 on 3"),
+  )
+
+  playout.report_on_air(on_air)
+  expect describe(playout.drain()) == expected
+}
+
+test "a clip that's playing is cued again if it's moved away and put back" {
+  var playout = show_of(3)
+  playout.confirm_until_idle()
+  expect playout.put_on_air(1).main.channel == 0
+  playout.move_clip(1, 2)
+  expect playout.status(2).is_cued
+  playout.move_clip(1, 0)
+  expect playout.status(1).is_cued and playout.status(1).is_playing
+  playout.confirm_until_idle()
+  expect describe([playout.take().main]) == "play 1 on 3"
+}
+
+test "an important clip waits for its mirror until a channel on another server is free" {
+  var playout = show_of(3)
+  playout.confirm_until_idle()
+  playout.remove_clip(2)
+  playout.insert_clip(2, Clip { ..plain_clip(4), is_important: true })
+  playout.confirm_until_idle()
+  expect playout.status(4).readiness == :ready(board.Route { main: 2, mirror: none })
+  expect playout.channel_statuses()[3].load is none
+
+  first = playout.take().main
+  expect first.clip == 1
+  playout.report_finished(first.ticket)
+  playout.confirm_until_idle()
+  expect playout.status(4).readiness == :ready(board.Route { main: 2, mirror: 0 })
+}
+
+test "an early load's failure stays off the record even if the frames fall again" {
+  var playout = show_loading_a_recording()
+  for frames in [50, 10] { playout.report_media(1, :recording(frames)) }
+  playout.report_failed(1)
+  expect playout.status(1).readiness == :waiting
+  expect playout.drain()
+    == [Instruction { action: :load, channel: 3, clip: 1, ticket: 2, start_frame: 0 }]
+}
+
+test "a load that's still out when a failed clip is cued goes on record if it fails" {
+  var playout = show_of(2)
+  playout.report_on_air([1, 3])
+  expect playout.drain().map(load => (load.ticket, load.clip, load.channel))
+    == [(1, 1, 0), (2, 2, 2)]
+  playout.report_failed(1)
+  expect playout.drain().map(load => (load.ticket, load.clip, load.channel))
+    == [(3, 1, 2), (4, 2, 0)]
+  playout.report_failed(3)
+  expect playout.status(1).readiness == :failed
+
+  playout.cue(1)
+  playout.report_failed(4)
+  expect playout.status(1).readiness == :waiting and playout.status(2).readiness == :retrying
+}
+
+test "a channel that failed at bad start frames is still failing once they're mended" {
+  var playout = show_of(3)
+  for clip in 1..=3 { playout.set_start_frame(clip, 9000) }
+  playout.report_on_air([0, 1, 2])
+  _ = playout.work_through(_ => true)
+  expect playout.shown_as(:retrying) == [1, 2, 3] and playout.failing_channels() == [3]
+
+  for clip in 1..=3 { playout.set_start_frame(clip, 0) }
+  expect playout.shown_as(:waiting) == [1, 2, 3] and playout.failing_channels() == [3]
+  playout.confirm_until_idle()
+  expect playout.describe_ready() == "1 on 3" and playout.failing_channels() == []
+}
