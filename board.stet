@@ -4,7 +4,7 @@ import ./channels { Channel, ChannelId, Load, copies_of, standing }
 import ./rules
 import ./running_order { Clip, ClipId, RunningOrder }
 
-// Where a clip would play. A mirror is only shown once its own load has been confirmed.
+// Where a clip would play. A mirror is only shown once it's loaded too.
 pub data Route { main: ChannelId, mirror: ChannelId? }
 
 // Whether a clip can be played from its start frame right now.
@@ -82,7 +82,7 @@ pub fn clip_to_take(order: RunningOrder, channels: [Channel], margin: Int) -> Cl
 fn is_ready(clip: Clip, order: RunningOrder, channels: [Channel], margin: Int) -> Bool {
   claim result
     == (rules.is_long_enough(clip, rules.start_frame(order, clip.id), margin)
-      and any id in 0..channels.size { rules.has_confirmed(channels, id, clip.id) })
+      and any id in 0..channels.size { rules.has_loaded(channels, id, clip.id) })
 
   readiness(clip, order.start_frame(clip.id), channels, margin) is :ready(_)
 }

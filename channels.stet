@@ -37,7 +37,7 @@ pub data Channel {
   is_online: Bool = true,
   load: Load? = none,
   // Whether the load's recording has got its margin, or been completed, since the load was sent. If
-  // it then fails unconfirmed, that may only be because it was sent too soon.
+  // it then fails while it's loading, that may only be because it was sent too soon.
   is_load_early: Bool = false,
   // The clips that have failed here, which aren't tried here again until something changes.
   failed_clips: List<ClipId> = [],
@@ -66,7 +66,7 @@ pub fn Channel.is_failing(self) -> Bool {
 // air, since the report that it's on air may be on its way, and the director may cut away and back.
 pub fn Channel.is_free(self) -> Bool { @is_online and not @is_on_air and not @is_playing() }
 
-// The clip that's waiting here to be played, whether or not its load has been confirmed.
+// The clip that's waiting here to be played, whether it's loading or loaded.
 pub fn Channel.preloaded_clip(self) -> ClipId? {
   load = try @load
   if load.stage is :loading(_) | :loaded { load.clip } else { none }

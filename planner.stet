@@ -18,59 +18,55 @@ const channels_for_mirroring = 3
 
 // Returns the most urgent load that some channel can take.
 pub fn next_assignment(order: RunningOrder, channels: [Channel]) -> Assignment? {
-  claim if result is some(chosen) {
-    0 <= chosen.channel < channels.size
-      and rules.has_start_frame(order, chosen.clip)
-      and rules.has_one_copy_at_most(chosen.clip, channels)
-      and can_take(channels[chosen.channel], chosen.clip, channels)
+  claim if result is some(load) {
+    0 <= load.channel < channels.size
+      and rules.has_start_frame(order, load.clip)
+      and rules.has_one_copy_at_most(load.clip, channels)
+      and can_take(channels[load.channel], load.clip, channels)
   }
 
   claim if rules.starves_cued_clip(order, channels) {
-    result is some(chosen) and chosen.clip == rules.cued_clip(order)?.id
+    result is some(load) and load.clip == rules.cued_clip(order)?.id
   }
 
-  claim if result is some(chosen)
+  claim if result is some(load)
       and rules.cued_clip(order) is some(cued)
       and rules.holds_cued_clip(order, channels) {
-    any id in 0..channels.size {
-      id != chosen.channel and rules.preloads(channels[id], cued.id)
-    }
+    any id in 0..channels.size { id != load.channel and rules.preloads(channels[id], cued.id) }
   }
 
-  claim if result is some(chosen)
+  claim if result is some(load)
       and rules.cued_clip(order) is some(cued)
       and rules.holds_cued_clip(order, channels)
-      and rules.has_confirmed(channels, chosen.channel, cued.id) {
+      and rules.has_loaded(channels, load.channel, cued.id) {
     any id in 0..channels.size {
-      id != chosen.channel and rules.has_confirmed(channels, id, cued.id)
+      id != load.channel and rules.has_loaded(channels, id, cued.id)
     }
   }
 
-  claim if result is some(chosen) and rules.preloads_are_online(channels) {
-    not rules.delays_cued_clip(chosen.clip, channels[chosen.channel], order, channels)
+  claim if result is some(load) and rules.preloads_are_online(channels) {
+    not rules.delays_cued_clip(load.clip, channels[load.channel], order, channels)
   }
 
-  claim if result is some(chosen)
+  claim if result is some(load)
       and rules.cued_clip(order) is some(cued)
-      and rules.holds_cued_clip_soundly(order, channels) {
+      and rules.holds_good_cued_copy(order, channels) {
     any id in 0..channels.size {
-      id != chosen.channel and rules.has_sound_copy(channels[id], cued.id)
+      id != load.channel and rules.has_good_copy(channels[id], cued.id)
     }
   }
 
-  claim if result is some(chosen) {
+  claim if result is some(load) {
     every clip in order.clips {
       if rules.holds_standby(clip, order, channels) {
-        rules.outranks_standby(chosen.clip, clip.id, order) or any id in 0..channels.size {
-          id != chosen.channel and rules.preloads(channels[id], clip.id)
+        rules.outranks_standby(load.clip, clip.id, order) or any id in 0..channels.size {
+          id != load.channel and rules.preloads(channels[id], clip.id)
         }
       }
     }
   }
 
-  claim if result is some(chosen) {
-    rules.is_in_turn(chosen.clip, chosen.channel, order, channels)
-  }
+  claim if result is some(load) { rules.is_in_turn(load.clip, load.channel, order, channels) }
 
   needs = ranked_needs(order, channels)
   cued_id = order.cued()
@@ -314,9 +310,9 @@ fn main_copy(clip: ClipId, is_cued: Bool, channels: [Channel]) -> ChannelId? {
     0 <= main < channels.size
       and rules.preloads(channels[main], clip)
       and every id, channel in channels {
-        (rules.has_confirmed(channels, main, clip) or not rules.has_confirmed(channels, id, clip))
-          and if is_cued and rules.has_sound_copy(channel, clip) {
-            rules.has_sound_copy(channels[main], clip)
+        (rules.has_loaded(channels, main, clip) or not rules.has_loaded(channels, id, clip))
+          and if is_cued and rules.has_good_copy(channel, clip) {
+            rules.has_good_copy(channels[main], clip)
           }
       }
   }

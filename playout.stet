@@ -108,10 +108,10 @@ pub type Playout {
         and @channels[id].load?.start_frame == (old @channels)[id].load?.start_frame
     }
   }
-  // **Ready.** Only a confirmation confirms a load.
+  // **Ready.** Only the server's confirmation makes a copy loaded.
   claim every pub method except [report_loaded] {
     every id in 0..@channels.size {
-      if rules.is_confirmed(@channels[id]) { @channels[id].load == (old @channels)[id].load }
+      if rules.is_loaded(@channels[id]) { @channels[id].load == (old @channels)[id].load }
     }
   }
   // **Ready.** A load that's over can never be confirmed, whatever is reported later.
@@ -145,7 +145,7 @@ pub type Playout {
   // **Consecutive.** A channel counts as playing until the control program says otherwise.
   claim every pub method except [report_finished, report_failed] {
     every id in 0..@channels.size {
-      if rules.is_rolling((old @channels)[id]) { rules.is_rolling(@channels[id]) }
+      if rules.is_playing((old @channels)[id]) { rules.is_playing(@channels[id]) }
     }
   }
   // **Jump.** A channel only counts as offline, or as online again, when that's reported.
@@ -172,16 +172,16 @@ pub type Playout {
   // **Jump.** A channel only counts as playing once it's told to play.
   claim every pub method except [play, take] {
     every id, was in old @channels {
-      if rules.is_rolling(@channels[id]) { rules.is_rolling(was) }
+      if rules.is_playing(@channels[id]) { rules.is_playing(was) }
     }
   }
-  // **Jump.** The clip that the director chose stays cued while it's in the running order.
+  // **Jump.** The clip that the director jumped to stays cued while it's in the running order.
   claim every pub method except [cue, play, take] {
-    if rules.chosen_clip(old @order) is some(chosen) and rules.lists(@order, chosen) {
-      rules.chosen_clip(@order) == chosen
+    if rules.jump_target(old @order) is some(target) and rules.lists(@order, target) {
+      rules.jump_target(@order) == target
     }
   }
-  claim if rules.chosen_clip(@order) is some(chosen) { rules.cued_clip(@order)?.id == chosen }
+  claim if rules.jump_target(@order) is some(target) { rules.cued_clip(@order)?.id == target }
   // **Marks.** Only these calls change the marks, and each one claims exactly how.
   claim every pub method except [set_standby, remove_clip] {
     identical(@order.standbys, (old @order).standbys)
@@ -193,7 +193,7 @@ pub type Playout {
   // **Board.** Only removing a clip hides its playback from the running order, and it stays hidden.
   claim every pub method except [remove_clip] {
     every id, was in old @channels {
-      if rules.is_rolling(was) { @channels[id].plays_removed_clip == was.plays_removed_clip }
+      if rules.is_playing(was) { @channels[id].plays_removed_clip == was.plays_removed_clip }
     }
   }
 
@@ -402,7 +402,7 @@ export fn Playout.set_start_frame(edit self, clip: ClipId, frame: Int) fails Ref
 export fn Playout.cue(edit self, clip: ClipId) fails Refusal {
   // **Jump.**
   claim succeeds == rules.lists(old @order, clip)
-  claim if succeeds { rules.chosen_clip(@order) == clip }
+  claim if succeeds { rules.jump_target(@order) == clip }
 
   // **Trying again.** It forgets this clip's failures, and the others' only if this one has failed.
   claim if succeeds {
@@ -448,12 +448,12 @@ fn Playout.forget_failures(edit self, clip: ClipId) {
 export fn Playout.play(edit self, clip: ClipId) -> Roll fails Refusal {
   // **Ready.**
   claim if succeeds {
-    starts_confirmed_load(result.main, clip, old @channels, @channels)
+    starts_loaded_copy(result.main, clip, old @channels, @channels)
   }
 
   // **Mirror.**
   claim if succeeds and result.mirror is some(mirror) {
-    starts_confirmed_load(mirror, clip, old @channels, @channels)
+    starts_loaded_copy(mirror, clip, old @channels, @channels)
       and @channels[mirror.channel].server != @channels[result.main.channel].server
   }
 
@@ -473,10 +473,10 @@ export fn Playout.play(edit self, clip: ClipId) -> Roll fails Refusal {
     }
   }
 
-  // **Mirror.** No confirmed copy is left standing.
+  // **Mirror.** No loaded copy is left standing.
   claim if succeeds {
     every id in 0..@channels.size {
-      if rules.has_confirmed(old @channels, id, clip) {
+      if rules.has_loaded(old @channels, id, clip) {
         id == result.main.channel or result.mirror?.channel == id
       }
     }
@@ -499,7 +499,7 @@ export fn Playout.play(edit self, clip: ClipId) -> Roll fails Refusal {
   // **Jump.** It changes this clip's loads, and no others.
   claim if succeeds {
     every id, was in old @channels {
-      if not rules.has_confirmed(old @channels, id, clip) {
+      if not rules.has_loaded(old @channels, id, clip) {
         @channels[id].load
           == if rules.preloads(was, clip) { rules.load_at(was, :spent) } else { was.load }
       }
@@ -512,8 +512,8 @@ export fn Playout.play(edit self, clip: ClipId) -> Roll fails Refusal {
   }
 
   // **Jump.** A standby that covers for the director's clip leaves it cued.
-  claim if (old @order).standbys.has(clip) and rules.chosen_clip(old @order) is some(chosen) {
-    chosen == clip or rules.chosen_clip(@order) == chosen
+  claim if (old @order).standbys.has(clip) and rules.jump_target(old @order) is some(target) {
+    target == clip or rules.jump_target(@order) == target
   }
 
   :ready(route) = @readiness(clip) else fail :not_ready
@@ -554,7 +554,7 @@ fn after_playing(take playout: Playout, clip: ClipId) -> (Playout, Roll) fails R
   (playout, roll)
 }
 
-spec fn starts_confirmed_load(
+spec fn starts_loaded_copy(
   sent: Instruction,
   clip: Int,
   before: [Channel],
@@ -562,7 +562,7 @@ spec fn starts_confirmed_load(
 ) -> Bool {
   sent.action is :play
     and sent.clip == clip
-    and rules.has_confirmed(before, sent.channel, clip)
+    and rules.has_loaded(before, sent.channel, clip)
     and before[sent.channel].is_online
     and before[sent.channel].load?.ticket == sent.ticket
     and before[sent.channel].load?.start_frame == sent.start_frame
@@ -632,7 +632,7 @@ export fn Playout.report_progress(edit self, ticket: Ticket, percent: Int) fails
   claim succeeds == (0 <= percent <= 100)
   claim if succeeds {
     every id, was in old @channels {
-      applies = was.load?.ticket == ticket and rules.is_unconfirmed(was)
+      applies = was.load?.ticket == ticket and rules.is_loading(was)
       @channels[id].load == if applies { rules.load_at(was, :loading(percent)) } else { was.load }
     }
   }
@@ -650,13 +650,13 @@ export fn Playout.report_loaded(edit self, ticket: Ticket) {
 
   // **Ready.**
   claim every id, was in old @channels {
-    applies = was.load?.ticket == ticket and rules.is_unconfirmed(was)
+    applies = was.load?.ticket == ticket and rules.is_loading(was)
     @channels[id].load == if applies { rules.load_at(was, :loaded) } else { was.load }
   }
 
   // **Failing.**
   claim every id, was in old @channels {
-    applies = was.load?.ticket == ticket and rules.is_unconfirmed(was)
+    applies = was.load?.ticket == ticket and rules.is_loading(was)
     @channels[id].failed_loads == if applies { 0 } else { was.failed_loads }
   }
 
@@ -676,7 +676,7 @@ export fn Playout.report_played(edit self, ticket: Ticket, frames: Int) fails Re
   claim succeeds == (frames >= 0)
   claim if succeeds {
     every id, was in old @channels {
-      applies = was.load?.ticket == ticket and rules.is_rolling(was)
+      applies = was.load?.ticket == ticket and rules.is_playing(was)
       @channels[id].load == if applies { rules.load_at(was, :playing(frames)) } else { was.load }
     }
   }
@@ -694,13 +694,13 @@ export fn Playout.report_finished(edit self, ticket: Ticket) {
   claim if ticket < @first_ticket { identical(self, old self) }
 
   claim every id, was in old @channels {
-    applies = was.load?.ticket == ticket and rules.is_rolling(was)
+    applies = was.load?.ticket == ticket and rules.is_playing(was)
     @channels[id].load == if applies { rules.load_at(was, :spent) } else { was.load }
   }
 
   // **Failing.**
   claim every id, was in old @channels {
-    applies = was.load?.ticket == ticket and rules.is_rolling(was)
+    applies = was.load?.ticket == ticket and rules.is_playing(was)
     @channels[id].has_failed_play == (was.has_failed_play and not applies)
   }
 
@@ -723,9 +723,9 @@ export fn Playout.report_failed(edit self, ticket: Ticket) {
   }
 
   // **Jump.** It bars just the clip that this load was of, and just from that channel.
-  // **Crossed reports.** An early load that's still unconfirmed bars nothing.
+  // **Crossed reports.** An early load that's still loading bars nothing.
   claim every id, was in old @channels {
-    is_excused = was.is_load_early and rules.is_unconfirmed(was)
+    is_excused = was.is_load_early and rules.is_loading(was)
     every clip: ClipId {
       has_just_failed = was.load?.ticket == ticket and rules.preloads(was, clip) and not is_excused
       @channels[id].failed_clips.has(clip) == (was.failed_clips.has(clip) or has_just_failed)
@@ -734,21 +734,21 @@ export fn Playout.report_failed(edit self, ticket: Ticket) {
 
   // **Failing.** A channel that's online never loses a play and still looks healthy.
   claim every id, was in old @channels {
-    if was.load?.ticket == ticket and rules.is_rolling(was) and was.is_online {
+    if was.load?.ticket == ticket and rules.is_playing(was) and was.is_online {
       @channel_statuses()[id].is_failing
     }
   }
 
   // **Failing.** No other report counts as a failed play.
   claim every id, was in old @channels {
-    counts = was.load?.ticket == ticket and rules.is_rolling(was) and was.is_online
+    counts = was.load?.ticket == ticket and rules.is_playing(was) and was.is_online
     @channels[id].has_failed_play == (was.has_failed_play or counts)
   }
 
   // **Failing.** A play isn't counted among the failed loads, and nor is a load that was already
   // over.
   claim every id, was in old @channels {
-    counts = was.load?.ticket == ticket and (rules.is_unconfirmed(was) or rules.is_confirmed(was))
+    counts = was.load?.ticket == ticket and (rules.is_loading(was) or rules.is_loaded(was))
     @channels[id].failed_loads == if counts { was.failed_loads + 1 } else { was.failed_loads }
   }
 
@@ -762,19 +762,20 @@ export fn Playout.report_failed(edit self, ticket: Ticket) {
   channel.set_stage(:spent)
 }
 
-// **Crossed reports.** An unconfirmed load's failure leaves the same record, and counts the same
-// against its channel, whether it's reported just before news of a recording or just after.
+// **Crossed reports.** The failure of a copy that's still loading leaves the same record, and
+// counts the same against its channel, whether it's reported just before news of a recording or
+// just after.
 pub fn failure_may_cross_news(
   playout: Playout,
   ticket: Ticket,
   clip: ClipId,
   media: Media,
 ) -> ProofOnly<Bool> fails Refusal {
-  spec is_unconfirmed = every channel in playout.channels {
-    if channel.load?.ticket == ticket { rules.is_unconfirmed(channel) }
+  spec is_loading = every channel in playout.channels {
+    if channel.load?.ticket == ticket { rules.is_loading(channel) }
   }
 
-  claim if succeeds and is_unconfirmed { result }
+  claim if succeeds and is_loading { result }
 
   var before = copy playout, after = copy playout
   before.report_failed(ticket)
@@ -789,11 +790,11 @@ pub fn failure_may_cross_news(
 export fn Playout.report_online(edit self, channel: ChannelId, is_online: Bool) fails Refusal {
   claim succeeds == (0 <= channel < @channels.size)
 
-  // **Ready.** An outage ends a load, whether or not it has been confirmed.
+  // **Ready.** An outage ends a copy, whether it's loading or loaded.
   claim if succeeds and not is_online {
     was = (old @channels)[channel]
     @channels[channel].load
-      == if rules.is_rolling(was) { was.load } else { rules.load_at(was, :spent) }
+      == if rules.is_playing(was) { was.load } else { rules.load_at(was, :spent) }
   }
 
   // **Jump.** Only the named channel changes, and it comes back with no failures against it.
@@ -844,7 +845,7 @@ export fn Playout.next_instruction(edit self) -> Instruction? {
       and (old @channels)[sent.channel].is_online
   }
 
-  // **Ready.** Each load starts unconfirmed, with a ticket that has never been used.
+  // **Ready.** Each copy starts as loading, with a ticket that has never been used.
   claim @last_ticket >= old @last_ticket
   claim if result is some(sent) and sent.action is :load {
     sent.ticket == old @last_ticket + 1
@@ -917,8 +918,8 @@ export fn Playout.next_instruction(edit self) -> Instruction? {
   }
 
   // **Failing.** Nor is the director left waiting on one by the loss of a better copy.
-  claim if rules.holds_cued_clip_soundly(@order, old @channels) {
-    rules.holds_cued_clip_soundly(@order, @channels)
+  claim if rules.holds_good_cued_copy(@order, old @channels) {
+    rules.holds_good_cued_copy(@order, @channels)
   }
 
   // **Turn.**

@@ -336,14 +336,13 @@ test "an important clip is loaded and played on two servers" {
   expect playout.drain().is_empty()
 }
 
-test "whichever copy is confirmed first can play without the other" {
+test "whichever copy is loaded first can play without the other" {
   var playout = show_of(1)
   playout.set_important(1, true)
-  confirmed = playout.drain()[each(0, 1)]
-  playout.report_loaded(confirmed.ticket)
-  expect playout.status(1).readiness
-    == :ready(board.Route { main: confirmed.channel, mirror: none })
-  expect playout.play(1) == Roll { main: Instruction { ..confirmed, action: :play }, mirror: none }
+  loaded = playout.drain()[each(0, 1)]
+  playout.report_loaded(loaded.ticket)
+  expect playout.status(1).readiness == :ready(board.Route { main: loaded.channel, mirror: none })
+  expect playout.play(1) == Roll { main: Instruction { ..loaded, action: :play }, mirror: none }
 }
 
 test "the copy whose first frame is on air is the main one" {
@@ -418,11 +417,11 @@ test "with two channels, the next clip comes before a mirror" {
 test "the cued clip gives up the copy that's still loading, and stays ready" {
   var playout = show_of(1, [1, 2])
   playout.set_important(1, true)
-  confirmed = each(0, 1)
-  playout.report_loaded(playout.drain()[confirmed].ticket)
+  loaded = each(0, 1)
+  playout.report_loaded(playout.drain()[loaded].ticket)
   playout.insert_clip(1, plain_clip(2))
-  expect describe(playout.drain()) == "load 2 on {1 - confirmed}"
-  expect playout.play(1).main.channel == confirmed
+  expect describe(playout.drain()) == "load 2 on {1 - loaded}"
+  expect playout.play(1).main.channel == loaded
 }
 
 test "with two of four channels online, the next clip comes before a mirror" {
@@ -1268,7 +1267,7 @@ test "a failure that's kept off a recording's record still counts against the ch
   expect playout.failing_channels() == [3]
 }
 
-test "a load's failure goes on record if it was confirmed, or the recording only grew" {
+test "a load's failure goes on record if the clip was loaded, or the recording only grew" {
   var playout = show_loading_a_recording()
   match each(0..3) {
     0 => playout.report_media(1, :recording(49))

@@ -7,9 +7,9 @@ import ./media { Media }
 import ./running_order { Clip, RunningOrder }
 
 // Viewers can see the channel, or the director may cut to it at any moment.
-pub spec fn is_live(channel: Channel) -> Bool { channel.is_on_air or is_rolling(channel) }
+pub spec fn is_live(channel: Channel) -> Bool { channel.is_on_air or is_playing(channel) }
 
-pub spec fn is_rolling(channel: Channel) -> Bool {
+pub spec fn is_playing(channel: Channel) -> Bool {
   channel.load is some(load) and load.stage is :playing(_)
 }
 
@@ -17,16 +17,16 @@ pub spec fn preloads(channel: Channel, clip: Int) -> Bool {
   channel.load is some(load) and load.clip == clip and load.stage is :loading(_) | :loaded
 }
 
-pub spec fn is_unconfirmed(channel: Channel) -> Bool {
+pub spec fn is_loading(channel: Channel) -> Bool {
   channel.load is some(load) and load.stage is :loading(_)
 }
 
-pub spec fn is_confirmed(channel: Channel) -> Bool {
+pub spec fn is_loaded(channel: Channel) -> Bool {
   channel.load is some(load) and load.stage is :loaded
 }
 
-pub spec fn has_confirmed(channels: [Channel], id: Int, clip: Int) -> Bool {
-  0 <= id < channels.size and preloads(channels[id], clip) and is_confirmed(channels[id])
+pub spec fn has_loaded(channels: [Channel], id: Int, clip: Int) -> Bool {
+  0 <= id < channels.size and preloads(channels[id], clip) and is_loaded(channels[id])
 }
 
 pub spec fn is_failing(channel: Channel) -> Bool {
@@ -99,10 +99,10 @@ pub spec fn can_play(clip: Int, order: RunningOrder, channels: [Channel], margin
     entry.id == clip and is_long_enough(entry, start_frame(order, clip), margin)
   }
 
-  is_recorded and any id in 0..channels.size { has_confirmed(channels, id, clip) }
+  is_recorded and any id in 0..channels.size { has_loaded(channels, id, clip) }
 }
 
-// The route is safe to play, and only lacks a mirror if no second copy has been confirmed.
+// The route is safe to play, and only lacks a mirror if no second copy is loaded.
 pub spec fn is_right_route(
   clip: Clip,
   start: Int,
@@ -111,11 +111,11 @@ pub spec fn is_right_route(
   margin: Int,
 ) -> Bool {
   is_long_enough(clip, start, margin)
-    and has_confirmed(channels, route.main, clip.id)
+    and has_loaded(channels, route.main, clip.id)
     and if route.mirror is some(id) {
-      id != route.main and has_confirmed(channels, id, clip.id)
+      id != route.main and has_loaded(channels, id, clip.id)
     } else {
-      every id in 0..channels.size { id == route.main or not has_confirmed(channels, id, clip.id) }
+      every id in 0..channels.size { id == route.main or not has_loaded(channels, id, clip.id) }
     }
 }
 
@@ -129,7 +129,7 @@ pub spec fn is_truthful(
 ) -> Bool {
   if shown is :ready(route) { return is_right_route(clip, start, route, channels, margin) }
   not is_long_enough(clip, start, margin)
-    or every id in 0..channels.size { not has_confirmed(channels, id, clip.id) }
+    or every id in 0..channels.size { not has_loaded(channels, id, clip.id) }
 }
 
 // The clip has failures on record on two servers, or has some and they cover every online channel.
@@ -166,7 +166,7 @@ pub spec fn shows_failure(shown: Readiness, clip: Int, channels: [Channel]) -> B
 }
 
 pub spec fn plays(channel: Channel, clip: Int) -> Bool {
-  is_rolling(channel) and channel.load?.clip == clip and not channel.plays_removed_clip
+  is_playing(channel) and channel.load?.clip == clip and not channel.plays_removed_clip
 }
 
 pub spec fn runs_short(channel: Channel, clip: Clip, margin: Int) -> Bool {
@@ -260,10 +260,10 @@ pub spec fn cued_clip(order: RunningOrder) -> Clip? {
   order.clips.first_where(clip => clip.id == standby)
 }
 
-// The cued clip, if it was the director who cued it.
-pub spec fn chosen_clip(order: RunningOrder) -> Int? {
+// The cued clip, if the director jumped to it.
+pub spec fn jump_target(order: RunningOrder) -> Int? {
   if order.cued_standby is not none { return order.cued_standby }
-  if order.is_pinned { order.clips.get(order.place)?.id } else { none }
+  if order.is_at_jump_target { order.clips.get(order.place)?.id } else { none }
 }
 
 // The same clips are standbys, apart perhaps from this one.
@@ -281,7 +281,7 @@ pub spec fn keeps_other_start_frames(clip: Int, before: RunningOrder, after: Run
 }
 
 pub spec fn keeps_place(before: RunningOrder, after: RunningOrder) -> Bool {
-  after.place == before.place and after.is_pinned == before.is_pinned
+  after.place == before.place and after.is_at_jump_target == before.is_at_jump_target
 }
 
 // A clip's turn for a channel, which is lower the more urgent it is. Its frames play no part.
@@ -345,14 +345,14 @@ pub spec fn holds_cued_clip(order: RunningOrder, channels: [Channel]) -> Bool {
   any channel in channels { preloads(channel, clip.id) }
 }
 
-// The clip is confirmed here, or is loading on a channel that isn't failing.
-pub spec fn has_sound_copy(channel: Channel, clip: Int) -> Bool {
-  preloads(channel, clip) and (is_confirmed(channel) or not is_failing(channel))
+// The clip is loaded here, or is loading on a channel that isn't failing.
+pub spec fn has_good_copy(channel: Channel, clip: Int) -> Bool {
+  preloads(channel, clip) and (is_loaded(channel) or not is_failing(channel))
 }
 
-pub spec fn holds_cued_clip_soundly(order: RunningOrder, channels: [Channel]) -> Bool {
+pub spec fn holds_good_cued_copy(order: RunningOrder, channels: [Channel]) -> Bool {
   clip = cued_clip(order) else return false
-  any channel in channels { has_sound_copy(channel, clip.id) }
+  any channel in channels { has_good_copy(channel, clip.id) }
 }
 
 // The cued clip has its start frame, and is on no channel, though one could take it.

@@ -22,7 +22,7 @@ pub type RunningOrder {
   // Whether the director jumped to the clip that's there, which is never a standby. If so, the
   // place follows that clip through edits. Otherwise it stays where it is, so a clip that's put
   // straight after the last one played is next up.
-  pub readonly is_pinned: Bool = false,
+  pub readonly is_at_jump_target: Bool = false,
   // The clips that are kept loaded, to cut to when something goes wrong.
   pub readonly standbys: Set<ClipId> = Set(),
   // The standby that the director has cued, ahead of the clip that's next up.
@@ -35,7 +35,7 @@ pub type RunningOrder {
   }
   // Otherwise `move` could take a clip out, and then be refused when it puts it back.
   claim every clip in @clips { rules.is_possible(clip.media) }
-  claim if @is_pinned {
+  claim if @is_at_jump_target {
     @place < @clips.size and not @standbys.has(@clips[@place].id)
   }
   claim if @cued_standby is some(id) { @standbys.has(id) }
@@ -80,7 +80,7 @@ pub fn RunningOrder.insert(edit self, position: Int, clip: Clip) fails Refusal {
   if not clip.media.is_valid() { fail :bad_frame_count }
 
   @clips.insert(position, clip)
-  if position < @place or (position == @place and @is_pinned) { @place += 1 }
+  if position < @place or (position == @place and @is_at_jump_target) { @place += 1 }
 }
 
 pub fn RunningOrder.remove(edit self, id: ClipId) fails Refusal {
@@ -94,7 +94,7 @@ pub fn RunningOrder.remove(edit self, id: ClipId) fails Refusal {
 // back.
 fn RunningOrder.take_out(edit self, id: ClipId) fails Refusal {
   position = @position_of(id)
-  if position == @place { @is_pinned = false }
+  if position == @place { @is_at_jump_target = false }
   if position < @place { @place -= 1 }
   _ = @clips.remove(position)
 }
@@ -106,10 +106,10 @@ pub fn RunningOrder.move(edit self, id: ClipId, position: Int) fails Refusal {
   if position == from { return }
 
   clip = @clips[from]
-  carries_place = @is_pinned and from == @place
+  carries_place = @is_at_jump_target and from == @place
   @take_out(id)
   @insert(position, clip)
-  if carries_place { @pin(position) }
+  if carries_place { @jump_to_position(position) }
 }
 
 pub fn RunningOrder.set_media(edit self, id: ClipId, media: Media) fails Refusal {
@@ -134,18 +134,18 @@ pub fn RunningOrder.set_start_frame(edit self, id: ClipId, frame: Int) fails Ref
 pub fn RunningOrder.set_standby(edit self, id: ClipId, is_standby: Bool) fails Refusal {
   position = @position_of(id)
 
-  // The clip that the director cued stays cued either way.
+  // The clip that the director jumped to stays cued either way.
   if is_standby {
     @standbys.add(id)
-    if @is_pinned and position == @place {
-      @is_pinned = false
+    if @is_at_jump_target and position == @place {
+      @is_at_jump_target = false
       if @cued_standby is none { @cued_standby = id }
     }
   } else {
     _ = @standbys.swap_remove(id)
     if @cued_standby == id {
       @cued_standby = none
-      @pin(position)
+      @jump_to_position(position)
     }
   }
 }
@@ -156,15 +156,15 @@ pub fn RunningOrder.jump_to(edit self, id: ClipId) fails Refusal {
     @cued_standby = id
   } else {
     @cued_standby = none
-    @pin(position)
+    @jump_to_position(position)
   }
 }
 
-fn RunningOrder.pin(edit self, position: Size) {
+fn RunningOrder.jump_to_position(edit self, position: Size) {
   require position < @clips.size and not @is_standby(@clips[position].id)
 
   @place = position
-  @is_pinned = true
+  @is_at_jump_target = true
 }
 
 // Moves on from a clip that has been played.
@@ -175,6 +175,6 @@ pub fn RunningOrder.advance_past(edit self, id: ClipId) fails Refusal {
   } else {
     @cued_standby = none
     @place = position + 1
-    @is_pinned = false
+    @is_at_jump_target = false
   }
 }

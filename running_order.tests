@@ -44,7 +44,7 @@ test "a clip that's added after the show ran out is next" {
   expect order.cued() == 2
 }
 
-test "the clip that the director chose stays cued through edits" {
+test "the clip that the director jumped to stays cued through edits" {
   var order = order_of([1, 2, 3, 4])
   order.jump_to(3)
   order.insert(each(0..5), plain_clip(5))
@@ -105,7 +105,7 @@ test "a standby's cue ends when another clip is cued, or one that isn't a standb
   expect order.cued() == 2
 }
 
-test "once the clip that the director cued is marked, moving it leaves the place behind" {
+test "once the clip that the director jumped to is marked, moving it leaves the place behind" {
   var order = order_with_standbys()
   order.jump_to(3)
   order.set_standby(3, true)

@@ -11,7 +11,7 @@ const margin = 3
 const clip_ids = 7
 const rigs: List<List<Int>> = [[1, 1, 2, 2], [1, 2], [1, 1, 1, 1], [1, 2, 2, 2], [3, 2, 1, 3, 2, 1]]
 
-type Activity = idle | loading | confirmed | playing | ended
+type Activity = idle | loading | loaded | playing | ended
 
 // One real channel.
 type Deck {
@@ -50,7 +50,7 @@ type Truck {
   passed: List<Int> = [],
   to_come: List<Int> = [],
   // The clip that the director jumped to, which the place follows.
-  chosen: Int? = none,
+  jump_target: Int? = none,
   // Whether the director marks standbys, and uses take.
   uses_standbys: Bool = false,
   standbys: Set<Int> = Set(),
@@ -75,9 +75,7 @@ fn Deck.replace(edit self, clip: Int?) {
   @has_outgrown_load = false
 }
 
-fn Deck.is_preloading(self, clip: Int) -> Bool {
-  @clip == clip and @activity is :loading | :confirmed
-}
+fn Deck.is_preloading(self, clip: Int) -> Bool { @clip == clip and @activity is :loading | :loaded }
 
 fn Deck.is_available(self) -> Bool { @is_online and not @is_on_air and @activity != :playing }
 
@@ -86,7 +84,7 @@ fn Deck.is_failing(self) -> Bool { @failed_loads >= 3 or @has_lost_play }
 fn Deck.status(self) -> ChannelStatus {
   stage: Stage = match @activity {
     :loading => :loading(@percent)
-    :confirmed => :loaded
+    :loaded => :loaded
     :playing => :playing(@frames_played)
     :idle | :ended => :spent
   }
@@ -134,7 +132,7 @@ fn Truck.send(edit self, instruction: Instruction) {
     }
     :play => {
       expect deck.last_load == Instruction { ..instruction, action: :load }
-      expect deck.clip == instruction.clip and deck.activity == :confirmed
+      expect deck.clip == instruction.clip and deck.activity == :loaded
       deck.activity = :playing
     }
     :release => {
@@ -182,7 +180,7 @@ fn Truck.answer(edit self, pending: Pending, has_worked: Bool) {
   if not has_worked {
     @playout.report_failed(instruction.ticket)
     if is_current and deck.is_preloading(instruction.clip) {
-      if deck.activity == :confirmed or not deck.has_outgrown_load {
+      if deck.activity == :loaded or not deck.has_outgrown_load {
         deck.failures.add(instruction.clip)
       }
 
@@ -194,7 +192,7 @@ fn Truck.answer(edit self, pending: Pending, has_worked: Bool) {
   } else if instruction.action == :load {
     @playout.report_loaded(instruction.ticket)
     if is_current and deck.activity == :loading {
-      deck.activity = :confirmed
+      deck.activity = :loaded
       deck.failed_loads = 0
     }
   } else {
@@ -269,7 +267,7 @@ fn Truck.wanted(self) -> List<Int> {
 
 fn Truck.is_ready(self, clip: Int) -> Bool {
   @is_long_enough(@clips[clip])
-    and @decks.any(deck => deck.clip == clip and deck.activity == :confirmed)
+    and @decks.any(deck => deck.clip == clip and deck.activity == :loaded)
 }
 
 fn Truck.jump_to(edit self, clip: Int) {
@@ -279,7 +277,7 @@ fn Truck.jump_to(edit self, clip: Int) {
   }
 
   @split_at(clip)
-  @chosen = clip
+  @jump_target = clip
   @cued_standby = none
 }
 
@@ -301,7 +299,7 @@ fn Truck.put_in(edit self, clip: Int, position: Int) {
     @to_come.insert(position - @passed.size, clip)
   }
 
-  if @chosen is some(chosen) { @split_at(chosen) }
+  if @jump_target is some(target) { @split_at(target) }
 }
 
 fn Truck.edit_order(edit self, edit rng: random.Rng) {
@@ -327,7 +325,7 @@ fn Truck.edit_order(edit self, edit rng: random.Rng) {
       @take_out(id)
       _ = @standbys.swap_remove(id)
       @start_frames[id] = 0
-      if @chosen == id { @chosen = none }
+      if @jump_target == id { @jump_target = none }
       if @cued_standby == id { @cued_standby = none }
       @forgive(id)
       for edit deck in @decks {
@@ -376,15 +374,15 @@ fn Truck.mark(edit self, clip: Int, is_standby: Bool) {
   }
 
   @playout.set_standby(clip, is_standby)
-  was_cued_by_director = (@cued_standby else @chosen) == clip
+  was_jumped_to = (@cued_standby else @jump_target) == clip
   if is_standby {
     @standbys.add(clip)
-    if @chosen == clip { @chosen = none }
+    if @jump_target == clip { @jump_target = none }
   } else {
     _ = @standbys.swap_remove(clip)
   }
 
-  if was_cued_by_director { @jump_to(clip) }
+  if was_jumped_to { @jump_to(clip) }
 }
 
 fn Truck.set_start_frame(edit self, clip: Int, frame: Int) {
@@ -429,7 +427,7 @@ fn Truck.start(edit self, clip: Int, roll: Roll, shown: [ClipStatus]) {
   if not @standbys.has(clip) {
     @split_at(clip)
     @passed.push(@to_come.remove(0))
-    @chosen = none
+    @jump_target = none
     @cued_standby = none
   }
 
@@ -441,7 +439,7 @@ fn Truck.start(edit self, clip: Int, roll: Roll, shown: [ClipStatus]) {
     @send(mirror)
   }
 
-  expect not @decks.any(deck => deck.clip == clip and deck.activity == :confirmed)
+  expect not @decks.any(deck => deck.clip == clip and deck.activity == :loaded)
 
   // A mirror that's still loading is too late.
   for edit deck in @decks {
@@ -533,18 +531,18 @@ fn Truck.is_running_short(self, clip: Int) -> Bool {
 
 fn Truck.expect_true_readiness(self, status: ClipStatus) {
   copies = @decks.filter(deck => deck.is_preloading(status.clip))
-  confirmed = copies.count(deck => deck.activity == :confirmed)
+  loaded = copies.count(deck => deck.activity == :loaded)
   match status.readiness {
     :waiting => expect copies.is_empty() and not @has_failed(status.clip)
     :retrying =>
       expect copies.is_empty() and @has_failed(status.clip) and not @is_given_up(status.clip)
     :failed => expect copies.is_empty() and @is_given_up(status.clip)
-    :loading(percent) => expect confirmed == 0 and copies.any(deck => deck.percent == percent)
-    :needs_frames => expect confirmed > 0
+    :loading(percent) => expect loaded == 0 and copies.any(deck => deck.percent == percent)
+    :needs_frames => expect loaded > 0
     :ready(route) => {
-      expect confirmed == if route.mirror is none { 1 } else { 2 }
+      expect loaded == if route.mirror is none { 1 } else { 2 }
       for id in [route.main, route.mirror else route.main] {
-        expect @decks[id].clip == status.clip and @decks[id].activity == :confirmed
+        expect @decks[id].clip == status.clip and @decks[id].activity == :loaded
       }
     }
   }
