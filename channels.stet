@@ -1,4 +1,4 @@
-// What's known about one playback channel.
+// What's known about one playback channel, and what each event does to it.
 
 import ./rules
 import ./running_order { ClipId }
@@ -29,28 +29,30 @@ pub type Stage =
 // The latest load that a channel was told to make. It keeps the start frame that it was made with.
 pub data Load { clip: ClipId, ticket: Ticket, stage: Stage, start_frame: Int = 0 }
 
-pub data Channel {
-  server: ServerId,
+pub type Channel {
+  pub readonly server: ServerId,
   // The control program may have been restarted in the middle of a show, so a channel counts as on
   // air until it's reported not to be.
-  is_on_air: Bool = true,
-  is_online: Bool = true,
-  load: Load? = none,
+  pub readonly is_on_air: Bool = true,
+  pub readonly is_online: Bool = true,
+  pub readonly load: Load? = none,
   // Whether the load's recording has got its margin, or been completed, since the load was sent. If
   // it then fails while it's loading, that may only be because it was sent too soon.
-  is_load_early: Bool = false,
+  pub readonly is_load_early: Bool = false,
   // The clips that have failed here, which aren't tried here again until something changes.
-  failed_clips: List<ClipId> = [],
+  pub readonly failed_clips: List<ClipId> = [],
   // How many loads have failed here since one was confirmed, or the channel was offline.
-  failed_loads: Size = 0,
+  pub readonly failed_loads: Size = 0,
   // Whether a play has failed here since one finished, or the channel was offline.
-  has_failed_play: Bool = false,
+  pub readonly has_failed_play: Bool = false,
   // Whether the latest clip to be played was played here.
-  played_last: Bool = false,
+  pub readonly played_last: Bool = false,
   // Whether the clip that was last started here was removed as it played. Its id may now be another
   // clip's.
-  plays_removed_clip: Bool = false,
+  pub readonly plays_removed_clip: Bool = false,
 }
+
+pub fn Channel.new(server: ServerId) -> Channel { Channel { server } }
 
 pub fn Channel.is_loading(self) -> Bool { @load?.stage is some(:loading(_)) }
 
@@ -72,12 +74,115 @@ pub fn Channel.preloaded_clip(self) -> ClipId? {
   if load.stage is :loading(_) | :loaded { load.clip } else { none }
 }
 
-pub fn Channel.set_stage(edit self, stage: Stage) {
-  if edit @load is some(load) { load.stage = stage }
+// The loads and releases that a channel is sent.
+
+pub fn Channel.send_load(edit self, load: Load) {
+  @load = load
+  @is_load_early = false
+}
+
+// Returns the load that's released.
+pub fn Channel.send_release(edit self) -> Load? { @load.take() }
+
+// The server's answers about the latest load. One that comes at the wrong stage changes nothing.
+
+pub fn Channel.on_progress(edit self, percent: Int) {
+  if @is_loading() { @set_stage(:loading(percent)) }
+}
+
+pub fn Channel.on_loaded(edit self) {
+  if not @is_loading() { return }
+
+  @set_stage(:loaded)
+  @failed_loads = 0
+}
+
+pub fn Channel.on_played(edit self, frames: Int) {
+  if @is_playing() { @set_stage(:playing(frames)) }
+}
+
+pub fn Channel.on_finished(edit self) {
+  if not @is_playing() { return }
+
+  @set_stage(:spent)
+  @has_failed_play = false
+}
+
+pub fn Channel.on_failed(edit self) {
+  if @preloaded_clip() is some(clip) {
+    if @is_loaded() or not @is_load_early { @failed_clips.push(clip) }
+    @failed_loads += 1
+  }
+
+  if @is_playing() and @is_online { @has_failed_play = true }
+  @set_stage(:spent)
+}
+
+// News of the channel itself.
+
+pub fn Channel.set_on_air(edit self, is_on_air: Bool) { @is_on_air = is_on_air }
+
+pub fn Channel.set_online(edit self, is_online: Bool) {
+  @is_online = is_online
+  if is_online { return }
+
+  // The server may restart, so a preloaded clip can't be trusted afterward. But it may also be only
+  // the link that's down, so one that's playing is kept until it's reported finished or failed.
+  if not @is_playing() { @set_stage(:spent) }
+  @forget_all_failures()
+  @failed_loads = 0
+  @has_failed_play = false
+}
+
+// For claims in other modules, which can't build a Channel.
+pub spec fn Channel.as_online(self) -> Channel { Channel { ..self, is_online: true } }
+
+// News of a clip, which every channel is given.
+
+// The id may come back with other material, which mustn't inherit copies, playback or failures.
+pub fn Channel.on_clip_removed(edit self, clip: ClipId) {
+  if @is_playing() and @load?.clip == clip { @plays_removed_clip = true }
+  @reset_clip(clip)
+}
+
+// The clip is to be played. Its loaded copy starts, but one that's still loading is too late.
+pub fn Channel.on_clip_played(edit self, clip: ClipId) {
+  @played_last = @is_loaded() and @load?.clip == clip
+  if @played_last {
+    @set_stage(:playing(0))
+    @plays_removed_clip = false
+  }
+
+  @reset_clip(clip)
+}
+
+// The clip has got its margin, or been completed. A server that couldn't open a short or growing
+// file may manage now.
+pub fn Channel.on_frames_arrived(edit self, clip: ClipId) {
+  if @preloaded_clip() == clip { @is_load_early = true }
+  @forget_failure(clip)
+}
+
+// Ends any copy of the clip, and forgets its failure, so that it starts again from a new load. If
+// it's playing, it plays on.
+pub fn Channel.reset_clip(edit self, clip: ClipId) {
+  if @preloaded_clip() == clip { @set_stage(:spent) }
+  @forget_failure(clip)
 }
 
 pub fn Channel.forget_failure(edit self, clip: ClipId) {
   @failed_clips.retain(failed => failed != clip)
+}
+
+pub fn Channel.forget_all_failures(edit self) { @failed_clips.clear() }
+
+fn Channel.set_stage(edit self, stage: Stage) {
+  if edit @load is some(load) { load.stage = stage }
+}
+
+// The channel whose latest load has the ticket. There's none if the ticket is out of date.
+pub fn with_ticket(channels: [Channel], ticket: Ticket) -> edit Channel? {
+  channels.first_where(channel => channel.load?.ticket == ticket)
 }
 
 // What a clip's failures on record say of it. It's given up once the fault seems to be its own, and

@@ -7,7 +7,7 @@
 must only panic explicitly
 
 import ./board { ChannelStatus, ClipStatus }
-import ./channels { Channel, ChannelId, Load, ServerId, Ticket }
+import ./channels { Channel, ChannelId, Load, ServerId, Ticket, with_ticket }
 import ./media { Media }
 import ./planner
 import ./refusals { Refusal }
@@ -225,7 +225,7 @@ export fn Playout.with_first_ticket(
 
   Playout {
     order: RunningOrder.new(),
-    channels: servers.map(server => Channel { server }),
+    channels: servers.map(server => Channel(server)),
     margin,
     first_ticket: proof_only(first_ticket),
     last_ticket: first_ticket - 1,
@@ -318,14 +318,7 @@ export fn Playout.remove_clip(edit self, clip: ClipId) fails Refusal {
   }
 
   @order.remove(clip)
-
-  // The id may come back with other material, which mustn't inherit copies, playback or failures.
-  for edit channel in @channels {
-    if channel.load?.clip != clip { continue }
-    if channel.is_playing() { channel.plays_removed_clip = true } else { channel.set_stage(:spent) }
-  }
-
-  @forget_failures(clip)
+  for edit channel in @channels { channel.on_clip_removed(clip) }
 }
 
 // Says whether a clip is to be mirrored on a second server.
@@ -388,12 +381,8 @@ export fn Playout.set_start_frame(edit self, clip: ClipId, frame: Int) fails Ref
   @order.set_start_frame(clip, frame)
   if not is_change { return }
 
-  for edit channel in @channels {
-    if channel.preloaded_clip() == clip { channel.set_stage(:spent) }
-  }
-
-  // The old frame may have caused them.
-  @forget_failures(clip)
+  // The old frame may have caused its failures.
+  for edit channel in @channels { channel.reset_clip(clip) }
 }
 
 // Jumps to a clip, so that it and the ones after it are loaded first. A standby is just cued, and
@@ -428,18 +417,14 @@ export fn Playout.cue(edit self, clip: ClipId) fails Refusal {
   shown = @readiness(clip)
   @order.jump_to(clip)
   if shown is :failed {
-    for edit channel in @channels { channel.failed_clips.clear() }
+    for edit channel in @channels { channel.forget_all_failures() }
   } else {
-    @forget_failures(clip)
+    for edit channel in @channels { channel.forget_failure(clip) }
   }
 }
 
 fn Playout.readiness(self, clip: ClipId) -> board.Readiness fails Refusal {
   board.readiness(@order.get(clip), @order.start_frame(clip), @channels, @margin)
-}
-
-fn Playout.forget_failures(edit self, clip: ClipId) {
-  for edit channel in @channels { channel.forget_failure(clip) }
 }
 
 // Plays any clip that's ready, and moves the show's place past it unless it's a standby. A clip
@@ -519,14 +504,12 @@ export fn Playout.play(edit self, clip: ClipId) -> Roll fails Refusal {
   :ready(route) = @readiness(clip) else fail :not_ready
 
   @order.advance_past(clip)
-  for edit channel in @channels {
-    channel.played_last = false
-    channel.forget_failure(clip)
-    if channel.is_loading() and channel.load?.clip == clip { channel.set_stage(:spent) }
-  }
+  for edit channel in @channels { channel.on_clip_played(clip) }
 
-  main = @start(route.main)
-  Roll { main, mirror: if route.mirror is some(channel) { @start(channel) } else { none } }
+  Roll {
+    main: play_instruction(route.main, @channels),
+    mirror: if route.mirror is some(channel) { play_instruction(channel, @channels) } else { none },
+  }
 }
 
 // The director's one button. Plays the cued clip if that's ready, and otherwise the first standby
@@ -571,13 +554,10 @@ spec fn starts_loaded_copy(
     and rules.plays(after[sent.channel], clip)
 }
 
-fn Playout.start(edit self, channel: ChannelId) -> Instruction {
-  require 0 <= channel < @channels.size
+fn play_instruction(channel: ChannelId, channels: [Channel]) -> Instruction {
+  require 0 <= channel < channels.size
 
-  load = @channels[channel].load else panic("a ready channel holds a clip")
-  @channels[channel].set_stage(:playing(0))
-  @channels[channel].played_last = true
-  @channels[channel].plays_removed_clip = false
+  load = channels[channel].load else panic("a ready channel holds a clip")
   instruction_for(:play, channel, load)
 }
 
@@ -610,17 +590,13 @@ export fn Playout.report_media(edit self, clip: ClipId, media: Media) fails Refu
   was = @order.get(clip).media
   @order.set_media(clip, media)
 
-  // A server that couldn't open a short or growing file may manage now.
   is_newly_complete = media == :complete and was != :complete
   start_frame = @order.start_frame(clip)
   is_newly_playable =
     media.has_enough_ahead(start_frame, @margin) and not was.has_enough_ahead(start_frame, @margin)
   if not (is_newly_complete or is_newly_playable) { return }
 
-  for edit channel in @channels {
-    channel.forget_failure(clip)
-    if channel.preloaded_clip() == clip { channel.is_load_early = true }
-  }
+  for edit channel in @channels { channel.on_frames_arrived(clip) }
 }
 
 // Reports how far a load has got. Like the other reports about a load, it's ignored if the ticket
@@ -639,8 +615,7 @@ export fn Playout.report_progress(edit self, ticket: Ticket, percent: Int) fails
 
   if not 0 <= percent <= 100 { fail :bad_percentage }
 
-  edit channel = @channels.first_where(each => each.load?.ticket == ticket) else return
-  if channel.is_loading() { channel.set_stage(:loading(percent)) }
+  if edit with_ticket(edit @channels, ticket) is some(channel) { channel.on_progress(percent) }
 }
 
 // Reports that the server has confirmed a load.
@@ -660,11 +635,7 @@ export fn Playout.report_loaded(edit self, ticket: Ticket) {
     @channels[id].failed_loads == if applies { 0 } else { was.failed_loads }
   }
 
-  edit channel = @channels.first_where(each => each.load?.ticket == ticket) else return
-  if channel.is_loading() {
-    channel.set_stage(:loaded)
-    channel.failed_loads = 0
-  }
+  if edit with_ticket(edit @channels, ticket) is some(channel) { channel.on_loaded() }
 }
 
 // Reports how many frames of its clip a channel has played, not counting those before its start
@@ -683,8 +654,7 @@ export fn Playout.report_played(edit self, ticket: Ticket, frames: Int) fails Re
 
   if frames < 0 { fail :bad_frame_count }
 
-  edit channel = @channels.first_where(each => each.load?.ticket == ticket) else return
-  if channel.is_playing() { channel.set_stage(:playing(frames)) }
+  if edit with_ticket(edit @channels, ticket) is some(channel) { channel.on_played(frames) }
 }
 
 // Reports that a channel has played its clip to the end, or that the director is done with it
@@ -704,11 +674,7 @@ export fn Playout.report_finished(edit self, ticket: Ticket) {
     @channels[id].has_failed_play == (was.has_failed_play and not applies)
   }
 
-  edit channel = @channels.first_where(each => each.load?.ticket == ticket) else return
-  if channel.is_playing() {
-    channel.set_stage(:spent)
-    channel.has_failed_play = false
-  }
+  if edit with_ticket(edit @channels, ticket) is some(channel) { channel.on_finished() }
 }
 
 // Reports that a load failed or took too long, that the channel has since lost its clip, or that a
@@ -752,14 +718,7 @@ export fn Playout.report_failed(edit self, ticket: Ticket) {
     @channels[id].failed_loads == if counts { was.failed_loads + 1 } else { was.failed_loads }
   }
 
-  edit channel = @channels.first_where(each => each.load?.ticket == ticket) else return
-  if channel.preloaded_clip() is some(clip) {
-    if channel.is_loaded() or not channel.is_load_early { channel.failed_clips.push(clip) }
-    channel.failed_loads += 1
-  }
-
-  if channel.is_playing() and channel.is_online { channel.has_failed_play = true }
-  channel.set_stage(:spent)
+  if edit with_ticket(edit @channels, ticket) is some(channel) { channel.on_failed() }
 }
 
 // **Crossed reports.** The failure of a copy that's still loading leaves the same record, and
@@ -799,9 +758,7 @@ export fn Playout.report_online(edit self, channel: ChannelId, is_online: Bool) 
 
   // **Jump.** Only the named channel changes, and it comes back with no failures against it.
   claim every id, was in old @channels { id == channel or @channels[id] == was }
-  claim if succeeds and is_online {
-    @channels[channel] == Channel { ..(old @channels)[channel], is_online: true }
-  }
+  claim if succeeds and is_online { @channels[channel] == (old @channels)[channel].as_online() }
 
   claim if succeeds and not is_online {
     not @channels[channel].is_online
@@ -811,15 +768,7 @@ export fn Playout.report_online(edit self, channel: ChannelId, is_online: Bool) 
   }
 
   edit reported = @channels.get(channel) else fail :unknown_channel
-  reported.is_online = is_online
-  if is_online { return }
-
-  // The server may restart, so a preloaded clip can't be trusted afterward. But it may also be only
-  // the link that's down, so one that's playing is kept until it's reported finished or failed.
-  if not reported.is_playing() { reported.set_stage(:spent) }
-  reported.failed_clips.clear()
-  reported.failed_loads = 0
-  reported.has_failed_play = false
+  reported.set_online(is_online)
 }
 
 // Reports all of the channels that are on air now. There may be none, or several during a mix.
@@ -832,7 +781,7 @@ export fn Playout.report_on_air(edit self, on_air: [ChannelId]) fails Refusal {
 
   if on_air.any(id => not 0 <= id < @channels.size) { fail :unknown_channel }
 
-  for id in 0..@channels.size { @channels[id].is_on_air = on_air.has(id) }
+  for id in 0..@channels.size { @channels[id].set_on_air(on_air.has(id)) }
 }
 
 // Returns the most urgent load or release, and counts it as sent. Send it before the next call.
@@ -941,13 +890,12 @@ export fn Playout.next_instruction(edit self) -> Instruction? {
     @last_ticket += 1
     start_frame = @order.start_frame(clip)
     load = Load { clip, ticket: @last_ticket, stage: :loading(0), start_frame }
-    @channels[channel].load = load
-    @channels[channel].is_load_early = false
+    @channels[channel].send_load(load)
     return instruction_for(:load, channel, load)
   }
 
   channel = try @channels.find_where(each => each.is_free() and each.load?.stage == :spent)
-  load = try @channels[channel].load.take()
+  load = try @channels[channel].send_release()
   instruction_for(:release, channel, load)
 }
 

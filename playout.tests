@@ -517,21 +517,39 @@ test "with two channels, a clip isn't sent to the one that a retrying clip would
   expect describe(playout.drain()) == "load 3 on 0, load 1 on 1"
 }
 
+// Makes up every state of two channels in which either one has `held` loaded, each has failures of
+// any of `may_have_failed`, either may have played last, and either may be failing. Then it takes
+// the instructions, and expects that no channel is sent two.
+fn Playout.drain_without_waste(
+  edit self,
+  held: ClipId?,
+  may_have_failed: [ClipId],
+) -> List<Instruction> {
+  holder = each(0, 1)
+  played_last = each<ChannelId?>(none, 0, 1)
+  failing = each<ChannelId?>(none, 0, 1)
+  for id in 0..2 {
+    clip = if id == holder { held } else { none }
+    @channels[id] = channels.made_up(
+      @channels[id].server,
+      clip.map(loaded => Load { clip: loaded, ticket: 0, stage: :loaded }),
+      may_have_failed.filter(failed => clip != failed and each(false, true)),
+      if failing == id { 3 } else { 0 },
+      played_last == id,
+    )
+  }
+
+  sent = @drain()
+  expect Set.of(sent.map(instruction => instruction.channel)).size == sent.size
+  sent
+}
+
 test "with two channels, no load is wasted, whatever they hold and whatever has failed" {
   var playout = show_of(4, [1, 2])
   playout.cue(2)
   playout.set_important(each(2, 3), true)
   playout.report_media(2, each(Media.complete, :recording(0)))
-  for edit channel in playout.channels {
-    channel.failed_clips = each<List<ClipId>>([], [3], [4], [3, 4])
-  }
-
-  held = each(0, 1)
-  playout.channels[held].load = each<Load?>(none, Load { clip: 1, ticket: 0, stage: :loaded })
-  playout.channels[each(0, 1)].played_last = each(false, true)
-  playout.channels[each(0, 1)].failed_loads = each(0, 3)
-  sent = playout.drain()
-  expect Set.of(sent.map(instruction => instruction.channel)).size == sent.size
+  _ = playout.drain_without_waste(each<ClipId?>(none, 1), [3, 4])
 }
 
 test "a bad clip is given up once it has failed on two servers" {
@@ -1175,18 +1193,7 @@ test "with two channels, a recording whose frames have fallen causes no wasted l
   playout.set_important(1, true)
   fallen = each(2, 3)
   playout.report_media(fallen, :recording(0))
-  for edit channel in playout.channels {
-    channel.failed_clips = each<List<ClipId>>([], [2], [3], [2, 3])
-  }
-
-  edit holder = playout.channels[each(0, 1)]
-  holder.load = Load { clip: fallen, ticket: 0, stage: :loaded }
-  holder.forget_failure(fallen)
-  playout.channels[each(0, 1)].played_last = each(false, true)
-  playout.channels[each(0, 1)].failed_loads = each(0, 3)
-  sent = playout.drain()
-  expect Set.of(sent.map(instruction => instruction.channel)).size == sent.size
-  expect sent.all(instruction => instruction.clip != fallen)
+  expect playout.drain_without_waste(fallen, [2, 3]).all(sent => sent.clip != fallen)
 }
 
 test "a replay isn't loaded until its start frame is recorded, and leaves the standby alone" {
