@@ -2,7 +2,7 @@
 
 import ./channels { Channel, ChannelId, Load, copies_of, standing }
 import ./rules
-import ./running_order { Clip, ClipId, RunningOrder }
+import ./running_order { ClipId, Entry, RunningOrder }
 
 // Where a clip would play. A mirror is only shown once it's loaded too.
 pub data Route { main: ChannelId, mirror: ChannelId? }
@@ -47,8 +47,8 @@ pub data ChannelStatus {
   is_failing: Bool,
 }
 
-pub fn readiness(clip: Clip, start_frame: Int, channels: [Channel], margin: Int) -> Readiness {
-  claim rules.is_truthful(result, clip, start_frame, channels, margin)
+pub fn readiness(clip: Entry, channels: [Channel], margin: Int) -> Readiness {
+  claim rules.is_truthful(result, clip, channels, margin)
   claim rules.shows_failure(result, clip.id, channels)
 
   copies = copies_of(clip.id, channels)
@@ -59,7 +59,7 @@ pub fn readiness(clip: Clip, start_frame: Int, channels: [Channel], margin: Int)
   }
 
   if channels[main].load?.stage is some(:loading(percent)) { return :loading(percent) }
-  if not clip.media.has_enough_ahead(start_frame, margin) { return :needs_frames }
+  if not clip.can_start(margin) { return :needs_frames }
 
   mirror = copies.first_where(id => id != main and channels[id].is_loaded())
   :ready(Route { main, mirror })
@@ -70,38 +70,33 @@ pub fn clip_to_take(order: RunningOrder, channels: [Channel], margin: Int) -> Cl
   claim result == rules.clip_to_take(order, channels, margin)
 
   cued = order.cued()
-  if order.clips.any(clip => cued == clip.id and is_ready(clip, order, channels, margin)) {
-    return cued
-  }
+  if order.clips.any(clip => cued == clip.id and is_ready(clip, channels, margin)) { return cued }
 
-  order.clips.first_where(
-    clip => order.is_standby(clip.id) and is_ready(clip, order, channels, margin)
-  )?.id
+  order.clips.first_where(clip => clip.is_standby and is_ready(clip, channels, margin))?.id
 }
 
-fn is_ready(clip: Clip, order: RunningOrder, channels: [Channel], margin: Int) -> Bool {
+fn is_ready(clip: Entry, channels: [Channel], margin: Int) -> Bool {
   claim result
-    == (rules.is_long_enough(clip, rules.start_frame(order, clip.id), margin)
+    == (rules.is_long_enough(clip, margin)
       and any id in 0..channels.size { rules.has_loaded(channels, id, clip.id) })
 
-  readiness(clip, order.start_frame(clip.id), channels, margin) is :ready(_)
+  readiness(clip, channels, margin) is :ready(_)
 }
 
 pub fn clip_statuses(order: RunningOrder, channels: [Channel], margin: Int) -> List<ClipStatus> {
   cued = order.cued()
   next_up = order.next_up()
   order.clips.map(clip => {
-    start_frame = order.start_frame(clip.id)
     playheads = channels.filter_map(channel => playhead(clip.id, channel))
     ClipStatus {
       clip: clip.id,
-      readiness: readiness(clip, start_frame, channels, margin),
+      readiness: readiness(clip, channels, margin),
       is_cued: cued == clip.id,
       is_playing: not playheads.is_empty(),
-      is_running_short: playheads.any(frame => not clip.media.has_enough_ahead(frame, margin)),
-      is_standby: order.is_standby(clip.id),
+      is_running_short: playheads.any(frame => not clip.can_play_from(frame, margin)),
+      is_standby: clip.is_standby,
       is_next_up: next_up == clip.id,
-      start_frame,
+      start_frame: clip.start_frame,
     }
   })
 }

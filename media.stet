@@ -8,12 +8,3 @@ pub type Media =
   | complete
 
 pub fn Media.is_valid(self) -> Bool { not (self is :recording(frames) and frames < 0) }
-
-// Whether it's safe to play on from this frame. A start frame plus the frames played since may not
-// fit in an Int.
-pub fn Media.has_enough_ahead(self, playhead: i128, margin: Int) -> Bool {
-  match self {
-    :recording(frames) => playhead <= i128(frames) - margin
-    :complete => true
-  }
-}

@@ -6,7 +6,7 @@
 
 import ./channels { Channel, ChannelId, ServerId, channel_ids, copies_of, standing }
 import ./rules
-import ./running_order { Clip, ClipId, RunningOrder }
+import ./running_order { ClipId, Entry, RunningOrder }
 
 pub data Assignment { clip: ClipId, channel: ChannelId }
 
@@ -58,7 +58,7 @@ pub fn next_assignment(order: RunningOrder, channels: [Channel]) -> Assignment? 
 
   claim if result is some(load) {
     every clip in order.clips {
-      if rules.holds_standby(clip, order, channels) {
+      if rules.holds_standby(clip, channels) {
         rules.outranks_standby(load.clip, clip.id, order) or any id in 0..channels.size {
           id != load.channel and rules.preloads(channels[id], clip.id)
         }
@@ -160,15 +160,14 @@ fn puts_mirrors_last(channels: [Channel]) -> Bool {
 // Returns the show's needs, with the most urgent first.
 fn ranked_needs(order: RunningOrder, channels: [Channel]) -> List<Need> {
   claim every need in result { is_met_or_loadable(need, order, channels) }
-  claim if rules.cued_clip(order) is some(cued) and needs_copy(cued, order, channels) {
+  claim if rules.cued_clip(order) is some(cued) and needs_copy(cued, channels) {
     result.first() == Need { clip: cued.id, is_mirror: false }
   }
 
   claim if rules.cued_clip(order) is some(cued) {
     every rank, need in result {
       if need.clip == cued.id {
-        needs_copy(cued, order, channels)
-          and (rank <= 1 or not rules.has_room_for_mirrors(channels))
+        needs_copy(cued, channels) and (rank <= 1 or not rules.has_room_for_mirrors(channels))
       }
     }
   }
@@ -192,22 +191,20 @@ fn needs_by_clip(order: RunningOrder, channels: [Channel]) -> List<Need> {
   var needs = List<Need>()
   if order.cued_standby is some(id)
       and order.clips.first_where(each => each.id == id) is some(clip) {
-    add_needs(edit needs, clip, order, channels)
+    add_needs(edit needs, clip, channels)
   }
 
   upcoming = order.upcoming()
-  if upcoming.first() is some(next_up) { add_needs(edit needs, next_up, order, channels) }
+  if upcoming.first() is some(next_up) { add_needs(edit needs, next_up, channels) }
 
-  if not order.standbys.is_empty() {
+  if order.standby_count > 0 {
     for at, clip in order.clips {
       invariant every need in needs { is_met_or_loadable(need, order, channels) }
       invariant puts_cued_clip_first(needs, order, channels)
       invariant covers_turns(needs, 2 + at, order, channels)
       invariant are_in_turn(needs, order, true)
 
-      if order.is_standby(clip.id) and order.cued_standby != clip.id {
-        add_needs(edit needs, clip, order, channels)
-      }
+      if clip.is_standby and order.cued_standby != clip.id { add_needs(edit needs, clip, channels) }
     }
   }
 
@@ -217,7 +214,7 @@ fn needs_by_clip(order: RunningOrder, channels: [Channel]) -> List<Need> {
     invariant covers_turns(needs, rules.last_turn(order) - upcoming.size + at, order, channels)
     invariant are_in_turn(needs, order, true)
 
-    if at > 0 and not order.is_standby(clip.id) { add_needs(edit needs, clip, order, channels) }
+    if at > 0 and not clip.is_standby { add_needs(edit needs, clip, channels) }
   }
 
   needs
@@ -228,17 +225,15 @@ spec fn is_met_or_loadable(need: Need, order: RunningOrder, channels: [Channel])
   copies >= (if need.is_mirror { 2 } else { 1 }) or rules.has_start_frame(order, need.clip)
 }
 
-spec fn needs_copy(clip: Clip, order: RunningOrder, channels: [Channel]) -> Bool {
-  order.can_load(clip) or any channel in channels { rules.preloads(channel, clip.id) }
+spec fn needs_copy(clip: Entry, channels: [Channel]) -> Bool {
+  clip.can_load() or any channel in channels { rules.preloads(channel, clip.id) }
 }
 
 spec fn puts_cued_clip_first(needs: [Need], order: RunningOrder, channels: [Channel]) -> Bool {
   cued = rules.cued_clip(order) else return true
-  (if needs_copy(cued, order, channels) {
-    needs.first() == Need { clip: cued.id, is_mirror: false }
-  })
+  (if needs_copy(cued, channels) { needs.first() == Need { clip: cued.id, is_mirror: false } })
     and every rank, need in needs {
-      if need.clip == cued.id { needs_copy(cued, order, channels) and rank <= 1 }
+      if need.clip == cued.id { needs_copy(cued, channels) and rank <= 1 }
     }
 }
 
@@ -249,7 +244,7 @@ spec fn covers_turns(needs: [Need], end: Int, order: RunningOrder, channels: [Ch
   }
 }
 
-spec fn covers_copies(needs: [Need], clip: Clip, channels: [Channel]) -> Bool {
+spec fn covers_copies(needs: [Need], clip: Entry, channels: [Channel]) -> Bool {
   has_copy = any channel in channels { rules.preloads(channel, clip.id) }
   has_mirror = clip.is_important and not rules.has_one_copy_at_most(clip.id, channels)
   (if has_copy { needs.has(Need { clip: clip.id, is_mirror: false }) })
@@ -268,11 +263,11 @@ spec fn are_in_turn(needs: [Need], order: RunningOrder, includes_mirrors: Bool) 
 
 // A clip that can't be loaded needs just the copies that it has, so they keep their turn and no
 // other is due.
-fn add_needs(edit needs: List<Need>, clip: Clip, order: RunningOrder, channels: [Channel]) {
+fn add_needs(edit needs: List<Need>, clip: Entry, channels: [Channel]) {
   claim covers_copies(needs, clip, channels)
-  claim (needs.size > (old needs).size) == needs_copy(clip, order, channels)
+  claim (needs.size > (old needs).size) == needs_copy(clip, channels)
 
-  can_load = order.can_load(clip)
+  can_load = clip.can_load()
   if not can_load and not channels.any(channel => channel.preloaded_clip() == clip.id) { return }
 
   needs.push(Need { clip: clip.id, is_mirror: false })

@@ -12,7 +12,7 @@ import ./media { Media }
 import ./planner
 import ./refusals { Refusal }
 import ./rules
-import ./running_order { Clip, ClipId, RunningOrder }
+import ./running_order { Clip, ClipId, Entry, RunningOrder }
 
 const max_first_ticket = 1 << 53
 
@@ -75,16 +75,12 @@ pub type Playout {
       channel.is_online and rules.lists(@order, load.clip)
     }
   }
-  // **Marks.** So an id that comes back isn't a standby.
-  claim every clip in @order.standbys { rules.lists(@order, clip) }
   // **Start frame.** No copy is left waiting at a frame that its clip no longer starts from.
   claim every channel in @channels {
     if channel.load is some(load) and rules.preloads(channel, load.clip) {
-      load.start_frame == rules.start_frame(@order, load.clip)
+      rules.starts_at(@order, load.clip, load.start_frame)
     }
   }
-  // **Start frame.** So a new clip, or an id that comes back, starts at 0.
-  claim every clip, frame in @order.start_frames { rules.lists(@order, clip) and frame >= 0 }
   // **Refusals.**
   claim every pub method {
     if fails { identical(self, old self) }
@@ -139,9 +135,15 @@ pub type Playout {
     every id, was in old @channels { @channels[id].load == was.load }
   }
   // **Recording.** Only these calls change the clips, and each one claims exactly how.
-  claim every pub method except [insert_clip, move_clip, remove_clip, set_important, report_media] {
-    @order.clips == (old @order).clips
-  }
+  claim every pub method except [
+    insert_clip,
+    move_clip,
+    remove_clip,
+    set_important,
+    set_standby,
+    set_start_frame,
+    report_media,
+  ] { @order.clips == (old @order).clips }
   // **Consecutive.** A channel counts as playing until the control program says otherwise.
   claim every pub method except [report_finished, report_failed] {
     every id in 0..@channels.size {
@@ -182,14 +184,6 @@ pub type Playout {
     }
   }
   claim if rules.jump_target(@order) is some(target) { rules.cued_clip(@order)?.id == target }
-  // **Marks.** Only these calls change the marks, and each one claims exactly how.
-  claim every pub method except [set_standby, remove_clip] {
-    identical(@order.standbys, (old @order).standbys)
-  }
-  // **Start frame.** Only these calls change the start frames, and each one claims exactly how.
-  claim every pub method except [set_start_frame, remove_clip] {
-    identical(@order.start_frames, (old @order).start_frames)
-  }
   // **Board.** Only removing a clip hides its playback from the running order, and it stays hidden.
   claim every pub method except [remove_clip] {
     every id, was in old @channels {
@@ -258,16 +252,20 @@ export fn Playout.insert_clip(edit self, position: Int, clip: Clip) fails Refusa
 
   // **Recording.**
   claim if succeeds {
-    rules.inserts(clip, position, (old @order).clips, @order.clips)
+    entry = Entry {
+      id: clip.id,
+      start_frame: 0,
+      is_important: clip.is_important,
+      is_standby: false,
+    }
+
+    rules.inserts(rules.with_media(entry, clip.media), position, (old @order).clips, @order.clips)
   }
 
   // **Ready.** Even if its id has been used before, it needs a load of its own.
   claim if succeeds {
     every channel in @channels { not rules.preloads(channel, clip.id) }
   }
-
-  // **Start frame.**
-  claim if succeeds { rules.start_frame(@order, clip.id) == 0 }
 
   @order.insert(position, clip)
 }
@@ -290,12 +288,6 @@ export fn Playout.remove_clip(edit self, clip: ClipId) fails Refusal {
 
   // **Recording.**
   claim if succeeds { rules.removes(clip, (old @order).clips, @order.clips) }
-
-  // **Marks.**
-  claim not @order.standbys.has(clip) and rules.keeps_other_marks(clip, old @order, @order)
-
-  // **Start frame.**
-  claim rules.keeps_other_start_frames(clip, old @order, @order)
 
   // **Ready.** It ends this clip's loads, and no others.
   claim if succeeds {
@@ -328,7 +320,7 @@ export fn Playout.set_important(edit self, clip: ClipId, is_important: Bool) fai
   // **Recording.**
   claim @order.clips.size == (old @order).clips.size
   claim every position, was in (old @order).clips {
-    @order.clips[position] == if was.id == clip { Clip { ..was, is_important } } else { was }
+    @order.clips[position] == if was.id == clip { Entry { ..was, is_important } } else { was }
   }
 
   @order.set_important(clip, is_important)
@@ -339,9 +331,14 @@ export fn Playout.set_important(edit self, clip: ClipId, is_important: Bool) fai
 export fn Playout.set_standby(edit self, clip: ClipId, is_standby: Bool) fails Refusal {
   // **Marks.**
   claim succeeds == rules.lists(old @order, clip)
-  claim if succeeds { @order.standbys.has(clip) == is_standby }
-  claim rules.keeps_other_marks(clip, old @order, @order)
-  claim if (old @order).standbys.has(clip) == is_standby { identical(self, old self) }
+  claim @order.clips.size == (old @order).clips.size
+  claim if succeeds {
+    every position, was in (old @order).clips {
+      @order.clips[position] == if was.id == clip { Entry { ..was, is_standby } } else { was }
+    }
+  }
+
+  claim if rules.is_standby(old @order, clip) == is_standby { identical(self, old self) }
 
   // **Place.**
   claim if succeeds and not is_standby and (old @order).cued_standby == clip {
@@ -359,12 +356,18 @@ export fn Playout.set_standby(edit self, clip: ClipId, is_standby: Bool) fails R
 export fn Playout.set_start_frame(edit self, clip: ClipId, frame: Int) fails Refusal {
   // **Start frame.**
   claim succeeds == (rules.lists(old @order, clip) and frame >= 0)
-  claim if succeeds { rules.start_frame(@order, clip) == frame }
-  claim rules.keeps_other_start_frames(clip, old @order, @order)
-  claim if rules.start_frame(old @order, clip) == frame { identical(self, old self) }
+  claim @order.clips.size == (old @order).clips.size
+  claim if succeeds {
+    every position, was in (old @order).clips {
+      @order.clips[position]
+        == if was.id == clip { Entry { ..was, start_frame: frame } } else { was }
+    }
+  }
+
+  claim if rules.starts_at(old @order, clip, frame) { identical(self, old self) }
 
   // **Start frame.** A change ends this clip's loads and forgets its failures, and no others.
-  claim if succeeds and rules.start_frame(old @order, clip) != frame {
+  claim if succeeds and not rules.starts_at(old @order, clip, frame) {
     every id, was in old @channels {
       @channels[id].load
           == (if rules.preloads(was, clip) { rules.load_at(was, :spent) } else { was.load })
@@ -377,8 +380,7 @@ export fn Playout.set_start_frame(edit self, clip: ClipId, frame: Int) fails Ref
   // **Place.**
   claim rules.keeps_place(old @order, @order) and @order.cued_standby == (old @order).cued_standby
 
-  is_change = frame != @order.start_frame(clip)
-  @order.set_start_frame(clip, frame)
+  is_change = @order.set_start_frame(clip, frame)
   if not is_change { return }
 
   // The old frame may have caused its failures.
@@ -410,21 +412,18 @@ export fn Playout.cue(edit self, clip: ClipId) fails Refusal {
   }
 
   // **Place.**
-  claim if (old @order).standbys.has(clip) {
+  claim if rules.is_standby(old @order, clip) {
     rules.keeps_place(old @order, @order) and rules.next_up(@order) == rules.next_up(old @order)
   }
 
-  shown = @readiness(clip)
-  @order.jump_to(clip)
+  position = @order.position_of(clip)
+  shown = board.readiness(@order.clips[position], @channels, @margin)
+  @order.jump_to(position)
   if shown is :failed {
     for edit channel in @channels { channel.forget_all_failures() }
   } else {
     for edit channel in @channels { channel.forget_failure(clip) }
   }
-}
-
-fn Playout.readiness(self, clip: ClipId) -> board.Readiness fails Refusal {
-  board.readiness(@order.get(clip), @order.start_frame(clip), @channels, @margin)
 }
 
 // Plays any clip that's ready, and moves the show's place past it unless it's a standby. A clip
@@ -444,16 +443,15 @@ export fn Playout.play(edit self, clip: ClipId) -> Roll fails Refusal {
 
   // **Start frame.**
   claim if succeeds {
-    frame = rules.start_frame(old @order, clip)
-    result.main.start_frame == frame
-      and if result.mirror is some(mirror) { mirror.start_frame == frame }
+    rules.starts_at(old @order, clip, result.main.start_frame)
+      and if result.mirror is some(mirror) { mirror.start_frame == result.main.start_frame }
   }
 
   // **Recording.** Whichever frame the server starts from, the margin has been recorded past it.
   claim if succeeds {
     every entry in (old @order).clips {
-      if entry.id == clip and entry.media is :recording(frames) {
-        0 <= result.main.start_frame <= frames - @margin
+      if entry.id == clip and not entry.is_complete {
+        0 <= result.main.start_frame <= entry.recorded_frames - @margin
       }
     }
   }
@@ -492,18 +490,19 @@ export fn Playout.play(edit self, clip: ClipId) -> Roll fails Refusal {
   }
 
   // **Place.**
-  claim if (old @order).standbys.has(clip) {
+  claim if rules.is_standby(old @order, clip) {
     rules.keeps_place(old @order, @order) and rules.next_up(@order) == rules.next_up(old @order)
   }
 
   // **Jump.** A standby that covers for the director's clip leaves it cued.
-  claim if (old @order).standbys.has(clip) and rules.jump_target(old @order) is some(target) {
+  claim if rules.is_standby(old @order, clip) and rules.jump_target(old @order) is some(target) {
     target == clip or rules.jump_target(@order) == target
   }
 
-  :ready(route) = @readiness(clip) else fail :not_ready
+  position = @order.position_of(clip)
+  :ready(route) = board.readiness(@order.clips[position], @channels, @margin) else fail :not_ready
 
-  @order.advance_past(clip)
+  @order.advance_past(position)
   for edit channel in @channels { channel.on_clip_played(clip) }
 
   Roll {
@@ -518,7 +517,7 @@ export fn Playout.take(edit self) -> Roll fails Refusal {
   // **Take.**
   claim never panics
   claim succeeds == any clip in (old @order).clips {
-    (rules.cued_clip(old @order)?.id == clip.id or (old @order).standbys.has(clip.id))
+    (rules.cued_clip(old @order)?.id == clip.id or clip.is_standby)
       and rules.can_play(clip.id, old @order, old @channels, @margin)
   }
 
@@ -570,7 +569,8 @@ export fn Playout.report_media(edit self, clip: ClipId, media: Media) fails Refu
   claim @order.clips.size == (old @order).clips.size
   claim if succeeds {
     every position, entry in (old @order).clips {
-      @order.clips[position] == if entry.id == clip { Clip { ..entry, media } } else { entry }
+      @order.clips[position]
+        == if entry.id == clip { rules.with_media(entry, media) } else { entry }
     }
   }
 
@@ -587,13 +587,9 @@ export fn Playout.report_media(edit self, clip: ClipId, media: Media) fails Refu
     }
   }
 
-  was = @order.get(clip).media
-  @order.set_media(clip, media)
-
-  is_newly_complete = media == :complete and was != :complete
-  start_frame = @order.start_frame(clip)
-  is_newly_playable =
-    media.has_enough_ahead(start_frame, @margin) and not was.has_enough_ahead(start_frame, @margin)
+  (was, now) = @order.set_media(clip, media)
+  is_newly_complete = now.is_complete and not was.is_complete
+  is_newly_playable = now.can_start(@margin) and not was.can_start(@margin)
   if not (is_newly_complete or is_newly_playable) { return }
 
   for edit channel in @channels { channel.on_frames_arrived(clip) }
@@ -809,7 +805,7 @@ export fn Playout.next_instruction(edit self) -> Instruction? {
 
   // **Start frame.**
   claim if result is some(sent) and sent.action is :load {
-    sent.start_frame == rules.start_frame(@order, sent.clip)
+    rules.starts_at(@order, sent.clip, sent.start_frame)
   }
 
   // **Recorded.** No server is asked for a frame that isn't there yet.
@@ -878,8 +874,7 @@ export fn Playout.next_instruction(edit self) -> Instruction? {
 
   // **Standby.**
   claim every clip in @order.clips {
-    if rules.holds_standby(clip, @order, old @channels)
-        and not rules.holds_standby(clip, @order, @channels) {
+    if rules.holds_standby(clip, old @channels) and not rules.holds_standby(clip, @channels) {
       result is some(sent)
         and sent.action is :load
         and rules.outranks_standby(sent.clip, clip.id, @order)
@@ -888,7 +883,7 @@ export fn Playout.next_instruction(edit self) -> Instruction? {
 
   if planner.next_assignment(@order, @channels) is some(planner.Assignment { clip, channel }) {
     @last_ticket += 1
-    start_frame = @order.start_frame(clip)
+    start_frame = @order.start_frame_for_load(clip)
     load = Load { clip, ticket: @last_ticket, stage: :loading(0), start_frame }
     @channels[channel].send_load(load)
     return instruction_for(:load, channel, load)
@@ -904,17 +899,16 @@ export fn Playout.clip_statuses(self) -> List<ClipStatus> {
   // **Ready.** **Recording.**
   claim result.size == @order.clips.size
   claim every position, clip in @order.clips {
-    start_frame = rules.start_frame(@order, clip.id)
     result[position].clip == clip.id
-      and rules.is_truthful(result[position].readiness, clip, start_frame, @channels, @margin)
+      and rules.is_truthful(result[position].readiness, clip, @channels, @margin)
   }
 
   // **Board.**
   claim every position, clip in @order.clips {
     result[position].is_cued == (rules.cued_clip(@order)?.id == clip.id)
       and result[position].is_next_up == (rules.next_up(@order)?.id == clip.id)
-      and result[position].is_standby == @order.standbys.has(clip.id)
-      and result[position].start_frame == rules.start_frame(@order, clip.id)
+      and result[position].is_standby == clip.is_standby
+      and result[position].start_frame == clip.start_frame
       and rules.shows_failure(result[position].readiness, clip.id, @channels)
       and rules.shows_playback(result[position], clip, @channels, @margin)
   }

@@ -4,7 +4,7 @@
 import ./board { ClipStatus, Readiness, Route }
 import ./channels { Channel, Load, Stage }
 import ./media { Media }
-import ./running_order { Clip, RunningOrder }
+import ./running_order { Entry, RunningOrder }
 
 // Viewers can see the channel, or the director may cut to it at any moment.
 pub spec fn is_live(channel: Channel) -> Bool { channel.is_on_air or is_playing(channel) }
@@ -42,17 +42,17 @@ pub spec fn lists(order: RunningOrder, clip: Int) -> Bool {
 }
 
 // The clip is put at `position`, and the others are as they were, in the same order.
-pub spec fn inserts(clip: Clip, position: Int, before: [Clip], after: [Clip]) -> Bool {
+pub spec fn inserts(clip: Entry, position: Int, before: [Entry], after: [Entry]) -> Bool {
   0 <= position <= before.size and after == before[..position] + [clip] + before[position..]
 }
 
-pub spec fn removes(clip: Int, before: [Clip], after: [Clip]) -> Bool {
+pub spec fn removes(clip: Int, before: [Entry], after: [Entry]) -> Bool {
   every from, entry in before {
     if entry.id == clip { after == before[..from] + before[from + 1..] }
   }
 }
 
-pub spec fn moves(clip: Int, position: Int, before: [Clip], after: [Clip]) -> Bool {
+pub spec fn moves(clip: Int, position: Int, before: [Entry], after: [Entry]) -> Bool {
   every from, entry in before {
     if entry.id == clip {
       inserts(entry, position, before[..from] + before[from + 1..], after)
@@ -64,53 +64,52 @@ pub spec fn is_possible(media: Media) -> Bool {
   if media is :recording(frames) { frames >= 0 } else { true }
 }
 
-pub spec fn start_frame(order: RunningOrder, clip: Int) -> Int {
-  if order.start_frames.has(clip) { order.start_frames[clip] } else { 0 }
+// The entry as it is once the library has been told this of its media.
+pub spec fn with_media(entry: Entry, media: Media) -> Entry {
+  recorded_frames = if media is :recording(frames) { frames } else { 0 }
+  Entry { ..entry, recorded_frames, is_complete: media is :complete }
+}
+
+pub spec fn is_standby(order: RunningOrder, clip: Int) -> Bool {
+  any entry in order.clips { entry.id == clip and entry.is_standby }
+}
+
+pub spec fn starts_at(order: RunningOrder, clip: Int, frame: Int) -> Bool {
+  any entry in order.clips { entry.id == clip and entry.start_frame == frame }
 }
 
 // The clip is complete, or this frame of it has been recorded. Frames count from 0.
-pub spec fn has_frame(clip: Clip, frame: Int) -> Bool {
-  if clip.media is :recording(frames) { frames >= frame + 1 } else { true }
+pub spec fn has_frame(clip: Entry, frame: Int) -> Bool {
+  clip.is_complete or clip.recorded_frames >= frame + 1
 }
 
 pub spec fn has_start_frame(order: RunningOrder, clip: Int) -> Bool {
-  any entry in order.clips {
-    entry.id == clip and has_frame(entry, start_frame(order, clip))
-  }
+  any entry in order.clips { entry.id == clip and has_frame(entry, entry.start_frame) }
 }
 
-pub spec fn is_long_enough(clip: Clip, start: Int, margin: Int) -> Bool {
-  if clip.media is :recording(frames) { frames >= start + margin } else { true }
+pub spec fn is_long_enough(clip: Entry, margin: Int) -> Bool {
+  clip.is_complete or clip.recorded_frames >= clip.start_frame + margin
 }
 
 // The report completes the clip, or gives it the margin past its start frame, which it lacked.
 pub spec fn brings_frames(clip: Int, media: Media, order: RunningOrder, margin: Int) -> Bool {
-  start = start_frame(order, clip)
   any entry in order.clips {
-    entry.id == clip and entry.media is :recording(had) and match media {
-      :recording(frames) => had < start + margin <= frames
+    entry.id == clip and not entry.is_complete and match media {
+      :recording(frames) => entry.recorded_frames < entry.start_frame + margin <= frames
       :complete => true
     }
   }
 }
 
 pub spec fn can_play(clip: Int, order: RunningOrder, channels: [Channel], margin: Int) -> Bool {
-  is_recorded = any entry in order.clips {
-    entry.id == clip and is_long_enough(entry, start_frame(order, clip), margin)
-  }
+  is_recorded = any entry in order.clips { entry.id == clip and is_long_enough(entry, margin) }
 
   is_recorded and any id in 0..channels.size { has_loaded(channels, id, clip) }
 }
 
 // The route is safe to play, and only lacks a mirror if no second copy is loaded.
-pub spec fn is_right_route(
-  clip: Clip,
-  start: Int,
-  route: Route,
-  channels: [Channel],
-  margin: Int,
-) -> Bool {
-  is_long_enough(clip, start, margin)
+pub spec fn is_right_route(clip: Entry, route: Route, channels: [Channel], margin: Int) -> Bool {
+  is_long_enough(clip, margin)
     and has_loaded(channels, route.main, clip.id)
     and if route.mirror is some(id) {
       id != route.main and has_loaded(channels, id, clip.id)
@@ -120,15 +119,9 @@ pub spec fn is_right_route(
 }
 
 // The clip is shown as ready exactly when it's safe to play.
-pub spec fn is_truthful(
-  shown: Readiness,
-  clip: Clip,
-  start: Int,
-  channels: [Channel],
-  margin: Int,
-) -> Bool {
-  if shown is :ready(route) { return is_right_route(clip, start, route, channels, margin) }
-  not is_long_enough(clip, start, margin)
+pub spec fn is_truthful(shown: Readiness, clip: Entry, channels: [Channel], margin: Int) -> Bool {
+  if shown is :ready(route) { return is_right_route(clip, route, channels, margin) }
+  not is_long_enough(clip, margin)
     or every id in 0..channels.size { not has_loaded(channels, id, clip.id) }
 }
 
@@ -169,17 +162,17 @@ pub spec fn plays(channel: Channel, clip: Int) -> Bool {
   is_playing(channel) and channel.load?.clip == clip and not channel.plays_removed_clip
 }
 
-pub spec fn runs_short(channel: Channel, clip: Clip, margin: Int) -> Bool {
+pub spec fn runs_short(channel: Channel, clip: Entry, margin: Int) -> Bool {
   plays(channel, clip.id)
     and channel.load is some(load)
     and load.stage is :playing(played)
-    and clip.media is :recording(frames)
-    and frames < load.start_frame + played + margin
+    and not clip.is_complete
+    and clip.recorded_frames < load.start_frame + played + margin
 }
 
 pub spec fn shows_playback(
   shown: ClipStatus,
-  clip: Clip,
+  clip: Entry,
   channels: [Channel],
   margin: Int,
 ) -> Bool {
@@ -251,11 +244,11 @@ pub spec fn have_same_failures(a: [Channel], b: [Channel]) -> Bool {
 }
 
 // The first clip from the show's place on that isn't a standby.
-pub spec fn next_up(order: RunningOrder) -> Clip? {
-  order.clips[order.place..].first_where(clip => not order.standbys.has(clip.id))
+pub spec fn next_up(order: RunningOrder) -> Entry? {
+  order.clips[order.place..].first_where(clip => not clip.is_standby)
 }
 
-pub spec fn cued_clip(order: RunningOrder) -> Clip? {
+pub spec fn cued_clip(order: RunningOrder) -> Entry? {
   standby = order.cued_standby else return next_up(order)
   order.clips.first_where(clip => clip.id == standby)
 }
@@ -264,20 +257,6 @@ pub spec fn cued_clip(order: RunningOrder) -> Clip? {
 pub spec fn jump_target(order: RunningOrder) -> Int? {
   if order.cued_standby is not none { return order.cued_standby }
   if order.is_at_jump_target { order.clips.get(order.place)?.id } else { none }
-}
-
-// The same clips are standbys, apart perhaps from this one.
-pub spec fn keeps_other_marks(clip: Int, before: RunningOrder, after: RunningOrder) -> Bool {
-  every other: Int {
-    other == clip or after.standbys.has(other) == before.standbys.has(other)
-  }
-}
-
-// Every clip has the same start frame, apart perhaps from this one.
-pub spec fn keeps_other_start_frames(clip: Int, before: RunningOrder, after: RunningOrder) -> Bool {
-  every other: Int {
-    other == clip or start_frame(after, other) == start_frame(before, other)
-  }
 }
 
 pub spec fn keeps_place(before: RunningOrder, after: RunningOrder) -> Bool {
@@ -289,7 +268,7 @@ pub spec fn turn(clip: Int, order: RunningOrder) -> Int {
   position = order.clips.find_where(entry => entry.id == clip) else return last_turn(order)
   if cued_clip(order)?.id == clip { return 0 }
   if next_up(order)?.id == clip { return 1 }
-  if order.standbys.has(clip) { return 2 + position }
+  if order.clips[position].is_standby { return 2 + position }
   if position >= order.place { 2 + order.clips.size + position } else { last_turn(order) }
 }
 
@@ -320,12 +299,12 @@ pub spec fn outranks_standby(clip: Int, standby: Int, order: RunningOrder) -> Bo
 
   cued_clip(order)?.id == clip
     or next_up(order)?.id == clip
-    or (order.standbys.has(clip) and is_earlier)
+    or (is_standby(order, clip) and is_earlier)
 }
 
 // The clip is a standby that's loading or loaded.
-pub spec fn holds_standby(clip: Clip, order: RunningOrder, channels: [Channel]) -> Bool {
-  order.standbys.has(clip.id) and any channel in channels { preloads(channel, clip.id) }
+pub spec fn holds_standby(clip: Entry, channels: [Channel]) -> Bool {
+  clip.is_standby and any channel in channels { preloads(channel, clip.id) }
 }
 
 // The cued clip if it can be played, and otherwise the first standby that can.
@@ -335,7 +314,7 @@ pub spec fn clip_to_take(order: RunningOrder, channels: [Channel], margin: Int) 
   }
 
   order.clips.first_where(
-    clip => order.standbys.has(clip.id) and can_play(clip.id, order, channels, margin)
+    clip => clip.is_standby and can_play(clip.id, order, channels, margin)
   )?.id
 }
 
@@ -358,7 +337,7 @@ pub spec fn holds_good_cued_copy(order: RunningOrder, channels: [Channel]) -> Bo
 // The cued clip has its start frame, and is on no channel, though one could take it.
 pub spec fn starves_cued_clip(order: RunningOrder, channels: [Channel]) -> Bool {
   clip = cued_clip(order) else return false
-  has_frame(clip, start_frame(order, clip.id))
+  has_frame(clip, clip.start_frame)
     and (every channel in channels { not preloads(channel, clip.id) })
     and any channel in channels {
       channel.is_online and not is_live(channel) and not channel.failed_clips.has(clip.id)
