@@ -5,16 +5,11 @@
 // for the sake of it.
 
 import ./channels { Channel, ChannelId, ServerId, channel_ids, copies_of, standing }
+import ./needs { Need, puts_mirrors_last, ranked_needs }
 import ./rules
-import ./running_order { ClipId, Entry, RunningOrder }
+import ./running_order { ClipId, RunningOrder }
 
 pub data Assignment { clip: ClipId, channel: ChannelId }
-
-// A copy of a clip that the show would like to have loaded.
-data Need { clip: ClipId, is_mirror: Bool }
-
-// A mirrored clip plays on two channels, and the clip after it needs a third.
-const channels_for_mirroring = 3
 
 // Returns the most urgent load that some channel can take.
 pub fn next_assignment(order: RunningOrder, channels: [Channel]) -> Assignment? {
@@ -85,7 +80,7 @@ pub fn next_assignment(order: RunningOrder, channels: [Channel]) -> Assignment? 
     // A cued clip that's starved is the first need, and no channel holds anything as urgent.
     invariant if is_starved { rank == 0 }
 
-    if not is_due(need, channels) { continue }
+    if not need.is_due(channels) { continue }
 
     // A clip that's given up may be bad everywhere, and would push out each later clip in turn. So
     // until it's cued, it only gets channels that hold nothing needed.
@@ -151,138 +146,6 @@ fn doomed_channel(
 
 fn suits_another_clip(channel: Channel, clip: ClipId, needs: [Need]) -> Bool {
   needs.any(need => need.clip != clip and not channel.failed_clips.has(need.clip))
-}
-
-fn puts_mirrors_last(channels: [Channel]) -> Bool {
-  channels.count(channel => channel.is_online) < channels_for_mirroring
-}
-
-// Returns the show's needs, with the most urgent first.
-fn ranked_needs(order: RunningOrder, channels: [Channel]) -> List<Need> {
-  claim every need in result { is_met_or_loadable(need, order, channels) }
-  claim if rules.cued_clip(order) is some(cued) and needs_copy(cued, channels) {
-    result.first() == Need { clip: cued.id, is_mirror: false }
-  }
-
-  claim if rules.cued_clip(order) is some(cued) {
-    every rank, need in result {
-      if need.clip == cued.id {
-        needs_copy(cued, channels) and (rank <= 1 or not rules.has_room_for_mirrors(channels))
-      }
-    }
-  }
-
-  claim covers_turns(result, rules.last_turn(order), order, channels)
-  claim are_in_turn(result, order, rules.has_room_for_mirrors(channels))
-
-  var needs = needs_by_clip(order, channels)
-  if puts_mirrors_last(channels) { needs.sort_by(need => need.is_mirror) }
-  needs
-}
-
-// Returns the needs of the cued clip, the one next up, the standbys, and then the rest from the
-// place on.
-fn needs_by_clip(order: RunningOrder, channels: [Channel]) -> List<Need> {
-  claim every need in result { is_met_or_loadable(need, order, channels) }
-  claim puts_cued_clip_first(result, order, channels)
-  claim covers_turns(result, rules.last_turn(order), order, channels)
-  claim are_in_turn(result, order, true)
-
-  var needs = List<Need>()
-  if order.cued_standby is some(id)
-      and order.clips.first_where(each => each.id == id) is some(clip) {
-    add_needs(edit needs, clip, channels)
-  }
-
-  upcoming = order.upcoming()
-  if upcoming.first() is some(next_up) { add_needs(edit needs, next_up, channels) }
-
-  if order.standby_count > 0 {
-    for at, clip in order.clips {
-      invariant every need in needs { is_met_or_loadable(need, order, channels) }
-      invariant puts_cued_clip_first(needs, order, channels)
-      invariant covers_turns(needs, 2 + at, order, channels)
-      invariant are_in_turn(needs, order, true)
-
-      if clip.is_standby and order.cued_standby != clip.id { add_needs(edit needs, clip, channels) }
-    }
-  }
-
-  for at, clip in upcoming {
-    invariant every need in needs { is_met_or_loadable(need, order, channels) }
-    invariant puts_cued_clip_first(needs, order, channels)
-    invariant covers_turns(needs, rules.last_turn(order) - upcoming.size + at, order, channels)
-    invariant are_in_turn(needs, order, true)
-
-    if at > 0 and not clip.is_standby { add_needs(edit needs, clip, channels) }
-  }
-
-  needs
-}
-
-spec fn is_met_or_loadable(need: Need, order: RunningOrder, channels: [Channel]) -> Bool {
-  copies = channels.count(channel => channel.preloaded_clip() == need.clip)
-  copies >= (if need.is_mirror { 2 } else { 1 }) or rules.has_start_frame(order, need.clip)
-}
-
-spec fn needs_copy(clip: Entry, channels: [Channel]) -> Bool {
-  clip.can_load() or any channel in channels { rules.preloads(channel, clip.id) }
-}
-
-spec fn puts_cued_clip_first(needs: [Need], order: RunningOrder, channels: [Channel]) -> Bool {
-  cued = rules.cued_clip(order) else return true
-  (if needs_copy(cued, channels) { needs.first() == Need { clip: cued.id, is_mirror: false } })
-    and every rank, need in needs {
-      if need.clip == cued.id { needs_copy(cued, channels) and rank <= 1 }
-    }
-}
-
-// The needs are those of the clips whose turns are before `end`, and take in all of their copies.
-spec fn covers_turns(needs: [Need], end: Int, order: RunningOrder, channels: [Channel]) -> Bool {
-  (every need in needs { rules.turn(need.clip, order) < end }) and every clip in order.clips {
-    if rules.turn(clip.id, order) < end { covers_copies(needs, clip, channels) }
-  }
-}
-
-spec fn covers_copies(needs: [Need], clip: Entry, channels: [Channel]) -> Bool {
-  has_copy = any channel in channels { rules.preloads(channel, clip.id) }
-  has_mirror = clip.is_important and not rules.has_one_copy_at_most(clip.id, channels)
-  (if has_copy { needs.has(Need { clip: clip.id, is_mirror: false }) })
-    and if has_mirror { needs.has(Need { clip: clip.id, is_mirror: true }) }
-}
-
-spec fn are_in_turn(needs: [Need], order: RunningOrder, includes_mirrors: Bool) -> Bool {
-  every rank, need in needs {
-    if includes_mirrors or not need.is_mirror {
-      every earlier in 0..rank {
-        rules.turn(needs[earlier].clip, order) <= rules.turn(need.clip, order)
-      }
-    }
-  }
-}
-
-// A clip that can't be loaded needs just the copies that it has, so they keep their turn and no
-// other is due.
-fn add_needs(edit needs: List<Need>, clip: Entry, channels: [Channel]) {
-  claim covers_copies(needs, clip, channels)
-  claim (needs.size > (old needs).size) == needs_copy(clip, channels)
-
-  can_load = clip.can_load()
-  if not can_load and not channels.any(channel => channel.preloaded_clip() == clip.id) { return }
-
-  needs.push(Need { clip: clip.id, is_mirror: false })
-  if clip.is_important and (can_load or count_copies(clip.id, channels) >= 2) {
-    needs.push(Need { clip: clip.id, is_mirror: true })
-  }
-}
-
-// Whether this is the next copy that its clip lacks.
-fn is_due(need: Need, channels: [Channel]) -> Bool {
-  count_copies(need.clip, channels) == if need.is_mirror { 1 } else { 0 }
-}
-
-fn count_copies(clip: ClipId, channels: [Channel]) -> Int {
-  channels.count(channel => channel.preloaded_clip() == clip)
 }
 
 // The rank of the need that a channel meets. A clip that the director skipped comes after every

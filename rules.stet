@@ -268,12 +268,20 @@ pub spec fn turn(clip: Int, order: RunningOrder) -> Int {
   position = order.clips.find_where(entry => entry.id == clip) else return last_turn(order)
   if cued_clip(order)?.id == clip { return 0 }
   if next_up(order)?.id == clip { return 1 }
-  if order.clips[position].is_standby { return 2 + position }
-  if position >= order.place { 2 + order.clips.size + position } else { last_turn(order) }
+  if order.clips[position].is_standby { return standby_turn(position) }
+  if position >= order.place { later_turn(position, order) } else { last_turn(order) }
+}
+
+// Turns 0 and 1 are for the cued clip and the one next up. The standbys follow, by position.
+pub spec fn standby_turn(position: Int) -> Int { 2 + position }
+
+// The other clips from the place on come after every standby, and also go by position.
+pub spec fn later_turn(position: Int, order: RunningOrder) -> Int {
+  standby_turn(order.clips.size) + position
 }
 
 // The turn that's shared by the clips that the show has passed.
-pub spec fn last_turn(order: RunningOrder) -> Int { 2 + 2 * order.clips.size }
+pub spec fn last_turn(order: RunningOrder) -> Int { later_turn(order.clips.size, order) }
 
 pub spec fn has_room_for_mirrors(channels: [Channel]) -> Bool {
   channels.count(channel => channel.is_online) >= 3
