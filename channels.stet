@@ -147,6 +147,10 @@ pub fn Channel.on_clip_removed(edit self, clip: ClipId) {
 
 // The clip is to be played. Its loaded copy starts, but one that's still loading is too late.
 pub fn Channel.on_clip_played(edit self, clip: ClipId) {
+  claim if rules.preloads(old self, clip) and rules.is_loaded(old self) {
+    @load == rules.load_at(old self, :playing(0)) and rules.plays(self, clip)
+  }
+
   @played_last = @is_loaded() and @load?.clip == clip
   if @played_last {
     @set_stage(:playing(0))
@@ -214,11 +218,20 @@ pub fn channel_ids(channels: [Channel]) -> List<ChannelId> {
   List.filled_by(channels.size, id => id)
 }
 
-// Returns the channels where a clip is preloaded, with the best one to play first. If its start
-// frame is already on air, that's the copy that has to move.
+// Returns the channels where a clip is preloaded, with the best one to play first.
 pub fn copies_of(clip: ClipId, channels: [Channel]) -> List<ChannelId> {
-  channel_ids(channels).filter(id => channels[id].preloaded_clip() == clip).sorted_by(id => {
-    channel = channels[id]
-    (not channel.is_loaded(), not channel.is_on_air, channel.played_last)
-  })
+  channel_ids(channels)
+    .filter(id => channels[id].preloaded_clip() == clip)
+    .sorted_by(id => copy_rank(id, channels[id], is_loaded: channels[id].is_loaded()))
+}
+
+// The copy with the lowest rank is the best one to play. If a clip's start frame is already on air,
+// that's the copy that has to move. `is_loaded` is given so that the planner can ask about a copy
+// that it hasn't sent yet.
+pub fn copy_rank(
+  id: ChannelId,
+  channel: Channel,
+  is_loaded: Bool,
+) -> (Bool, Bool, Bool, ChannelId) {
+  (not is_loaded, not channel.is_on_air, channel.played_last, id)
 }

@@ -67,9 +67,7 @@ pub type RunningOrder {
   }
   claim every clip in @clips { clip.recorded_frames >= 0 and clip.start_frame >= 0 }
   claim if @is_at_jump_target { @place < @clips.size and not @clips[@place].is_standby }
-  claim every clip in @clips {
-    if @cued_standby == clip.id { clip.is_standby }
-  }
+  claim if @cued_standby is some(id) { @clips.any(clip => clip.id == id and clip.is_standby) }
   claim @standby_count == @clips.count(clip => clip.is_standby)
 
 pub fn RunningOrder.new() -> RunningOrder { RunningOrder {} }
@@ -110,10 +108,7 @@ pub fn RunningOrder.insert(edit self, position: Int, clip: Clip) fails Refusal {
   @put_in(position, Entry { id: clip.id, is_important: clip.is_important }.with_media(clip.media))
 }
 
-pub fn RunningOrder.remove(edit self, id: ClipId) fails Refusal {
-  _ = @take_out(@position_of(id))
-  if @cued_standby == id { @cued_standby = none }
-}
+pub fn RunningOrder.remove(edit self, id: ClipId) fails Refusal { _ = @take_out(@position_of(id)) }
 
 // Moves a clip so that it ends up at `position`.
 pub fn RunningOrder.move(edit self, id: ClipId, position: Int) fails Refusal {
@@ -122,14 +117,15 @@ pub fn RunningOrder.move(edit self, id: ClipId, position: Int) fails Refusal {
   if position == from { return }
 
   carries_place = @is_at_jump_target and from == @place
+  cued_standby = @cued_standby
   @put_in(position, @take_out(from))
+  @cued_standby = cued_standby
   if carries_place { @set_jump_target(position) }
 }
 
 fn RunningOrder.put_in(edit self, position: Size, clip: Entry) {
   proved require position <= @clips.size and not rules.lists(self, clip.id)
   proved require clip.recorded_frames >= 0 and clip.start_frame >= 0
-  proved require if @cued_standby == clip.id { clip.is_standby }
 
   @clips.insert(position, clip)
   if clip.is_standby { @standby_count += 1 }
@@ -141,8 +137,10 @@ fn RunningOrder.take_out(edit self, position: Size) -> Entry {
 
   if position == @place { @is_at_jump_target = false }
   if position < @place { @place -= 1 }
-  if @clips[position].is_standby { @standby_count -= 1 }
-  @clips.remove(position)
+  clip = @clips.remove(position)
+  if clip.is_standby { @standby_count -= 1 }
+  if @cued_standby == clip.id { @cued_standby = none }
+  clip
 }
 
 // Returns the clip as it was, and as it is now.
