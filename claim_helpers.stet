@@ -43,7 +43,7 @@ spec fn starts_loaded_copy(
     and rules.plays(after[sent.channel], clip)
 }
 
-// **Crossed reports.** The failure of a copy that's still loading leaves the same record, and
+// **Failed.** The failure of a copy that's still loading leaves the same record, and
 // counts the same against its channel, whether it's reported just before news of a recording or
 // just after.
 pub fn failure_may_cross_news(

@@ -13,7 +13,7 @@ pub data Assignment { clip: ClipId, channel: ChannelId }
 
 // Returns the most urgent load that some channel can take.
 pub fn next_assignment(order: RunningOrder, channels: [Channel]) -> Assignment? {
-  // **Instructions.** **On air.** **Recording.** **Mirror.**
+  // **On air.** The load also keeps the rules for recordings, mirrors and failures on record.
   claim if result is some(load) { is_allowed(load, order, channels) }
 
   // **Jump.** The cued clip comes first, and isn't pushed out again.
@@ -23,13 +23,13 @@ pub fn next_assignment(order: RunningOrder, channels: [Channel]) -> Assignment? 
 
   claim if result is some(load) { spares_cued_clip(load.channel, order, channels) }
 
+  // **Turn.**
+  claim if result is some(load) { rules.is_in_turn(load.clip, load.channel, order, channels) }
+
   // **Failing.**
   claim if result is some(load) and rules.preloads_are_online(channels) {
     not rules.delays_cued_clip(load.clip, channels[load.channel], order, channels)
   }
-
-  // **Turn.**
-  claim if result is some(load) { rules.is_in_turn(load.clip, load.channel, order, channels) }
 
   plan = Plan(order, channels)
   for rank, need in plan.needs {
@@ -60,9 +60,6 @@ fn Plan.new(order: RunningOrder, channels: [Channel]) -> Plan {
   // **Jump.** The cued clip's main copy meets the first need, so nothing can take its channel.
   claim every id, rank in result.held { rank == 0 or spares_cued_clip(id, order, channels) }
 
-  // **Failing.**
-  claim if rules.preloads_are_online(channels) { keeps_nothing_from_cued_clip(result, channels) }
-
   // **Turn.**
   claim every rank, need in result.needs {
     every id, channel in channels {
@@ -71,6 +68,9 @@ fn Plan.new(order: RunningOrder, channels: [Channel]) -> Plan {
       }
     }
   }
+
+  // **Failing.**
+  claim if rules.preloads_are_online(channels) { keeps_nothing_from_cued_clip(result, channels) }
 
   needs = ranked_needs(order, channels)
   cued = order.cued()

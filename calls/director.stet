@@ -7,10 +7,14 @@ part of playout
 // every other clip's. That's the way to try again after an outage.
 export fn Playout.cue(edit self, clip: ClipId) fails Refusal {
   // **Jump.**
-  claim succeeds == rules.lists(old @order, clip)
   claim if succeeds { rules.jump_target(@order) == clip }
 
-  // **Trying again.** It forgets this clip's failures, and the others' only if this one has failed.
+  // **Place.**
+  claim if rules.is_standby(old @order, clip) {
+    rules.keeps_place(old @order, @order) and rules.next_up(@order) == rules.next_up(old @order)
+  }
+
+  // **Failed.** It forgets this clip's failures, and the others' only if this one has failed.
   claim if succeeds {
     every id, was in old @channels {
       every other: ClipId {
@@ -20,16 +24,14 @@ export fn Playout.cue(edit self, clip: ClipId) fails Refusal {
     }
   }
 
-  // **Trying again.** One cue is all that the director needs to clear the board.
+  // **Failed.** One cue is all that the director needs to clear the board.
   claim if (old self).clip_statuses()
       .any(shown => shown.clip == clip and shown.readiness is :failed) {
     @clip_statuses().all(shown => shown.readiness is not :failed | :retrying)
   }
 
-  // **Place.**
-  claim if rules.is_standby(old @order, clip) {
-    rules.keeps_place(old @order, @order) and rules.next_up(@order) == rules.next_up(old @order)
-  }
+  // **Refusals.**
+  claim succeeds == rules.lists(old @order, clip)
 
   position = @order.position_of(clip)
   shown = board.readiness(@order.clips[position], @channels, @margin)
@@ -50,16 +52,19 @@ export fn Playout.play(edit self, clip: ClipId) -> Roll fails Refusal {
     starts_loaded_copy(result.main, clip, old @channels, @channels)
   }
 
-  // **Mirror.**
-  claim if succeeds and result.mirror is some(mirror) {
-    starts_loaded_copy(mirror, clip, old @channels, @channels)
-      and @channels[mirror.channel].server != @channels[result.main.channel].server
+  // **Ready.** No earlier load is left to start the clip a second time, or to fail in its name.
+  claim if succeeds {
+    every channel in @channels { not rules.preloads(channel, clip) }
   }
 
-  // **Start frame.**
+  // **Ready.** It changes this clip's loads, and no others.
   claim if succeeds {
-    rules.starts_at(old @order, clip, result.main.start_frame)
-      and if result.mirror is some(mirror) { mirror.start_frame == result.main.start_frame }
+    every id, was in old @channels {
+      if not rules.has_loaded(old @channels, id, clip) {
+        @channels[id].load
+          == if rules.preloads(was, clip) { rules.load_at(was, :spent) } else { was.load }
+      }
+    }
   }
 
   // **Recording.** Whichever frame the server starts from, the margin has been recorded past it.
@@ -71,6 +76,18 @@ export fn Playout.play(edit self, clip: ClipId) -> Roll fails Refusal {
     }
   }
 
+  // **Start frame.**
+  claim if succeeds {
+    rules.starts_at(old @order, clip, result.main.start_frame)
+      and if result.mirror is some(mirror) { mirror.start_frame == result.main.start_frame }
+  }
+
+  // **Mirror.**
+  claim if succeeds and result.mirror is some(mirror) {
+    starts_loaded_copy(mirror, clip, old @channels, @channels)
+      and @channels[mirror.channel].server != @channels[result.main.channel].server
+  }
+
   // **Mirror.** No loaded copy is left standing.
   claim if succeeds {
     every id in 0..@channels.size {
@@ -80,28 +97,9 @@ export fn Playout.play(edit self, clip: ClipId) -> Roll fails Refusal {
     }
   }
 
-  // **Ready.** No earlier load is left to start the clip a second time, or to fail in its name.
-  claim if succeeds {
-    every channel in @channels { not rules.preloads(channel, clip) }
-  }
-
-  // **Board.** A clip that plays is good, whatever became of its earlier loads.
-  claim if succeeds {
-    every channel in @channels { not channel.failed_clips.has(clip) }
-  }
-
-  // **Recording.**
-  claim succeeds == rules.can_play(clip, old @order, old @channels, @margin)
-  claim never panics
-
-  // **Jump.** It changes this clip's loads, and no others.
-  claim if succeeds {
-    every id, was in old @channels {
-      if not rules.has_loaded(old @channels, id, clip) {
-        @channels[id].load
-          == if rules.preloads(was, clip) { rules.load_at(was, :spent) } else { was.load }
-      }
-    }
+  // **Jump.** A standby that covers for the jump target leaves it cued.
+  claim if rules.is_standby(old @order, clip) and rules.jump_target(old @order) is some(target) {
+    target == clip or rules.jump_target(@order) == target
   }
 
   // **Place.**
@@ -109,10 +107,14 @@ export fn Playout.play(edit self, clip: ClipId) -> Roll fails Refusal {
     rules.keeps_place(old @order, @order) and rules.next_up(@order) == rules.next_up(old @order)
   }
 
-  // **Jump.** A standby that covers for the director's clip leaves it cued.
-  claim if rules.is_standby(old @order, clip) and rules.jump_target(old @order) is some(target) {
-    target == clip or rules.jump_target(@order) == target
+  // **Failed.** A clip that plays is good, whatever became of its earlier loads.
+  claim if succeeds {
+    every channel in @channels { not channel.failed_clips.has(clip) }
   }
+
+  // **Refusals.**
+  claim succeeds == rules.can_play(clip, old @order, old @channels, @margin)
+  claim never panics
 
   position = @order.position_of(clip)
   :ready(route) = board.readiness(@order.clips[position], @channels, @margin) else fail :not_ready
@@ -130,7 +132,6 @@ export fn Playout.play(edit self, clip: ClipId) -> Roll fails Refusal {
 // in the running order that is, just as `play` would. It's refused if there's no such clip.
 export fn Playout.take(edit self) -> Roll fails Refusal {
   // **Take.**
-  claim never panics
   claim succeeds == any clip in (old @order).clips {
     (rules.cued_clip(old @order)?.id == clip.id or clip.is_standby)
       and rules.can_play(clip.id, old @order, old @channels, @margin)
@@ -140,6 +141,9 @@ export fn Playout.take(edit self) -> Roll fails Refusal {
     rules.clip_to_take(old @order, old @channels, @margin) is some(clip)
       and identical(after_playing(old self, clip), (self, result))
   }
+
+  // **Refusals.**
+  claim never panics
 
   clip = board.clip_to_take(@order, @channels, @margin) else fail :nothing_ready
   @play(clip)

@@ -4,7 +4,7 @@ part of playout
 
 // Returns the most urgent load or release, and counts it as sent. Send it before the next call.
 export fn Playout.next_instruction(edit self) -> Instruction? {
-  // **On air.** **Consecutive.** **Instructions.**
+  // **On air.** Nor is anything sent to a channel that's offline.
   claim if result is some(sent) {
     sent.action is not :play
       and 0 <= sent.channel < @channels.size
@@ -25,44 +25,16 @@ export fn Playout.next_instruction(edit self) -> Instruction? {
       }
   }
 
-  // **Start frame.**
-  claim if result is some(sent) and sent.action is :load {
-    rules.starts_at(@order, sent.clip, sent.start_frame)
-  }
-
-  // **Recorded.** No server is asked for a frame that isn't there yet.
+  // **Recording.** No server is asked for a frame that isn't there yet.
   claim if result is some(sent) and sent.action is :load {
     any clip in @order.clips {
       clip.id == sent.clip and rules.has_frame(clip, sent.start_frame)
     }
   }
 
-  // **Crossed reports.** A new load doesn't inherit the last one's excuse.
-  claim every id, was in old @channels {
-    is_new_load = result is some(sent) and sent.action is :load and sent.channel == id
-    @channels[id].is_load_early == (was.is_load_early and not is_new_load)
-  }
-
-  // **Instructions.**
+  // **Start frame.**
   claim if result is some(sent) and sent.action is :load {
-    not (old @channels)[sent.channel].failed_clips.has(sent.clip)
-  }
-
-  claim if result is some(sent) and sent.action is :release {
-    (old @channels)[sent.channel].load == Load {
-      clip: sent.clip,
-      ticket: sent.ticket,
-      stage: :spent,
-      start_frame: sent.start_frame,
-    } and @channels[sent.channel].load is none
-  }
-
-  claim if result is none {
-    every channel in @channels { not rules.awaits_release(channel) }
-  }
-
-  claim every id in 0..@channels.size {
-    result?.channel == id or @channels[id].load == (old @channels)[id].load
+    rules.starts_at(@order, sent.clip, sent.start_frame)
   }
 
   // **Jump.** The cued clip comes before everything else, and isn't pushed out again.
@@ -79,6 +51,27 @@ export fn Playout.next_instruction(edit self) -> Instruction? {
     rules.can_play(cued.id, @order, @channels, @margin)
   }
 
+  // **Turn.**
+  claim if result is some(sent) and sent.action is :load {
+    rules.is_in_turn(sent.clip, sent.channel, @order, old @channels)
+  }
+
+  // **Turn.** The claim above is only about loads. This one also says that no release takes a
+  // standby, and doesn't rely on how `rules.turn` numbers the clips.
+  claim every clip in @order.clips {
+    if rules.holds_standby(clip, old @channels) and not rules.holds_standby(clip, @channels) {
+      result is some(sent)
+        and sent.action is :load
+        and rules.outranks_standby(sent.clip, clip.id, @order)
+    }
+  }
+
+  // **Failed.** A new load doesn't inherit the last one's excuse.
+  claim every id, was in old @channels {
+    is_new_load = result is some(sent) and sent.action is :load and sent.channel == id
+    @channels[id].is_load_early == (was.is_load_early and not is_new_load)
+  }
+
   // **Failing.** It holds for the cued clip's mirror too.
   claim if result is some(sent) and sent.action is :load {
     not rules.delays_cued_clip(sent.clip, (old @channels)[sent.channel], @order, old @channels)
@@ -89,18 +82,28 @@ export fn Playout.next_instruction(edit self) -> Instruction? {
     rules.holds_good_cued_copy(@order, @channels)
   }
 
-  // **Turn.**
+  // **Instructions.** A clip isn't sent back to where it has a failure on record.
   claim if result is some(sent) and sent.action is :load {
-    rules.is_in_turn(sent.clip, sent.channel, @order, old @channels)
+    not (old @channels)[sent.channel].failed_clips.has(sent.clip)
   }
 
-  // **Standby.**
-  claim every clip in @order.clips {
-    if rules.holds_standby(clip, old @channels) and not rules.holds_standby(clip, @channels) {
-      result is some(sent)
-        and sent.action is :load
-        and rules.outranks_standby(sent.clip, clip.id, @order)
-    }
+  // **Instructions.** Each load that's over is released, and no other is.
+  claim if result is some(sent) and sent.action is :release {
+    (old @channels)[sent.channel].load == Load {
+      clip: sent.clip,
+      ticket: sent.ticket,
+      stage: :spent,
+      start_frame: sent.start_frame,
+    } and @channels[sent.channel].load is none
+  }
+
+  claim if result is none {
+    every channel in @channels { not rules.awaits_release(channel) }
+  }
+
+  // **Instructions.** No other channel's load changes.
+  claim every id in 0..@channels.size {
+    result?.channel == id or @channels[id].load == (old @channels)[id].load
   }
 
   if planner.next_assignment(@order, @channels) is some(planner.Assignment { clip, channel }) {

@@ -5,18 +5,7 @@ part of playout
 // Reports how much of a clip has been recorded, or that its recording is complete. The latest
 // report counts, even if it has fewer frames than the one before.
 export fn Playout.report_media(edit self, clip: ClipId, media: Media) fails Refusal {
-  claim succeeds == (rules.lists(old @order, clip) and rules.is_possible(media))
-
-  // **Recording.**
-  claim @order.clips.size == (old @order).clips.size
-  claim if succeeds {
-    every position, entry in (old @order).clips {
-      @order.clips[position]
-        == if entry.id == clip { rules.with_media(entry, media) } else { entry }
-    }
-  }
-
-  // **Crossed reports.**
+  // **Failed.** Getting the margin, or being completed, forgets failures and excuses early loads.
   claim if succeeds {
     brings_frames = rules.brings_frames(clip, media, old @order, @margin)
     every id, before in old @channels {
@@ -28,6 +17,18 @@ export fn Playout.report_media(edit self, clip: ClipId, media: Media) fails Refu
         }
     }
   }
+
+  // **Edits.**
+  claim @order.clips.size == (old @order).clips.size
+  claim if succeeds {
+    every position, entry in (old @order).clips {
+      @order.clips[position]
+        == if entry.id == clip { rules.with_media(entry, media) } else { entry }
+    }
+  }
+
+  // **Refusals.**
+  claim succeeds == (rules.lists(old @order, clip) and rules.is_possible(media))
 
   (was, now) = @order.set_media(clip, media)
   is_newly_complete = now.is_complete and not was.is_complete
@@ -43,13 +44,16 @@ export fn Playout.report_progress(edit self, ticket: Ticket, percent: Int) fails
   // **Restart.**
   claim if ticket < @first_ticket { identical(self, old self) }
 
-  claim succeeds == (0 <= percent <= 100)
+  // **Reports.**
   claim if succeeds {
     every id, was in old @channels {
       applies = was.load?.ticket == ticket and rules.is_loading(was)
       @channels[id].load == if applies { rules.load_at(was, :loading(percent)) } else { was.load }
     }
   }
+
+  // **Refusals.**
+  claim succeeds == (0 <= percent <= 100)
 
   if not 0 <= percent <= 100 { fail :bad_percentage }
 
@@ -58,14 +62,14 @@ export fn Playout.report_progress(edit self, ticket: Ticket, percent: Int) fails
 
 // Reports that the server has confirmed a load.
 export fn Playout.report_loaded(edit self, ticket: Ticket) {
-  // **Restart.**
-  claim if ticket < @first_ticket { identical(self, old self) }
-
   // **Ready.**
   claim every id, was in old @channels {
     applies = was.load?.ticket == ticket and rules.is_loading(was)
     @channels[id].load == if applies { rules.load_at(was, :loaded) } else { was.load }
   }
+
+  // **Restart.**
+  claim if ticket < @first_ticket { identical(self, old self) }
 
   // **Failing.**
   claim every id, was in old @channels {
@@ -82,13 +86,16 @@ export fn Playout.report_played(edit self, ticket: Ticket, frames: Int) fails Re
   // **Restart.**
   claim if ticket < @first_ticket { identical(self, old self) }
 
-  claim succeeds == (frames >= 0)
+  // **Reports.**
   claim if succeeds {
     every id, was in old @channels {
       applies = was.load?.ticket == ticket and rules.is_playing(was)
       @channels[id].load == if applies { rules.load_at(was, :playing(frames)) } else { was.load }
     }
   }
+
+  // **Refusals.**
+  claim succeeds == (frames >= 0)
 
   if frames < 0 { fail :bad_frame_count }
 
@@ -101,15 +108,16 @@ export fn Playout.report_finished(edit self, ticket: Ticket) {
   // **Restart.**
   claim if ticket < @first_ticket { identical(self, old self) }
 
-  claim every id, was in old @channels {
-    applies = was.load?.ticket == ticket and rules.is_playing(was)
-    @channels[id].load == if applies { rules.load_at(was, :spent) } else { was.load }
-  }
-
   // **Failing.**
   claim every id, was in old @channels {
     applies = was.load?.ticket == ticket and rules.is_playing(was)
     @channels[id].has_failed_play == (was.has_failed_play and not applies)
+  }
+
+  // **Reports.**
+  claim every id, was in old @channels {
+    applies = was.load?.ticket == ticket and rules.is_playing(was)
+    @channels[id].load == if applies { rules.load_at(was, :spent) } else { was.load }
   }
 
   if edit with_ticket(edit @channels, ticket) is some(channel) { channel.on_finished() }
@@ -121,13 +129,8 @@ export fn Playout.report_failed(edit self, ticket: Ticket) {
   // **Restart.**
   claim if ticket < @first_ticket { identical(self, old self) }
 
-  claim every id, was in old @channels {
-    applies = was.load?.ticket == ticket
-    @channels[id].load == if applies { rules.load_at(was, :spent) } else { was.load }
-  }
-
-  // **Jump.** It bars just the clip that this load was of, and just from that channel.
-  // **Crossed reports.** An early load that's still loading bars nothing.
+  // **Failed.** It bars just the clip that this load was of, and just from that channel. An early
+  // load that's still loading bars nothing.
   claim every id, was in old @channels {
     is_excused = was.is_load_early and rules.is_loading(was)
     every clip: ClipId {
@@ -156,14 +159,18 @@ export fn Playout.report_failed(edit self, ticket: Ticket) {
     @channels[id].failed_loads == if counts { was.failed_loads + 1 } else { was.failed_loads }
   }
 
+  // **Reports.**
+  claim every id, was in old @channels {
+    applies = was.load?.ticket == ticket
+    @channels[id].load == if applies { rules.load_at(was, :spent) } else { was.load }
+  }
+
   if edit with_ticket(edit @channels, ticket) is some(channel) { channel.on_failed() }
 }
 
 // Reports that contact with a channel was lost or regained. When a server goes down, report each of
 // its channels. They all start online.
 export fn Playout.report_online(edit self, channel: ChannelId, is_online: Bool) fails Refusal {
-  claim succeeds == (0 <= channel < @channels.size)
-
   // **Ready.** An outage ends a copy, whether it's loading or loaded.
   claim if succeeds and not is_online {
     was = (old @channels)[channel]
@@ -171,16 +178,20 @@ export fn Playout.report_online(edit self, channel: ChannelId, is_online: Bool) 
       == if rules.is_playing(was) { was.load } else { rules.load_at(was, :spent) }
   }
 
-  // **Jump.** Only the named channel changes, and it comes back with no failures against it.
-  claim every id, was in old @channels { id == channel or @channels[id] == was }
-  claim if succeeds and is_online { @channels[channel] == (old @channels)[channel].as_online() }
-
+  // **Failing.** A channel comes back from an outage with no failures against it.
   claim if succeeds and not is_online {
     not @channels[channel].is_online
       and @channels[channel].failed_clips.is_empty()
       and @channels[channel].failed_loads == 0
       and not @channels[channel].has_failed_play
   }
+
+  // **Reports.** Only the named channel changes.
+  claim every id, was in old @channels { id == channel or @channels[id] == was }
+  claim if succeeds and is_online { @channels[channel] == (old @channels)[channel].as_online() }
+
+  // **Refusals.**
+  claim succeeds == (0 <= channel < @channels.size)
 
   edit reported = @channels.get(channel) else fail :unknown_channel
   reported.set_online(is_online)
@@ -189,10 +200,12 @@ export fn Playout.report_online(edit self, channel: ChannelId, is_online: Bool) 
 // Reports all of the channels that are on air now. There may be none, or several during a mix.
 export fn Playout.report_on_air(edit self, on_air: [ChannelId]) fails Refusal {
   // **On air.**
-  claim succeeds == every id in on_air { 0 <= id < @channels.size }
   claim if succeeds {
     every id in 0..@channels.size { @channels[id].is_on_air == on_air.has(id) }
   }
+
+  // **Refusals.**
+  claim succeeds == every id in on_air { 0 <= id < @channels.size }
 
   if on_air.any(id => not 0 <= id < @channels.size) { fail :unknown_channel }
 
