@@ -129,7 +129,7 @@ pub fn Channel.set_online(edit self, is_online: Bool) {
   // The server may restart, so a preloaded clip can't be trusted afterward. But it may also be only
   // the link that's down, so one that's playing is kept until it's reported finished or failed.
   if not @is_playing() { @set_stage(:spent) }
-  @forget_all_failures()
+  @failed_clips.clear()
   @failed_loads = 0
   @has_failed_play = false
 }
@@ -145,10 +145,19 @@ pub fn Channel.on_clip_removed(edit self, clip: ClipId) {
   @reset_clip(clip)
 }
 
+// Cueing a clip that's shown as failed is the director's way to try every clip again.
+pub fn Channel.on_clip_cued(edit self, clip: ClipId, is_failed: Bool) {
+  if is_failed { @failed_clips.clear() } else { @forget_failure(clip) }
+}
+
 // The clip is to be played. Its loaded copy starts, but one that's still loading is too late.
 pub fn Channel.on_clip_played(edit self, clip: ClipId) {
-  claim if rules.preloads(old self, clip) and rules.is_loaded(old self) {
+  claim if not rules.preloads(old self, clip) {
+    @load == old @load and @plays_removed_clip == old @plays_removed_clip
+  } else if rules.is_loaded(old self) {
     @load == rules.load_at(old self, :playing(0)) and rules.plays(self, clip)
+  } else {
+    @load == rules.load_at(old self, :spent)
   }
 
   @played_last = @is_loaded() and @load?.clip == clip
@@ -174,11 +183,13 @@ pub fn Channel.reset_clip(edit self, clip: ClipId) {
   @forget_failure(clip)
 }
 
-pub fn Channel.forget_failure(edit self, clip: ClipId) {
+fn Channel.forget_failure(edit self, clip: ClipId) {
+  claim every other: ClipId {
+    @failed_clips.has(other) == (other != clip and (old @failed_clips).has(other))
+  }
+
   @failed_clips.retain(failed => failed != clip)
 }
-
-pub fn Channel.forget_all_failures(edit self) { @failed_clips.clear() }
 
 fn Channel.set_stage(edit self, stage: Stage) {
   if edit @load is some(load) { load.stage = stage }

@@ -36,11 +36,7 @@ export fn Playout.cue(edit self, clip: ClipId) fails Refusal {
   position = @order.position_of(clip)
   shown = board.readiness(@order.clips[position], @channels, @margin)
   @order.jump_to(position)
-  if shown is :failed {
-    for edit channel in @channels { channel.forget_all_failures() }
-  } else {
-    for edit channel in @channels { channel.forget_failure(clip) }
-  }
+  for edit channel in @channels { channel.on_clip_cued(clip, is_failed: shown is :failed) }
 }
 
 // Plays any clip that's ready, and moves the show's place past it unless it's a standby. A clip
