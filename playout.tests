@@ -11,14 +11,15 @@ fn show_of(count: Int, servers: [ServerId] = two_by_two) -> Playout {
   playout
 }
 
+// Takes all the instructions, and answers none.
 fn Playout.drain(edit self) -> List<Instruction> {
   var sent = List<Instruction>()
   while @next_instruction() is some(instruction) { sent.push(instruction) }
   sent
 }
 
-// Sends every instruction, and confirms each load.
-fn Playout.settle(edit self) -> List<Instruction> {
+// Takes the instructions and confirms each load, just once. Any that this makes due are left.
+fn Playout.confirm_once(edit self) -> List<Instruction> {
   sent = @drain()
   for instruction in sent { @report_loaded(instruction.ticket) }
   sent
@@ -26,7 +27,7 @@ fn Playout.settle(edit self) -> List<Instruction> {
 
 // Takes all the instructions and answers each load in order, until there are none. Returns the
 // loads.
-fn Playout.work_through(edit self, is_bad: fn(Instruction) -> Bool) -> List<Instruction> {
+fn Playout.answer_until_idle(edit self, is_bad: fn(Instruction) -> Bool) -> List<Instruction> {
   var loads = List<Instruction>()
   loop {
     sent = @drain()
@@ -186,7 +187,7 @@ test "the first ticket is from 1 to 2^53, and is 1 if it isn't given" {
 
 test "an id that's removed and used again has to be loaded again" {
   var playout = show_of(1)
-  ticket = playout.settle()[0].ticket
+  ticket = playout.confirm_once()[0].ticket
   playout.remove_clip(1)
   playout.insert_clip(0, plain_clip(1))
   playout.report_loaded(ticket)
@@ -195,7 +196,7 @@ test "an id that's removed and used again has to be loaded again" {
 
 test "an id that's used again doesn't inherit the removed clip's playback" {
   var playout = show_of(1, [1])
-  ticket = playout.settle()[0].ticket
+  ticket = playout.confirm_once()[0].ticket
   _ = playout.play(1)
   playout.report_played(ticket, 500)
   playout.remove_clip(1)
@@ -205,14 +206,14 @@ test "an id that's used again doesn't inherit the removed clip's playback" {
   expect playout.channel_statuses()[0].load == Load { clip: 1, ticket, stage: :playing(500) }
 
   playout.report_finished(ticket)
-  _ = playout.settle()
+  _ = playout.confirm_once()
   _ = playout.play(1)
   expect playout.status(1).is_playing
 }
 
 test "playing a clip out of turn cues the one after it" {
   var playout = show_of(9)
-  _ = playout.settle()
+  _ = playout.confirm_once()
   _ = playout.play(3)
   expect playout.status(3).is_playing and playout.status(4).is_cued
   expect playout.play(3) fails :not_ready
@@ -221,7 +222,7 @@ test "playing a clip out of turn cues the one after it" {
 
 test "a clip keeps its channel until it's both finished and off air" {
   var playout = show_of(2, [1])
-  ticket = playout.settle()[0].ticket
+  ticket = playout.confirm_once()[0].ticket
   _ = playout.play(1)
   expect playout.drain().is_empty()
 
@@ -238,7 +239,7 @@ test "a clip keeps its channel until it's both finished and off air" {
 
 test "the next clip avoids the channel that has just played" {
   var playout = show_of(1, [1, 1])
-  ticket = playout.settle()[0].ticket
+  ticket = playout.confirm_once()[0].ticket
   _ = playout.play(1)
   playout.report_finished(ticket)
   expect describe(playout.drain()) == "release 1 on 0"
@@ -250,7 +251,7 @@ test "clips that arrive one at a time alternate between two channels" {
   var playout = show_of(0, [1, 1]), played_on = List<ChannelId>()
   for id in 0..4 {
     playout.insert_clip(id, plain_clip(id))
-    _ = playout.settle()
+    _ = playout.confirm_once()
     roll = playout.play(id)
     playout.report_finished(roll.main.ticket)
     played_on.push(roll.main.channel)
@@ -261,7 +262,7 @@ test "clips that arrive one at a time alternate between two channels" {
 
 test "only the cued clip pushes out a later one to avoid the channel that has just played" {
   var playout = show_of(3, [1, 1, 1])
-  _ = playout.settle()
+  _ = playout.confirm_once()
   roll = playout.play(1)
   playout.report_finished(roll.main.ticket)
   (position, expected) = each((1, "load 9 on 2, load 3 on 0"), (2, "load 9 on 0"))
@@ -271,10 +272,10 @@ test "only the cued clip pushes out a later one to avoid the channel that has ju
 
 test "a clip that's playing can be cued again on another channel" {
   var playout = show_of(1, [1, 1])
-  _ = playout.settle()
+  _ = playout.confirm_once()
   _ = playout.play(1)
   playout.cue(1)
-  expect describe(playout.settle()) == "load 1 on 1"
+  expect describe(playout.confirm_once()) == "load 1 on 1"
   expect playout.status(1).is_playing and playout.status(1).readiness is :ready(_)
 }
 
@@ -284,7 +285,7 @@ test "a recording is loaded from its first frame, and plays from the margin on" 
   expect playout.drain().is_empty()
 
   playout.report_media(1, :recording(each(1, 49)))
-  expect playout.settle().size == 1
+  expect playout.confirm_once().size == 1
   expect playout.status(1).readiness == :needs_frames
   expect playout.play(1) fails :not_ready
 
@@ -295,7 +296,7 @@ test "a recording is loaded from its first frame, and plays from the margin on" 
 test "a clip stops being ready if frames are lost" {
   var playout = show_of(1)
   playout.report_media(1, :recording(90))
-  _ = playout.settle()
+  _ = playout.confirm_once()
   playout.report_media(1, :recording(10))
   expect playout.status(1).readiness == :needs_frames
 }
@@ -303,7 +304,7 @@ test "a clip stops being ready if frames are lost" {
 test "the director is warned when playback catches up with a recording" {
   var playout = show_of(1)
   playout.report_media(1, :recording(60))
-  ticket = playout.settle()[0].ticket
+  ticket = playout.confirm_once()[0].ticket
   _ = playout.play(1)
   playout.report_played(ticket, 10)
   expect not playout.status(1).is_running_short
@@ -327,7 +328,7 @@ test "impossible numbers of frames are refused" {
 test "an important clip is loaded and played on two servers" {
   var playout = show_of(9)
   playout.set_important(1, true)
-  expect describe(playout.settle()) == "load 1 on 0, load 1 on 2, load 2 on 1, load 3 on 3"
+  expect describe(playout.confirm_once()) == "load 1 on 0, load 1 on 2, load 2 on 1, load 3 on 3"
   roll = playout.play(1)
   expect roll.mirror is some(mirror) and describe([roll.main, mirror]) == "play 1 on 0, play 1 on 2"
 
@@ -348,18 +349,18 @@ test "whichever copy is loaded first can play without the other" {
 test "the copy whose first frame is on air is the main one" {
   var playout = show_of(1)
   playout.set_important(1, true)
-  _ = playout.settle()
+  _ = playout.confirm_once()
   playout.report_on_air([2])
   expect playout.play(1).main.channel == 2
 }
 
 test "the copy on the channel that has just played is the mirror" {
   var playout = show_of(1, [1, 2, 2])
-  _ = playout.settle()
+  _ = playout.confirm_once()
   first = playout.play(1)
   playout.report_finished(first.main.ticket)
   playout.insert_clip(1, Clip { ..plain_clip(2), is_important: true })
-  _ = playout.settle()
+  _ = playout.confirm_once()
   expect playout.play(2).mirror?.channel == first.main.channel
 }
 
@@ -387,7 +388,7 @@ test "a mirror that times out after its clip has started doesn't show that clip 
 test "a clip that's no longer important keeps its mirror until that channel is needed" {
   var playout = show_of(3)
   playout.set_important(1, true)
-  _ = playout.settle()
+  _ = playout.confirm_once()
   playout.set_important(1, false)
   expect playout.drain().is_empty()
   expect playout.status(1).readiness == :ready(board.Route { main: 0, mirror: 2 })
@@ -397,7 +398,7 @@ test "a clip that's no longer important keeps its mirror until that channel is n
 
 test "a mirror takes a channel from a later clip on the other server" {
   var playout = show_of(9)
-  _ = playout.settle()
+  _ = playout.confirm_once()
   playout.set_important(2, true)
   expect describe(playout.drain()) == "load 2 on 1, load 3 on 3"
 }
@@ -437,15 +438,15 @@ test "a failed load is tried on another channel" {
   playout.report_failed(ticket)
   playout.report_loaded(ticket)
   expect playout.status(1).readiness == :retrying
-  expect describe(playout.settle()) == "load 1 on 1, release 1 on 0"
+  expect describe(playout.confirm_once()) == "load 1 on 1, release 1 on 0"
   expect playout.status(1).readiness is :ready(_)
 }
 
 test "a clip that plays after a failed load isn't shown as failed" {
   var playout = show_of(1)
   playout.set_important(1, each(false, true))
-  playout.report_failed(playout.settle()[0].ticket)
-  _ = playout.settle()
+  playout.report_failed(playout.confirm_once()[0].ticket)
+  _ = playout.confirm_once()
   roll = playout.play(1)
   expect playout.status(1).is_playing and playout.status(1).readiness == :waiting
   playout.report_finished(roll.main.ticket)
@@ -466,7 +467,7 @@ test "a bad clip is tried once on each channel, and again when it's cued" {
 
 test "a clip that's given up doesn't push others out until it's next" {
   var playout = show_of(9, [1, 2, 3, 4])
-  loads = playout.work_through(load => load.clip == 2)
+  loads = playout.answer_until_idle(load => load.clip == 2)
   expect describe(loads[4..]) == "load 2 on 3, load 4 on 1, load 5 on 3"
   _ = playout.play(1)
   expect describe(playout.drain()) == "load 2 on 2, load 3 on 3"
@@ -474,7 +475,7 @@ test "a clip that's given up doesn't push others out until it's next" {
 
 test "a clip that fails once keeps its turn" {
   var playout = show_of(12)
-  loads = playout.work_through(load => load.clip == 2 and load.channel == 2)
+  loads = playout.answer_until_idle(load => load.clip == 2 and load.channel == 2)
   expect describe(loads[4..]) == "load 2 on 3, load 4 on 2"
   expect playout.describe_ready() == "1 on 0, 2 on 3, 3 on 1, 4 on 2"
   expect playout.shown_as(:waiting) == [5, 6, 7, 8, 9, 10, 11, 12]
@@ -482,14 +483,14 @@ test "a clip that fails once keeps its turn" {
 
 test "a dead channel gets no clip shown as failed" {
   var playout = show_of(12)
-  _ = playout.work_through(load => load.channel == 3)
+  _ = playout.answer_until_idle(load => load.channel == 3)
   expect playout.describe_ready() == "1 on 0, 2 on 2, 3 on 1"
   expect playout.shown_as(:retrying) == [4, 5, 6, 7, 8, 9, 10, 11, 12]
 }
 
 test "a dead server gets no clip shown as failed" {
   var playout = show_of(12)
-  _ = playout.work_through(load => load.channel >= 2)
+  _ = playout.answer_until_idle(load => load.channel >= 2)
   expect playout.describe_ready() == "1 on 0, 2 on 1"
   expect playout.shown_as(:retrying) == [3, 4, 5, 6, 7, 8, 9, 10, 11, 12]
   expect playout.failing_channels() == [2, 3]
@@ -498,7 +499,7 @@ test "a dead server gets no clip shown as failed" {
 test "a mirror that fails once keeps its turn" {
   var playout = show_of(12)
   playout.set_important(2, true)
-  loads = playout.work_through(load => load.clip == 2 and load.channel == 2)
+  loads = playout.answer_until_idle(load => load.clip == 2 and load.channel == 2)
   expect describe(loads[4..]) == "load 2 on 3, load 3 on 2"
   expect playout.status(2).readiness == :ready(board.Route { main: 1, mirror: 3 })
 }
@@ -506,9 +507,9 @@ test "a mirror that fails once keeps its turn" {
 test "with two channels, a clip isn't sent to the one that a retrying clip would then take" {
   var playout = show_of(1, [1, 2])
   playout.report_on_air([1])
-  _ = playout.work_through(_ => true)
+  _ = playout.answer_until_idle(_ => true)
   playout.insert_clip(0, plain_clip(2))
-  _ = playout.settle()
+  _ = playout.confirm_once()
 
   // Clip 1 has failed on channel 0, which now holds a skipped clip.
   playout.insert_clip(1, Clip { ..plain_clip(3), is_important: true })
@@ -554,7 +555,7 @@ test "with two channels, no load is wasted, whatever they hold and whatever has 
 
 test "a bad clip is given up once it has failed on two servers" {
   var playout = show_of(12)
-  loads = playout.work_through(load => load.clip == 2)
+  loads = playout.answer_until_idle(load => load.clip == 2)
   expect loads.filter(load => load.clip == 2).map(load => load.channel) == [2, 3, 1]
   expect playout.shown_as(:failed) == [2]
   expect playout.describe_ready() == "1 on 0, 3 on 3, 4 on 2, 5 on 1"
@@ -563,7 +564,7 @@ test "a bad clip is given up once it has failed on two servers" {
 
 test "on one server, a bad clip is given up once it has failed on every channel" {
   var playout = show_of(3, [1, 1])
-  loads = playout.work_through(load => load.clip == 1)
+  loads = playout.answer_until_idle(load => load.clip == 1)
   expect loads.filter(load => load.clip == 1).map(load => load.channel) == [0, 1]
   expect playout.shown_as(:failed) == [1]
   expect playout.describe_ready() == "2 on 0, 3 on 1"
@@ -572,7 +573,7 @@ test "on one server, a bad clip is given up once it has failed on every channel"
 test "a clip is only given up for as long as the channels that it hasn't tried are offline" {
   var playout = show_of(1, [1, 1])
   playout.report_on_air([1])
-  _ = playout.work_through(_ => true)
+  _ = playout.answer_until_idle(_ => true)
   expect playout.status(1).readiness == :retrying
   playout.report_online(1, false)
   expect playout.status(1).readiness == :failed
@@ -595,7 +596,7 @@ test "a channel is failing from its third failed load" {
 
 test "a finished play, a repeated report and a replaced load don't count against a channel" {
   var playout = show_of(9, [1])
-  played = playout.settle()[0].ticket
+  played = playout.confirm_once()[0].ticket
   _ = playout.play(1)
   playout.report_finished(played)
   playout.report_failed(played)
@@ -613,7 +614,7 @@ test "a finished play, a repeated report and a replaced load don't count against
 
 test "a channel stays failing through a cue, a late confirmation and news that it's online" {
   var playout = show_of(3, [1])
-  loads = playout.work_through(_ => true)
+  loads = playout.answer_until_idle(_ => true)
   for load in loads {
     playout.cue(load.clip)
     playout.report_loaded(load.ticket)
@@ -626,14 +627,14 @@ test "a channel stays failing through a cue, a late confirmation and news that i
 // Clips 1 to 3 are ready on the other channels.
 fn show_with_channel_3_dead() -> Playout {
   var playout = show_of(12)
-  _ = playout.work_through(load => load.channel == 3)
+  _ = playout.answer_until_idle(load => load.channel == 3)
   playout
 }
 
 test "a jump avoids a failing channel, which is used again after an outage" {
   var playout = show_with_channel_3_dead()
   playout.cue(8)
-  expect describe(playout.settle()) == "load 8 on 2, load 9 on 0, load 10 on 1"
+  expect describe(playout.confirm_once()) == "load 8 on 2, load 9 on 0, load 10 on 1"
 
   for is_online in [false, true] { playout.report_online(3, is_online) }
   expect playout.failing_channels() == []
@@ -644,7 +645,7 @@ test "a jump uses a failing channel if there's no other, and a confirmation clea
   var playout = show_with_channel_3_dead()
   playout.report_on_air([0, 1, 2])
   playout.cue(8)
-  expect describe(playout.settle()) == "load 8 on 3"
+  expect describe(playout.confirm_once()) == "load 8 on 3"
   expect playout.status(8).readiness is :ready(_) and playout.failing_channels() == []
 }
 
@@ -658,7 +659,7 @@ test "the cued clip takes the channel that has just played before a failing one"
 
 test "the cued clip's mirror avoids a failing channel too" {
   var playout = show_of(12, [1, 2, 3, 3])
-  _ = playout.work_through(load => load.channel == 3)
+  _ = playout.answer_until_idle(load => load.channel == 3)
   playout.set_important(8, true)
   playout.report_on_air([1])
   playout.cue(8)
@@ -667,7 +668,7 @@ test "the cued clip's mirror avoids a failing channel too" {
 
 test "the cued clip doesn't lose a good channel for having its mirror on a failing one" {
   var playout = show_of(4, [1, 2])
-  _ = playout.work_through(load => load.channel == 0)
+  _ = playout.answer_until_idle(load => load.channel == 0)
   playout.set_important(3, true)
   playout.cue(3)
   expect describe(playout.drain()) == "load 3 on 1, load 3 on 0"
@@ -702,12 +703,12 @@ test "a recording that failed is tried again at the margin, and when it's comple
 test "when a server goes down, its mirrors take over and the rest are loaded elsewhere" {
   var playout = show_of(3)
   playout.set_important(1, true)
-  _ = playout.settle()
+  _ = playout.confirm_once()
   for channel in [0, 1] { playout.report_online(channel, false) }
   expect playout.status(1).readiness == :ready(board.Route { main: 2, mirror: none })
   expect playout.status(2).readiness == :waiting
   expect playout.channel_statuses().map(status => status.is_online) == [false, false, true, true]
-  expect describe(playout.settle()) == "load 2 on 3"
+  expect describe(playout.confirm_once()) == "load 2 on 3"
 
   for channel in [0, 1] { playout.report_online(channel, true) }
   expect describe(playout.drain()) == "load 1 on 0, load 3 on 1"
@@ -724,7 +725,7 @@ test "a load from before an outage can't be confirmed after it" {
 
 test "a clip that's playing keeps its channel through an outage, unless it has failed" {
   var playout = show_of(2, [1])
-  _ = playout.settle()
+  _ = playout.confirm_once()
   roll = playout.play(1)
   playout.report_online(0, false)
   playout.report_online(0, true)
@@ -750,7 +751,7 @@ test "a standby's mark stays through moves and plays, and goes when it's removed
   var playout = show_of(3)
   playout.set_standby(2, true)
   playout.move_clip(2, each(0..3))
-  _ = playout.settle()
+  _ = playout.confirm_once()
   _ = playout.play(2)
   expect playout.standbys() == [2]
   playout.remove_clip(2)
@@ -773,7 +774,7 @@ fn Playout.describe_cue(self) -> Text {
 
 test "marking and unmarking leave the director's clip cued" {
   var playout = show_with_standbys([12])
-  _ = playout.settle()
+  _ = playout.confirm_once()
   playout.set_standby(1, true)
   expect playout.describe_cue() == "cued [2], next up [2]"
   playout.cue(3)
@@ -788,7 +789,7 @@ test "marking and unmarking leave the director's clip cued" {
 test "a cued standby is loaded first, and playing it keeps the show's place" {
   var playout = show_with_standbys([12])
   playout.cue(12)
-  expect describe(playout.settle()) == "load 12 on 0, load 1 on 2, load 2 on 1, load 3 on 3"
+  expect describe(playout.confirm_once()) == "load 12 on 0, load 1 on 2, load 2 on 1, load 3 on 3"
   _ = playout.play(12)
   expect playout.describe_cue() == "cued [1], next up [1]"
 }
@@ -803,33 +804,33 @@ fn Playout.put_on_air(edit self, clip: ClipId) -> Roll {
 test "a standby is loaded straight after the cued clip, and stays ready through a jump" {
   var playout = show_with_standbys([12])
   expect playout.take() fails :nothing_ready
-  expect describe(playout.settle()) == "load 1 on 0, load 12 on 2, load 2 on 1, load 3 on 3"
+  expect describe(playout.confirm_once()) == "load 1 on 0, load 12 on 2, load 2 on 1, load 3 on 3"
   playout.cue(6)
-  expect describe(playout.settle()) == "load 6 on 0, load 7 on 1, load 8 on 3"
+  expect describe(playout.confirm_once()) == "load 6 on 0, load 7 on 1, load 8 on 3"
   expect playout.describe_ready() == "6 on 0, 7 on 1, 8 on 3, 12 on 2"
   expect playout.set_standby(99, true) fails :unknown_clip
 }
 
 test "a standby is passed over, and is loaded again while it's playing" {
   var playout = show_with_standbys([2])
-  _ = playout.settle()
+  _ = playout.confirm_once()
   first = playout.put_on_air(1)
   expect playout.describe_cue() == "cued [3], next up [3]"
   expect playout.put_on_air(2).main.channel == 2
   playout.report_finished(first.main.ticket)
-  expect describe(playout.settle()) == "load 2 on 0"
+  expect describe(playout.confirm_once()) == "load 2 on 0"
   expect playout.status(2).is_playing and playout.status(2).readiness is :ready(_)
   expect playout.describe_cue() == "cued [3], next up [3]"
 }
 
 test "the cued standby and the clip that's next up come before the other standbys" {
   var playout = show_with_standbys([9, 10, 11, 12])
-  expect describe(playout.settle()) == "load 1 on 0, load 9 on 2, load 10 on 1, load 11 on 3"
+  expect describe(playout.confirm_once()) == "load 1 on 0, load 9 on 2, load 10 on 1, load 11 on 3"
   playout.cue(12)
-  expect describe(playout.settle()) == "load 12 on 3"
+  expect describe(playout.confirm_once()) == "load 12 on 3"
   expect playout.describe_cue() == "cued [12], next up [1]"
   playout.move_clip(5, 0)
-  expect describe(playout.settle()) == "load 5 on 0"
+  expect describe(playout.confirm_once()) == "load 5 on 0"
   expect playout.describe_cue() == "cued [12], next up [5]"
   _ = playout.put_on_air(12)
   expect playout.describe_cue() == "cued [5], next up [5]"
@@ -839,15 +840,15 @@ test "the cued standby and the clip that's next up come before the other standby
 test "the cued clip's mirror comes before a standby" {
   var playout = show_with_standbys([12])
   for clip in [1, 2] { playout.set_important(clip, true) }
-  expect describe(playout.settle()) == "load 1 on 0, load 1 on 2, load 12 on 1, load 2 on 3"
+  expect describe(playout.confirm_once()) == "load 1 on 0, load 1 on 2, load 12 on 1, load 2 on 3"
   roll = playout.put_on_air(1)
-  expect describe(playout.settle()) == "load 2 on 1"
+  expect describe(playout.confirm_once()) == "load 2 on 1"
   playout.report_on_air([])
   for sent in [roll.main, roll.mirror else panic("1 is mirrored")] {
     playout.report_finished(sent.ticket)
   }
 
-  expect describe(playout.settle()) == "load 12 on 0, load 3 on 2"
+  expect describe(playout.confirm_once()) == "load 12 on 0, load 3 on 2"
 }
 
 test "with two channels, a standby comes before the cued clip's mirror" {
@@ -859,13 +860,13 @@ test "with two channels, a standby comes before the cued clip's mirror" {
 
 test "a standby that's given up pushes out nothing until it's cued" {
   var playout = show_with_standbys([12])
-  loads = playout.work_through(load => load.clip == 12)
+  loads = playout.answer_until_idle(load => load.clip == 12)
   expect loads.filter(load => load.clip == 12).map(load => load.channel) == [2, 3, 1]
   expect playout.shown_as(:failed) == [12]
   expect playout.describe_ready() == "1 on 0, 2 on 3, 3 on 2, 4 on 1"
 
   playout.cue(12)
-  expect describe(playout.settle()) == "load 12 on 1"
+  expect describe(playout.confirm_once()) == "load 12 on 1"
   playout.remove_clip(12)
   expect playout.describe_cue() == "cued [1], next up [1]"
   playout.insert_clip(11, plain_clip(12))
@@ -879,11 +880,11 @@ fn Playout.is_same_as(self, other: Playout) -> Bool {
 test "take covers a late recording with a standby, and then plays the recording" {
   var playout = show_with_standbys([12])
   for clip in 1..=4 { playout.report_media(clip, :recording(20)) }
-  expect describe(playout.settle()) == "load 1 on 0, load 12 on 2, load 2 on 1, load 3 on 3"
+  expect describe(playout.confirm_once()) == "load 1 on 0, load 12 on 2, load 2 on 1, load 3 on 3"
   expect describe([playout.take().main]) == "play 12 on 2"
   playout.report_on_air([2])
   expect playout.describe_cue() == "cued [1], next up [1]"
-  expect describe(playout.settle()) == "load 12 on 3"
+  expect describe(playout.confirm_once()) == "load 12 on 3"
 
   playout.report_media(1, :recording(50))
   expect describe([playout.take().main]) == "play 1 on 0"
@@ -908,7 +909,7 @@ test "take plays the first standby that's ready, and leaves one that isn't cued"
   var playout = show_with_standbys([12, 11, 10])
   playout.report_media(10, :recording(20))
   playout.cue(10)
-  _ = playout.settle()
+  _ = playout.confirm_once()
   expect playout.take().main.clip == 11
   expect playout.take().main.clip == 12
   expect playout.describe_cue() == "cued [10], next up [1]"
@@ -918,7 +919,7 @@ test "take starts a standby's mirror too, even when the show has run out" {
   var playout = show_of(1)
   playout.set_important(1, true)
   playout.set_standby(1, true)
-  _ = playout.settle()
+  _ = playout.confirm_once()
   expect playout.describe_cue() == "cued [], next up []"
   var played = copy playout
   roll = playout.take()
@@ -932,7 +933,7 @@ fn describe_frames(sent: [Instruction]) -> Text {
 test "a clip is loaded, played and released at its start frame, and keeps it" {
   var playout = show_of(6)
   playout.set_start_frame(2, 120)
-  expect describe_frames(playout.settle())
+  expect describe_frames(playout.confirm_once())
     == "load 1 on 0 at 0, load 2 on 2 at 120, load 3 on 1 at 0, load 4 on 3 at 0"
   roll = playout.play(2)
   expect describe_frames([roll.main]) == "play 2 on 2 at 120"
@@ -940,16 +941,16 @@ test "a clip is loaded, played and released at its start frame, and keeps it" {
 
   for clip in [5, 6] { playout.remove_clip(clip) }
   playout.report_finished(roll.main.ticket)
-  expect describe_frames(playout.settle()) == "release 2 on 2 at 120"
+  expect describe_frames(playout.confirm_once()) == "release 2 on 2 at 120"
 }
 
 test "a new start frame needs a new load, and the same one changes nothing" {
   var playout = show_of(6)
-  _ = playout.settle()
+  _ = playout.confirm_once()
   playout.set_start_frame(2, 120)
   expect playout.status(2).readiness == :waiting
   expect playout.play(2) fails :not_ready
-  expect describe_frames(playout.settle()) == "load 2 on 2 at 120"
+  expect describe_frames(playout.confirm_once()) == "load 2 on 2 at 120"
 
   before = playout
   for (clip, frame) in [(2, 120), (1, 0)] { playout.set_start_frame(clip, frame) }
@@ -983,40 +984,40 @@ test "a late answer about the old start frame neither readies a clip nor counts 
 test "a mirror is loaded again at the new start frame too" {
   var playout = show_of(6)
   playout.set_important(1, true)
-  _ = playout.settle()
+  _ = playout.confirm_once()
   playout.set_start_frame(1, 40)
-  expect describe_frames(playout.settle()) == "load 1 on 0 at 40, load 1 on 2 at 40"
+  expect describe_frames(playout.confirm_once()) == "load 1 on 0 at 40, load 1 on 2 at 40"
   expect playout.play(1).mirror?.start_frame == 40
 }
 
 test "a clip that's playing plays on, and its new start frame is for its next load" {
   var playout = show_of(6)
-  _ = playout.settle()
+  _ = playout.confirm_once()
   _ = playout.put_on_air(1)
   playout.set_start_frame(1, 75)
   expect playout.status(1).is_playing and playout.drain().is_empty()
   playout.cue(1)
-  expect describe_frames(playout.settle()) == "load 1 on 3 at 75"
+  expect describe_frames(playout.confirm_once()) == "load 1 on 3 at 75"
   expect playout.status(4).readiness == :waiting
 }
 
 test "a copy at the old start frame is kept while it's on air, and is released at that frame" {
   var playout = show_of(1)
   playout.set_start_frame(1, 10)
-  _ = playout.settle()
+  _ = playout.confirm_once()
   playout.report_on_air([0])
   playout.set_start_frame(1, 20)
   expect playout.play(1) fails :not_ready
-  expect describe_frames(playout.settle()) == "load 1 on 1 at 20"
+  expect describe_frames(playout.confirm_once()) == "load 1 on 1 at 20"
   playout.report_on_air([])
-  expect describe_frames(playout.settle()) == "release 1 on 0 at 10"
+  expect describe_frames(playout.confirm_once()) == "release 1 on 0 at 10"
 }
 
 test "take plays a standby from its start frame while the cued clip is loaded again" {
   var playout = show_of(6)
   playout.set_standby(6, true)
   playout.set_start_frame(6, 25)
-  _ = playout.settle()
+  _ = playout.confirm_once()
   playout.set_start_frame(1, 10)
   expect describe_frames(playout.drain()) == "load 1 on 0 at 10"
   expect describe_frames([playout.take().main]) == "play 6 on 2 at 25"
@@ -1026,7 +1027,7 @@ test "take plays a standby from its start frame while the cued clip is loaded ag
 test "a clip that failed at one start frame is tried again at another" {
   var playout = show_of(6)
   playout.set_start_frame(2, 9000)
-  loads = playout.work_through(load => load.start_frame == 9000)
+  loads = playout.answer_until_idle(load => load.start_frame == 9000)
   expect loads.filter(load => load.clip == 2).map(load => load.channel) == [2, 3, 1]
   expect playout.shown_as(:failed) == [2]
   playout.set_start_frame(2, 9000)
@@ -1034,7 +1035,7 @@ test "a clip that failed at one start frame is tried again at another" {
 
   expect playout.status(5).readiness == :ready(board.Route { main: 1, mirror: none })
   playout.set_start_frame(2, 90)
-  expect describe_frames(playout.settle()) == "load 2 on 1 at 90"
+  expect describe_frames(playout.confirm_once()) == "load 2 on 1 at 90"
   expect playout.status(2).readiness == :ready(board.Route { main: 1, mirror: none })
 }
 
@@ -1044,17 +1045,17 @@ test "a start frame stays through refusals and moves, and goes when its clip is 
   expect playout.set_start_frame(6, -1) fails :bad_frame_count
   expect playout.set_start_frame(99, 0) fails :unknown_clip
   playout.move_clip(6, 0)
-  expect describe_frames(playout.settle().first_items(1)) == "load 6 on 0 at 10"
+  expect describe_frames(playout.confirm_once().first_items(1)) == "load 6 on 0 at 10"
   playout.remove_clip(6)
   playout.insert_clip(0, plain_clip(6))
-  expect describe_frames(playout.settle()) == "load 6 on 0 at 0"
+  expect describe_frames(playout.confirm_once()) == "load 6 on 0 at 0"
 }
 
 test "a recording needs the margin ahead of its start frame" {
   var playout = show_of(1)
   playout.set_start_frame(1, 100)
   playout.report_media(1, :recording(101))
-  expect describe_frames(playout.settle()) == "load 1 on 0 at 100"
+  expect describe_frames(playout.confirm_once()) == "load 1 on 0 at 100"
   playout.report_media(1, :recording(each(1, 50, 100, 101, 149)))
   expect playout.status(1).readiness == :needs_frames
   expect playout.play(1) fails :not_ready
@@ -1069,7 +1070,7 @@ test "take passes over a cued clip and a standby that are too short for their st
   var playout = show_with_standbys([11, 12])
   for clip in [1, 11, 12] { playout.report_media(clip, :recording(60)) }
   for (clip, frame) in [(1, 11), (11, 11), (12, 10)] { playout.set_start_frame(clip, frame) }
-  _ = playout.settle()
+  _ = playout.confirm_once()
   expect describe_frames([playout.take().main]) == "play 12 on 1 at 10"
 }
 
@@ -1077,7 +1078,7 @@ test "the warning about a recording counts from the frame that its playing copy 
   var playout = show_of(1)
   playout.report_media(1, :recording(160))
   playout.set_start_frame(1, 100)
-  ticket = playout.settle()[0].ticket
+  ticket = playout.confirm_once()[0].ticket
   _ = playout.play(1)
   playout.set_start_frame(1, each(0, 100, 9000))
   playout.report_played(ticket, 10)
@@ -1091,7 +1092,7 @@ test "a recording that failed is tried again once it's the margin past its start
   playout.set_start_frame(1, 100)
   for frames in [1, 50, 100, 101, 149, 150, 151] {
     playout.report_media(1, :recording(frames))
-    if not playout.work_through(_ => true).is_empty() { loaded_at.push(frames) }
+    if not playout.answer_until_idle(_ => true).is_empty() { loaded_at.push(frames) }
   }
 
   expect loaded_at == [101, 150]
@@ -1100,7 +1101,7 @@ test "a recording that failed is tried again once it's the margin past its start
 test "the largest start frame is accepted, and overflows nothing" {
   var playout = show_of(1)
   playout.set_start_frame(1, Int.max_value())
-  ticket = playout.settle()[0].ticket
+  ticket = playout.confirm_once()[0].ticket
   playout.report_media(1, :recording(Int.max_value()))
   expect playout.status(1).readiness == :needs_frames
 
@@ -1113,12 +1114,12 @@ test "the largest start frame is accepted, and overflows nothing" {
 
 test "after a storage outage, cueing one failed clip brings the whole show back" {
   var playout = show_with_standbys([12])
-  expect playout.work_through(_ => true).size == 48
+  expect playout.answer_until_idle(_ => true).size == 48
   playout.cue(1)
   expect playout.shown_as(:waiting).size == 12
   expect playout.failing_channels() == [0, 1, 2, 3]
 
-  _ = playout.settle()
+  _ = playout.confirm_once()
   expect playout.describe_ready() == "1 on 0, 2 on 1, 3 on 3, 12 on 2"
   expect playout.failing_channels() == []
   for clip in [1, 2] { expect playout.take().main.clip == clip }
@@ -1126,7 +1127,7 @@ test "after a storage outage, cueing one failed clip brings the whole show back"
 
 test "cueing a ready clip leaves the failed ones, and cueing one of those forgets them all" {
   var playout = show_of(6)
-  _ = playout.work_through(load => load.clip is 2 | 3)
+  _ = playout.answer_until_idle(load => load.clip is 2 | 3)
   expect playout.shown_as(:failed) == [2, 3]
   playout.cue(4)
   expect playout.shown_as(:failed) == [2, 3] and playout.drain().is_empty()
@@ -1145,7 +1146,7 @@ test "cueing a clip that's retrying forgets only its own failures" {
 test "cueing a clip that's given up but is loading again forgets only its own failures" {
   var playout = show_of(2, [1, 2, 3])
   playout.report_on_air([2])
-  _ = playout.work_through(_ => true)
+  _ = playout.answer_until_idle(_ => true)
   playout.report_on_air([])
   expect describe(playout.drain()) == "load 1 on 2"
   playout.cue(1)
@@ -1158,7 +1159,7 @@ test "a cued recording keeps its load however far its frames fall" {
   playout.report_media(1, :recording(at_first))
   playout.set_start_frame(1, start_frame)
   playout.cue(1)
-  _ = playout.settle()
+  _ = playout.confirm_once()
   playout.report_media(1, :recording(fallen))
   expect playout.drain().is_empty() and playout.status(1).readiness == :needs_frames
   playout.report_media(1, :recording(at_last))
@@ -1170,7 +1171,7 @@ test "a recording's mirror keeps its turn through a fall, and so does a standby 
   clip = each(1, 2)
   playout.set_important(clip, true)
   playout.set_standby(clip, each(false, true))
-  _ = if each(false, true) { playout.settle() } else { playout.drain() }
+  _ = if each(false, true) { playout.confirm_once() } else { playout.drain() }
   playout.report_media(clip, :recording(0))
   expect playout.drain().is_empty()
 }
@@ -1178,14 +1179,14 @@ test "a recording's mirror keeps its turn through a fall, and so does a standby 
 test "a recording whose frames have fallen still gives way in its turn, and gets no new load" {
   var playout = show_of(3)
   playout.set_important(3, true)
-  expect describe(playout.settle()) == "load 1 on 0, load 2 on 2, load 3 on 1, load 3 on 3"
+  expect describe(playout.confirm_once()) == "load 1 on 0, load 2 on 2, load 3 on 1, load 3 on 3"
   playout.report_media(3, :recording(0))
   playout.insert_clip(1, plain_clip(9))
-  expect describe(playout.settle()) == "load 9 on 3"
+  expect describe(playout.confirm_once()) == "load 9 on 3"
   playout.remove_clip(9)
-  expect describe(playout.settle()) == "release 9 on 3"
+  expect describe(playout.confirm_once()) == "release 9 on 3"
   playout.report_media(3, :recording(1))
-  expect describe(playout.settle()) == "load 3 on 3"
+  expect describe(playout.confirm_once()) == "load 3 on 3"
 }
 
 test "with two channels, a recording whose frames have fallen causes no wasted load" {
@@ -1199,7 +1200,7 @@ test "with two channels, a recording whose frames have fallen causes no wasted l
 test "a replay isn't loaded until its start frame is recorded, and leaves the standby alone" {
   var playout = show_of(6)
   playout.set_standby(6, true)
-  _ = playout.settle()
+  _ = playout.confirm_once()
   _ = playout.put_on_air(1)
   playout.insert_clip(1, Clip { ..plain_clip(7), media: :recording(10) })
   playout.set_start_frame(7, 125)
@@ -1211,7 +1212,7 @@ test "a replay isn't loaded until its start frame is recorded, and leaves the st
   }
 
   playout.report_media(7, :recording(126))
-  expect describe(playout.settle()) == "load 7 on 3"
+  expect describe(playout.confirm_once()) == "load 7 on 3"
   expect playout.status(7).readiness == :needs_frames
   expect describe([playout.take().main]) == "play 6 on 2"
 }
@@ -1229,7 +1230,7 @@ test "a standby waits for its start frame too, unless it's completed without it"
 test "a recording is tried again if its loads fail just after it gets the margin" {
   var playout = show_of(1)
   playout.set_important(1, true)
-  _ = playout.settle()
+  _ = playout.confirm_once()
   _ = playout.put_on_air(1)
   playout.insert_clip(1, Clip { id: 2, media: :recording(130), is_important: true })
   playout.set_start_frame(2, 125)
@@ -1238,7 +1239,7 @@ test "a recording is tried again if its loads fail just after it gets the margin
   for ticket in [3, 4] { playout.report_failed(ticket) }
   expect playout.status(2).readiness == :waiting
 
-  _ = playout.settle()
+  _ = playout.confirm_once()
   roll = playout.take()
   expect roll.mirror is some(mirror) and describe([roll.main, mirror]) == "play 2 on 1, play 2 on 3"
 }
@@ -1294,7 +1295,7 @@ test "a load's failure goes on record if the clip was loaded, or the recording o
 
 test "a channel is failing from a failed play until a later one finishes" {
   var playout = show_of(6)
-  _ = playout.settle()
+  _ = playout.confirm_once()
   failed = playout.take().main
   expect describe([failed]) == "play 1 on 0"
   playout.report_failed(failed.ticket)
@@ -1302,7 +1303,7 @@ test "a channel is failing from a failed play until a later one finishes" {
   expect playout.failing_channels() == [0]
   expect playout.status(1).readiness == :waiting and playout.status(2).is_cued
 
-  expect describe(playout.settle()) == "load 5 on 0"
+  expect describe(playout.confirm_once()) == "load 5 on 0"
   expect playout.status(5).readiness is :ready(_) and playout.failing_channels() == [0]
   later = playout.play(5).main
   expect playout.failing_channels() == [0]
@@ -1312,7 +1313,7 @@ test "a channel is failing from a failed play until a later one finishes" {
 
 test "a failed play doesn't count while its channel is offline, or once it has finished" {
   var playout = show_of(6)
-  _ = playout.settle()
+  _ = playout.confirm_once()
   ticket = playout.take().main.ticket
   if each(true, false) { playout.report_online(0, false) } else { playout.report_finished(ticket) }
   playout.report_failed(ticket)
@@ -1324,7 +1325,7 @@ test "a failed play doesn't count while its channel is offline, or once it has f
 test "a mirror's failed play counts too, until its channel is reported offline" {
   var playout = show_of(1)
   playout.set_important(1, true)
-  _ = playout.settle()
+  _ = playout.confirm_once()
   roll = playout.take()
   playout.report_failed(roll.mirror?.ticket else panic("1 is mirrored"))
   playout.report_finished(roll.main.ticket)
@@ -1336,7 +1337,7 @@ test "a mirror's failed play counts too, until its channel is reported offline" 
 
 test "a jump avoids a channel whose play has failed" {
   var playout = show_of(12)
-  _ = playout.settle()
+  _ = playout.confirm_once()
   playout.report_failed(playout.take().main.ticket)
   _ = playout.put_on_air(2)
   playout.cue(8)
@@ -1344,7 +1345,7 @@ test "a jump avoids a channel whose play has failed" {
 }
 
 // Takes all the instructions and confirms each load in order, until there are none.
-fn Playout.confirm_until_idle(edit self) { _ = @work_through(_ => false) }
+fn Playout.confirm_until_idle(edit self) { _ = @answer_until_idle(_ => false) }
 
 test "a late report of frames played clears the warning" {
   var playout = show_of(1)
@@ -1425,7 +1426,7 @@ test "a channel that failed at bad start frames is still failing once they're me
   var playout = show_of(3)
   for clip in 1..=3 { playout.set_start_frame(clip, 9000) }
   playout.report_on_air([0, 1, 2])
-  _ = playout.work_through(_ => true)
+  _ = playout.answer_until_idle(_ => true)
   expect playout.shown_as(:retrying) == [1, 2, 3] and playout.failing_channels() == [3]
 
   for clip in 1..=3 { playout.set_start_frame(clip, 0) }
