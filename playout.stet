@@ -18,7 +18,8 @@ import ./refusals { Refusal }
 import ./rules
 import ./running_order { Clip, ClipId, Entry, RunningOrder }
 
-part calls/edits, calls/director, calls/reports, calls/instructions, calls/statuses, claim_helpers
+part calls/edits, calls/director, calls/reports, calls/recordings, calls/failures
+part calls/instructions, calls/statuses, claim_helpers
 
 const max_first_ticket = 1 << 53
 
