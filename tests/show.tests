@@ -11,6 +11,27 @@ const margin = 3
 const clip_ids = 7
 const rigs: List<List<Int>> = [[1, 1, 2, 2], [1, 2], [1, 1, 1, 1], [1, 2, 2, 2], [3, 2, 1, 3, 2, 1]]
 
+// What can happen in one step of a show, and its odds against the others.
+table Event   | odds: Size | needs_standbys: Bool {
+  act_on_clip | 3          | false
+  answer      | 3          | false
+  play        | 2          | false
+  cut         | 1          | false
+  set_online  | 1          | false
+  send_one    | 1          | false
+  send_news   | 3          | false
+  send_all    | 1          | false
+  mark        | 1          | true
+  press_take  | 1          | true
+}
+
+const events_with_standbys: List<Event> =
+  Event.all.flat_map(event => List.filled(event.odds, event))
+
+const plain_events: List<Event> = events_with_standbys.filter(event => not event.needs_standbys)
+
+type ClipEvent = remove | move | cue | update
+
 type Activity = idle | loading | loaded | playing | ended
 
 // One real channel.
@@ -302,67 +323,77 @@ fn Truck.put_in(edit self, clip: Int, position: Int) {
   if @jump_target is some(target) { @split_at(target) }
 }
 
-fn Truck.edit_order(edit self, edit rng: random.Rng) {
-  id = rng.below(clip_ids)
+// Inserts a random clip. If it's already there, it's removed, moved, cued or updated instead.
+fn Truck.act_on_clip(edit self, edit rng: random.Rng) {
   clip = Clip {
-    id,
+    id: rng.below(clip_ids),
     media: if rng.below(2) == 0 { :recording(rng.below(2 * margin + 1)) } else { :complete },
     is_important: rng.below(3) == 0,
   }
 
-  if not @clips.has(id) {
-    position = rng.below(@clips.size + 1)
-    @playout.insert_clip(position, clip)
-    @put_in(id, position)
-    @clips[id] = clip
+  if not @clips.has(clip.id) {
+    @insert(clip, rng.below(@clips.size + 1))
     return
   }
 
-  match rng.below(4) {
-    0 => {
-      @playout.remove_clip(id)
-      _ = @clips.swap_remove(id)
-      @take_out(id)
-      _ = @standbys.swap_remove(id)
-      @start_frames[id] = 0
-      if @jump_target == id { @jump_target = none }
-      if @cued_standby == id { @cued_standby = none }
-      @forgive(id)
-      for edit deck in @decks {
-        if deck.is_preloading(id) { deck.replace(none) }
+  match ClipEvent.all[rng.below(ClipEvent.all.size)] {
+    :remove => @remove(clip.id)
+    :move => @move(clip.id, rng.below(@clips.size))
+    :cue => @cue(clip.id)
+    :update => @update(clip)
+  }
+}
 
-        // One that's playing plays on, but is no longer that entry of the running order.
-        if deck.clip == id { deck.clip = none }
-      }
-    }
-    1 => {
-      position = rng.below(@clips.size)
-      @playout.move_clip(id, position)
-      if @order()[position] == id { return }
-      @take_out(id)
-      @put_in(id, position)
-    }
-    2 => {
-      @playout.cue(id)
-      @jump_to(id)
-      if @is_given_up(id) and not @decks.any(deck => deck.is_preloading(id)) {
-        for other in 0..clip_ids { @forgive(other) }
-      }
+fn Truck.insert(edit self, clip: Clip, position: Int) {
+  @playout.insert_clip(position, clip)
+  @put_in(clip.id, position)
+  @clips[clip.id] = clip
+}
 
-      @forgive(id)
-    }
-    else => {
-      @playout.report_media(id, clip.media)
-      @playout.set_important(id, clip.is_important)
-      gets_margin = @is_long_enough(clip) and not @is_long_enough(@clips[id])
-      if gets_margin or (clip.media == :complete and @clips[id].media != :complete) {
-        @forgive(id)
-        for edit deck in @decks {
-          if deck.is_preloading(id) { deck.has_outgrown_load = true }
-        }
-      }
+fn Truck.remove(edit self, id: Int) {
+  @playout.remove_clip(id)
+  _ = @clips.swap_remove(id)
+  @take_out(id)
+  _ = @standbys.swap_remove(id)
+  @start_frames[id] = 0
+  if @jump_target == id { @jump_target = none }
+  if @cued_standby == id { @cued_standby = none }
+  @forgive(id)
+  for edit deck in @decks {
+    if deck.is_preloading(id) { deck.replace(none) }
 
-      @clips[id] = clip
+    // One that's playing plays on, but is no longer that entry of the running order.
+    if deck.clip == id { deck.clip = none }
+  }
+}
+
+fn Truck.move(edit self, id: Int, position: Int) {
+  @playout.move_clip(id, position)
+  if @order()[position] == id { return }
+  @take_out(id)
+  @put_in(id, position)
+}
+
+fn Truck.cue(edit self, id: Int) {
+  @playout.cue(id)
+  @jump_to(id)
+  if @is_given_up(id) and not @decks.any(deck => deck.is_preloading(id)) {
+    for other in 0..clip_ids { @forgive(other) }
+  }
+
+  @forgive(id)
+}
+
+// Reports the clip's media, and sets its importance.
+fn Truck.update(edit self, clip: Clip) {
+  @playout.report_media(clip.id, clip.media)
+  @playout.set_important(clip.id, clip.is_important)
+  was = replace(edit @clips[clip.id], clip)
+  gets_margin = @is_long_enough(clip) and not @is_long_enough(was)
+  if gets_margin or (clip.media == :complete and was.media != :complete) {
+    @forgive(clip.id)
+    for edit deck in @decks {
+      if deck.is_preloading(clip.id) { deck.has_outgrown_load = true }
     }
   }
 }
@@ -447,48 +478,52 @@ fn Truck.start(edit self, clip: Int, roll: Roll, shown: [ClipStatus]) {
   }
 }
 
+// Asks for the cued clip or a random one, which may not be ready.
+fn Truck.play_any(edit self, edit rng: random.Rng) {
+  clip = if @cued() is some(id) and rng.below(2) == 0 { id } else { rng.below(clip_ids) }
+  shown = @playout.clip_statuses()
+  roll = @playout.play(clip) catch _ { return }
+  @start(clip, roll, shown)
+}
+
+fn Truck.cut_to(edit self, on_air: [Int]) {
+  @playout.report_on_air(on_air)
+  for id in 0..@decks.size { @decks[id].is_on_air = on_air.has(id) }
+}
+
+fn Truck.set_online(edit self, id: Int, is_online: Bool) {
+  @playout.report_online(id, is_online)
+  edit deck = @decks[id]
+  deck.is_online = is_online
+  if is_online { return }
+
+  deck.failures = Set()
+  deck.failed_loads = 0
+  deck.has_lost_play = false
+  if deck.activity != :playing { deck.replace(none) }
+}
+
 fn Truck.step(edit self, edit rng: random.Rng) {
   if @uses_start_frames and rng.below(8) == 0 {
     @set_start_frame(rng.below(clip_ids), rng.below(margin + 2) - 1)
     return
   }
 
-  match rng.below(if @uses_standbys { 17 } else { 15 }) {
-    0..=2 => @edit_order(edit rng)
-    3..=5 => @answer_any(edit rng)
-    6 | 7 => {
-      cued = @cued()
-      clip = if cued is some(id) and rng.below(2) == 0 { id } else { rng.below(clip_ids) }
-      shown = @playout.clip_statuses()
-      roll = @playout.play(clip) catch _ { return }
-      @start(clip, roll, shown)
-    }
-    8 => {
-      on_air = List.filled_by(rng.below(3), _ => rng.below(@decks.size))
-      @playout.report_on_air(on_air)
-      for id in 0..@decks.size { @decks[id].is_on_air = on_air.has(id) }
-    }
-    9 => {
-      id = rng.below(@decks.size)
-      edit deck = @decks[id]
-      deck.is_online = rng.below(6) > 0
-      @playout.report_online(id, deck.is_online)
-      if not deck.is_online {
-        deck.failures = Set()
-        deck.failed_loads = 0
-        deck.has_lost_play = false
-      }
-
-      if not deck.is_online and deck.activity != :playing { deck.replace(none) }
-    }
-    10 => if @playout.next_instruction() is some(instruction) { @send(instruction) }
-    11..=13 => @send_news(edit rng)
-    15 => @mark(rng.below(clip_ids), rng.below(2) == 0)
-    16 => @press_take()
-    else => {
+  events = if @uses_standbys { events_with_standbys[..] } else { plain_events[..] }
+  match events[rng.below(events.size)] {
+    :act_on_clip => @act_on_clip(edit rng)
+    :answer => @answer_any(edit rng)
+    :play => @play_any(edit rng)
+    :cut => @cut_to(List.filled_by(rng.below(3), _ => rng.below(@decks.size)))
+    :set_online => @set_online(rng.below(@decks.size), rng.below(6) > 0)
+    :send_one => if @playout.next_instruction() is some(instruction) { @send(instruction) }
+    :send_news => @send_news(edit rng)
+    :send_all => {
       @send_all()
       @expect_good_plan()
     }
+    :mark => @mark(rng.below(clip_ids), rng.below(2) == 0)
+    :press_take => @press_take()
   }
 }
 
@@ -603,24 +638,11 @@ test "a random show on faulty channels breaks no rule" (seed: u64) {
   }
 }
 
-test "a random show with standbys breaks no rule" (seed: u64) {
+test "a random show with standbys, and with or without start frames, breaks no rule" (seed: u64) {
+  uses_start_frames = each(false, true)
   var rng = random.new(seed)
   for servers in rigs {
-    var truck = Truck { ..Truck.new(servers), uses_standbys: true }
-    for _ in 0..300 {
-      truck.step(edit rng)
-      truck.expect_true_board()
-    }
-
-    for edit deck in truck.decks { deck.is_faulty = rng.below(2) == 0 }
-    for _ in 0..200 { truck.step_busily(edit rng) }
-  }
-}
-
-test "a random show with start frames breaks no rule" (seed: u64) {
-  var rng = random.new(seed)
-  for servers in rigs {
-    var truck = Truck { ..Truck.new(servers), uses_standbys: true, uses_start_frames: true }
+    var truck = Truck { ..Truck.new(servers), uses_standbys: true, uses_start_frames }
     for _ in 0..300 {
       truck.step(edit rng)
       truck.expect_true_board()
