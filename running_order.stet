@@ -126,6 +126,7 @@ pub fn RunningOrder.move(edit self, id: ClipId, position: Int) fails Refusal {
 fn RunningOrder.put_in(edit self, position: Size, clip: Entry) {
   proved require position <= @clips.size and not rules.lists(self, clip.id)
   proved require clip.recorded_frames >= 0 and clip.start_frame >= 0
+  claim never panics
 
   @clips.insert(position, clip)
   if clip.is_standby { @standby_count += 1 }
@@ -134,6 +135,7 @@ fn RunningOrder.put_in(edit self, position: Size, clip: Entry) {
 
 fn RunningOrder.take_out(edit self, position: Size) -> Entry {
   require position < @clips.size
+  claim never panics
 
   if position == @place { @is_at_jump_target = false }
   if position < @place { @place -= 1 }
